@@ -1,0 +1,23 @@
+# Notes
+
+## Open questions
+The spec is a short brief, so these were decided here. A lawyer should confirm them.
+
+- **Does a restart revive a count that had already run out?** Here it does. A motion for
+  clarification is often decided long after the first term would have ended, so the restart is
+  taken as declared, and the day-by-day count says that the earlier one had run out.
+- **What does the search horizon measure?** Here it's the longest search for the *next* suitable
+  day, and not the length of a whole count. It's 3,660 days unless `--horizon` says otherwise.
+- **Does a suspension pause a count of calendar days too?** Here it pauses every count, unless the
+  rule says `ignoring suspensions`.
+
+## Rules that must always hold
+1. A count of N days ends on exactly the Nth day that counts, and never on an excluded day.
+2. A day that's excluded for several reasons is skipped only once.
+3. A suspension pauses a count and loses none of the days already counted. A restart begins the
+   count again from nothing.
+4. No date is ever guessed. With no suitable day within the horizon the answer is an error, and so
+   is the answer for every date that depends on it.
+5. The day-by-day count shows each day once, and gives a reason for each day that it skips.
+6. A new closure never shortens a count, and the list of moved deadlines has every deadline whose
+   date changed, and no other.
