@@ -1,0 +1,63 @@
+// A calendar is an endless set of days. It's kept as a formula, and never as a list of dates.
+import ./day { Day }
+import ./pattern { Pattern }
+
+pub type Calendar =
+  | pattern(Pattern)
+  | either(Frozen<Calendar>, Frozen<Calendar>)
+  | both(Frozen<Calendar>, Frozen<Calendar>)
+  | except(Frozen<Calendar>, Frozen<Calendar>)
+  | labeled(Text, Frozen<Calendar>)  // The label is the reason that's given for these days.
+  | empty
+
+// What it means for a day to be in a calendar.
+pub spec fn includes(calendar: Calendar, day: Day) -> Bool {
+  match calendar {
+    :pattern(pattern) => pattern.has(day)
+    :either(left, right) => includes(left, day) or includes(right, day)
+    :both(left, right) => includes(left, day) and includes(right, day)
+    :except(kept, removed) => includes(kept, day) and not includes(removed, day)
+    :labeled(_, inner) => includes(inner, day)
+    :empty => false
+  }
+}
+
+pub fn Calendar.has(self, day: Day) -> Bool {
+  claim result == includes(self, day)
+
+  match self {
+    :pattern(pattern) => pattern.has(day)
+    :either(left, right) => left.has(day) or right.has(day)
+    :both(left, right) => left.has(day) and right.has(day)
+    :except(kept, removed) => kept.has(day) and not removed.has(day)
+    :labeled(_, inner) => inner.has(day)
+    :empty => false
+  }
+}
+
+pub fn Calendar.without(take self, take removed: Calendar) -> Calendar {
+  claim every day: Day {
+    includes(result, day) == (includes(old self, day) and not includes(old removed, day))
+  }
+
+  :except(Frozen.of(self), Frozen.of(removed))
+}
+
+pub fn Calendar.within(take self, take other: Calendar) -> Calendar {
+  :both(Frozen.of(self), Frozen.of(other))
+}
+
+pub fn Calendar.with_label(take self, label: Str) -> Calendar { :labeled(label, Frozen.of(self)) }
+
+// Returns the days that are in any of the parts. The tree is balanced, so that a list of thousands
+// of closures doesn't need a deep stack.
+pub fn union(parts: [Calendar]) -> Calendar {
+  claim every day: Day {
+    includes(result, day) == any part in parts { includes(part, day) }
+  }
+
+  if parts.size == 0 { return :empty }
+  if parts.size == 1 { return parts[0] }
+  middle = parts.size / 2
+  :either(Frozen.of(union(parts[..middle])), Frozen.of(union(parts[middle..])))
+}
