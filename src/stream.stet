@@ -1,0 +1,96 @@
+// A calendar as a lazy stream of days, and counting along it. No day is looked at until the next
+// one is asked for.
+import ./calendar { Calendar, includes }
+import ./day { Day, Length, first_day, last_day }
+
+pub type Direction = forward | backward
+
+// A path through time. Its day at position 0 is the origin.
+pub data Walk { origin: Day, direction: Direction }
+
+// A distance along a walk. The largest is just past the last day that there is.
+pub type Position = Int where 0 <= it <= last_day - first_day + 1
+
+// Returns none for a position that's outside the years 0 to 9999.
+pub fn Walk.day_at(self, position: Position) -> Day? {
+  claim if result is some(day) { day == date_at(self, position) }
+  claim (result is not none) == (first_day <= date_at(self, position) <= last_day)
+
+  Day.of(if @direction is :forward { @origin + position } else { @origin - position })
+}
+
+pub spec fn date_at(walk: Walk, position: Int) -> Int {
+  if walk.direction is :forward { walk.origin + position } else { walk.origin - position }
+}
+
+pub spec fn counts(calendar: Calendar, walk: Walk, position: Int) -> Bool {
+  day = date_at(walk, position)
+  first_day <= day <= last_day and includes(calendar, day)
+}
+
+// The number of the calendar's days at the positions `from..to`.
+pub spec fn tally(calendar: Calendar, walk: Walk, from: Int, to: Int) -> Int {
+  decreases to - from
+  claim result >= 0
+
+  if to <= from { return 0 }
+  tally(calendar, walk, from, to - 1) + if counts(calendar, walk, to - 1) { 1 } else { 0 }
+}
+
+// Why a stream has no next day.
+pub type Limit = horizon | end_of_time
+
+pub type Search = found(Position) | stopped(Limit)
+
+// Looks for the first of the calendar's days, at `from` or later, in at most `horizon` days.
+pub fn search(calendar: Calendar, walk: Walk, from: Position, horizon: Length) -> Search {
+  claim terminates
+  claim match result {
+    :found(at) => from <= at < from + horizon
+      and counts(calendar, walk, at)
+      and every skipped in from..at { not counts(calendar, walk, skipped) }
+    :stopped(_) => every at in from..from + horizon { not counts(calendar, walk, at) }
+  }
+
+  var at = from
+  while at < from + horizon {
+    invariant from <= at <= from + horizon
+    invariant every skipped in from..at { not counts(calendar, walk, skipped) }
+
+    day = walk.day_at(at) else return :stopped(:end_of_time)
+    if calendar.has(day) { return :found(at) }
+    at += 1
+  }
+
+  :stopped(:horizon)
+}
+
+// The days of a calendar that lie on a walk.
+pub type Stream {
+  pub readonly calendar: Calendar,
+  pub readonly walk: Walk,
+  pub readonly horizon: Length,
+  pub readonly position: Position = 0,  // Everything before this has been produced or skipped.
+}
+
+pub fn Stream.new(
+  take calendar: Calendar,
+  walk: Walk,
+  position: Position,
+  horizon: Length,
+) -> Stream {
+  Stream { calendar, walk, horizon, position }
+}
+
+pub type Next = day(Day) | stopped(Limit)
+
+// Produces the next day. A stream that has stopped stays where its last search began.
+pub fn Stream.next(edit self) -> Next {
+  match search(@calendar, @walk, @position, @horizon) {
+    :stopped(limit) => :stopped(limit)
+    :found(at) => {
+      @position = at + 1
+      :day(@walk.day_at(at) else panic("a day that was found exists"))
+    }
+  }
+}
