@@ -66,7 +66,7 @@ pub fn Count.run(self, horizon: Length) -> Ending {
   }
 }
 
-proof fn skipping_adds_nothing(count: Count, from: Int, to: Int) {
+pub proof fn skipping_adds_nothing(count: Count, from: Int, to: Int) {
   require from <= to, every at in from..to { not counts(count.calendar, count.walk, at) }
   decreases to - from
   claim counted_before(count, to) == counted_before(count, from)
