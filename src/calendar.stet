@@ -61,3 +61,15 @@ pub fn union(parts: [Calendar]) -> Calendar {
   middle = parts.size / 2
   :either(Frozen.of(union(parts[..middle])), Frozen.of(union(parts[middle..])))
 }
+
+// Returns the days that are in all of the parts, as a balanced tree too.
+pub fn intersection(parts: [Calendar]) -> Calendar {
+  claim every day: Day {
+    includes(result, day) == every part in parts { includes(part, day) }
+  }
+
+  if parts.size == 0 { return :pattern(:every_day) }
+  if parts.size == 1 { return parts[0] }
+  middle = parts.size / 2
+  intersection(parts[..middle]).within(intersection(parts[middle..]))
+}
