@@ -1,7 +1,7 @@
 // A calendar as a lazy stream of days, and counting along it. No day is looked at until the next
 // one is asked for.
 import ./calendar { Calendar, includes }
-import ./day { Day, Length, first_day, last_day }
+import ./day { Day, Length, date_of, first_day, last_day }
 
 pub type Direction = forward | backward
 
@@ -93,4 +93,12 @@ pub fn Stream.next(edit self) -> Next {
       :day(@walk.day_at(at) else panic("a day that was found exists"))
     }
   }
+}
+
+// Says why a search that began at the position `from` found nothing.
+pub fn describe_stop(limit: Limit, walk: Walk, from: Position, horizon: Length) -> Text {
+  if limit is :end_of_time { return "no suitable day within the years 0000 to 9999" }
+  start = walk.day_at(from) else panic("a search that reached its horizon began on a real day")
+  way = if walk.direction is :forward { "from" } else { "back from" }
+  "no suitable day within the horizon of {horizon.with_noun("day", "days")} {way} {date_of(start)}"
 }

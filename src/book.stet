@@ -1,0 +1,4 @@
+// Everything that the firm's files define.
+import ./calendar_syntax { Calendars }
+
+pub data Book { calendars: Calendars = Map() }
