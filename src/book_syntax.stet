@@ -1,11 +1,16 @@
 // Reads a file of definitions. Each name has to be defined before it's used, so none is recursive.
 //
 //   "calendar" NAME "=" calendar
-import ./book { Book }
+//   "court" "calendar" NAME
+//   "court" NAME ["under" NAME] "{" {listing} "}"
+//   "announce" "in" NAME {"," NAME} "{" {listing} "}"
+//
+//   listing = NAME ":" calendar
+import ./book { Book, Court, CourtId, Listing }
 import ./calendar { Calendar }
 import ./calendar_syntax { read_calendar }
 import ./tokens { Tokens }
-import ./words { read_new_name }
+import ./words { read_known, read_new_name }
 
 // Adds a file's definitions to the book.
 pub fn read_file(edit book: Book, source: Str) {
@@ -13,6 +18,14 @@ pub fn read_file(edit book: Book, source: Str) {
   while tokens.peek().kind is not :end {
     if tokens.eat("calendar") {
       define_calendar(edit tokens, edit book)
+    } else if tokens.eat("court") {
+      if tokens.eat("calendar") {
+        declare_court_calendar(edit tokens, edit book)
+      } else {
+        define_court(edit tokens, edit book)
+      }
+    } else if tokens.eat("announce") {
+      announce(edit tokens, edit book)
     } else {
       fail tokens.expected("a definition")
     }
@@ -31,4 +44,50 @@ fn define_calendar(edit tokens: Tokens, edit book: Book) {
   name = read_new_name(edit tokens, word => book.calendars.has(word))
   tokens.need("=")
   book.calendars[name] = read_calendar(edit tokens, book.calendars)
+}
+
+fn declare_court_calendar(edit tokens: Tokens, edit book: Book) {
+  book.add_court_calendar(read_new_name(edit tokens, word => book.calendars.has(word)))
+}
+
+fn define_court(edit tokens: Tokens, edit book: Book) {
+  name = read_new_name(edit tokens, word => book.court_named(word) is not none)
+  parent: CourtId? = if tokens.eat("under") { read_court(edit tokens, book) } else { none }
+  book.courts.push(Court { name, parent, listings: read_listings(edit tokens, book) })
+}
+
+fn announce(edit tokens: Tokens, edit book: Book) {
+  tokens.need("in")
+  var courts: List<CourtId> = [read_court(edit tokens, book)]
+  while tokens.eat(",") { courts.push(read_court(edit tokens, book)) }
+  listings = read_listings(edit tokens, book)
+  for court in courts { book.courts[court].listings.extend(listings) }
+}
+
+fn read_court(edit tokens: Tokens, book: Book) -> CourtId {
+  read_known(edit tokens, "a court", name => book.court_named(name))
+}
+
+fn read_listings(edit tokens: Tokens, book: Book) -> List<Listing> {
+  tokens.need("\{")
+  var listings = List<Listing>()
+  while not tokens.eat("}") { listings.push(read_listing(edit tokens, book)) }
+  listings
+}
+
+fn read_listing(edit tokens: Tokens, book: Book) -> Listing {
+  name: Text = tokens.peek().text
+  if not book.court_calendars.has(name) {
+    fail tokens.expected("`}`, or a court calendar such as `closed` or `suspended`")
+  }
+
+  tokens.advance()
+  tokens.need(":")
+  start = tokens.position
+  days = read_calendar(edit tokens, book.calendars)
+  if days.depends_on_court() {
+    fail tokens.error_at(start, "these days can't be defined by a court calendar")
+  }
+
+  Listing { name, days }
 }

@@ -8,6 +8,7 @@ pub type Calendar =
   | both(Frozen<Calendar>, Frozen<Calendar>)
   | except(Frozen<Calendar>, Frozen<Calendar>)
   | labeled(Text, Frozen<Calendar>)  // The label is the reason that's given for these days.
+  | listed(Text)  // Each court lists its own days under this name. `fill` puts them in.
   | empty
 
 // What it means for a day to be in a calendar.
@@ -18,7 +19,7 @@ pub spec fn includes(calendar: Calendar, day: Day) -> Bool {
     :both(left, right) => includes(left, day) and includes(right, day)
     :except(kept, removed) => includes(kept, day) and not includes(removed, day)
     :labeled(_, inner) => includes(inner, day)
-    :empty => false
+    :listed(_) | :empty => false
   }
 }
 
@@ -31,7 +32,7 @@ pub fn Calendar.has(self, day: Day) -> Bool {
     :both(left, right) => left.has(day) and right.has(day)
     :except(kept, removed) => kept.has(day) and not removed.has(day)
     :labeled(_, inner) => inner.has(day)
-    :empty => false
+    :listed(_) | :empty => false
   }
 }
 
@@ -72,4 +73,30 @@ pub fn intersection(parts: [Calendar]) -> Calendar {
   if parts.size == 1 { return parts[0] }
   middle = parts.size / 2
   intersection(parts[..middle]).within(intersection(parts[middle..]))
+}
+
+// Returns true if the calendar, or any part of it, passes the test.
+pub fn Calendar.has_part(self, test: fn(Calendar) -> Bool) -> Bool {
+  if test(self) { return true }
+  match self {
+    :either(left, right) | :both(left, right) | :except(left, right) => {
+      left.has_part(test) or right.has_part(test)
+    }
+    :labeled(_, inner) => inner.has_part(test)
+    :pattern(_) | :listed(_) | :empty => false
+  }
+}
+
+pub fn Calendar.depends_on_court(self) -> Bool { @has_part(part => part is :listed(_)) }
+
+// Returns the calendar as it is in one court, given the days that the court lists under each name.
+pub fn Calendar.fill(self, listed: Map<Text, Calendar>) -> Calendar {
+  match self {
+    :listed(name) => listed.get(name) else :empty
+    :either(left, right) => :either(Frozen.of(left.fill(listed)), Frozen.of(right.fill(listed)))
+    :both(left, right) => left.fill(listed).within(right.fill(listed))
+    :except(kept, removed) => kept.fill(listed).without(removed.fill(listed))
+    :labeled(label, inner) => inner.fill(listed).with_label(label)
+    :pattern(_) | :empty => self
+  }
 }

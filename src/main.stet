@@ -22,6 +22,7 @@ type Files = List<cli.File> where it.size > 0, "name at least one file"
 
 data Days {
   calendar: Text,      // a calendar's name or formula
+  court: Text?,        // whose closures and suspensions to use
   from: time.Date,     // the first day to look at
   count: Length = 10,  // how many days to list
 }
@@ -29,7 +30,7 @@ data Days {
 Options is cli.Cli { command as "COMMAND" }
 
 Days is cli.Cli {
-  calendar as "--calendar CALENDAR", from as "--from DATE", count as "-n"
+  calendar as "--calendar CALENDAR", court as "--court NAME", from as "--from DATE", count as "-n"
 }
 
 table Trouble | exit_code: u8 {
@@ -50,7 +51,7 @@ fn add_file(edit book: Book, file: cli.File) {
 }
 
 fn load(files: Files) -> Book {
-  var book = Book {}
+  var book = Book()
   for file in files { add_file(edit book, file) }
   book
 }
@@ -64,8 +65,15 @@ fn print(report: Report) {
 }
 
 fn run_days(book: Book, options: Days, horizon: Length) {
-  calendar = read_lone_calendar(book, options.calendar) catch e {
+  var calendar = read_lone_calendar(book, options.calendar) catch e {
     fail bad_input("--calendar: {e.message}")
+  }
+
+  if options.court is some(name) {
+    court = book.court_named(name) else fail bad_input("there's no court named `{name}`")
+    calendar = calendar.fill(book.listed_in(court))
+  } else if calendar.depends_on_court() {
+    fail bad_input("that calendar depends on the court, so name one with --court")
   }
 
   walk = Walk { origin: options.from.day_number(), direction: :forward }

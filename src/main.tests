@@ -1,10 +1,12 @@
 // These tests run the real main on a simulated machine.
 import server/scenarios { CommandResult, run_command, start_command, write_file }
 
-const firm = """
+const firm = `
   calendar weekend = saturday or sunday
   calendar holidays = easter - 2 as "Good Friday" or april 21 as "Tiradentes"
-  """
+  calendar business = every day except closed
+  court state { closed: weekend or holidays }
+  `
 
 fn with_tool(scene: fn()) {
   scenarios.run(main, autostart: false, files: [("firm", firm)], scene)
@@ -18,6 +20,17 @@ test "days lists the start of an endless calendar" with scenarios {
   with_tool(() => {
     expect run_command("days firm --calendar 'holidays except weekend' --from 2029-01-01 -n 3")
       == CommandResult { stdout: "2029-03-30 Fri\n2030-04-19 Fri\n2031-04-11 Fri\n" }
+  })
+}
+
+test "days needs a court for a calendar that depends on one" with scenarios {
+  with_tool(() => {
+    expect run_command("days firm --calendar business --court state --from 2027-03-25 -n 2")
+      == CommandResult { stdout: "2027-03-25 Thu\n2027-03-29 Mon\n" }
+    expect run_command("days firm --calendar business --from 2027-03-25")
+      == refused("that calendar depends on the court, so name one with --court")
+    expect run_command("days firm --calendar business --court city --from 2027-03-25")
+      == refused("there's no court named `city`")
   })
 }
 

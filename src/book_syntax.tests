@@ -1,0 +1,56 @@
+import ./helpers { on }
+
+const courts = `
+  court calendar short_hours
+  court state { closed: july 9  suspended: january }
+  court city under state { closed: january 25  closed: december 8  short_hours: easter - 46 }
+  court town under state {}
+  court federal {}
+  `
+
+fn is_listed(more: Str, court: Str, calendar: Str, date: Str) -> Bool {
+  var book = Book()
+  read_file(edit book, courts)
+  read_file(edit book, more)
+  listed = book.listed_in(book.court_named(court) else panic("the test defines this court"))
+  read_lone_calendar(book, calendar).fill(listed).has(on(date))
+}
+
+fn complaint(source: Str) -> Text {
+  var book = Book()
+  read_file(edit book, courts)
+  read_file(edit book, source) catch e { return "{e.column}: {e.message}" }
+  "accepted"
+}
+
+test "a court has its own days and those of the courts above it" {
+  court = each("state", "city", "town", "federal")
+  expect is_listed("", court, "closed", "2027-07-09") == (court != "federal")
+  expect is_listed("", court, "closed", each("2027-01-25", "2027-12-08")) == (court == "city")
+  expect is_listed("", court, "short_hours", "2027-02-10") == (court == "city")
+  expect is_listed("", court, "suspended except closed", "2027-01-05") == (court != "federal")
+}
+
+test "an announcement reaches the courts that it names and those under them" {
+  court = each("state", "city", "town", "federal")
+  expect is_listed("announce in state \{ closed: 2027-03-05 }", court, "closed", "2027-03-05")
+    == (court != "federal")
+  expect is_listed(
+    "announce in town, federal \{ closed: 2027-03-05 }",
+    court,
+    "closed",
+    "2027-03-05",
+  ) == (court == "town" or court == "federal")
+}
+
+test "a mistake in a court is refused" {
+  expect complaint(`court city {}`) == "7: `city` is already defined"
+  expect complaint(`court a under a {}`) == "15: `a` isn't a court that was defined before here"
+  expect complaint(`announce in citi {}`) == "13: `citi` isn't a court that was defined before here"
+  expect complaint(`calendar closed = monday`) == "10: `closed` is already defined"
+  expect complaint(`calendar a = a`) == "14: `a` isn't a calendar that was defined before here"
+  expect complaint(`court a { closed: monday or suspended }`)
+    == "19: these days can't be defined by a court calendar"
+  expect complaint(`court a { closed: monday friday }`)
+    == "26: expected `}`, or a court calendar such as `closed` or `suspended`, but found `friday`"
+}
