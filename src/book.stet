@@ -1,6 +1,7 @@
 // Everything that the firm's files define.
 import ./calendar { Calendar, union }
 import ./calendar_syntax { Calendars }
+import ./steps { Step }
 
 // Every court has these two calendars, and staff can declare more.
 pub const closed = "closed"
@@ -14,10 +15,14 @@ pub type CourtId = index of Book.courts
 // A court also has all the listings of its parent, which was defined before it.
 pub data Court { name: Text, parent: CourtId?, listings: List<Listing> }
 
+// A case's listings, such as a stay, apply to it alone.
+pub data Case { court: CourtId, listings: List<Listing>, steps: List<Step> }
+
 pub data Book {
   calendars: Calendars = Map(),
   court_calendars: Set<Text> = Set(),
   courts: List<Court> = [],
+  cases: Map<Text, Case> = Map(),
 }
 
 pub fn Book.new() -> Book {
@@ -36,8 +41,9 @@ pub fn Book.court_named(self, name: Str) -> CourtId? {
   CourtId.at(@courts, try @courts.find_where(court => court.name == name))
 }
 
-// Returns the days that a court and those above it list, for each court calendar.
-pub fn Book.listed_in(self, court: CourtId) -> Map<Text, Calendar> {
+// Returns the days of each court calendar: those of a court, those of the courts above it, and any
+// that a case adds.
+pub fn Book.listed_in(self, court: CourtId, added: [Listing] = []) -> Map<Text, Calendar> {
   var lineage: List<CourtId> = [court]
   while @courts[lineage[lineage.size - 1]].parent is some(parent) { lineage.push(parent) }
 
@@ -47,6 +53,8 @@ pub fn Book.listed_in(self, court: CourtId) -> Map<Text, Calendar> {
       parts.get_or_insert(listing.name, []).push(listing.days)
     }
   }
+
+  for listing in added { parts.get_or_insert(listing.name, []).push(listing.days) }
 
   Map.of_pairs(parts.map((name, days) => (name, union(days))))
 }

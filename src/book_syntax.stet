@@ -4,11 +4,13 @@
 //   "court" "calendar" NAME
 //   "court" NAME ["under" NAME] "{" {listing} "}"
 //   "announce" "in" NAME {"," NAME} "{" {listing} "}"
+//   "case" TEXT "in" NAME "{" {step | listing} "}"
 //
 //   listing = NAME ":" calendar
-import ./book { Book, Court, CourtId, Listing }
+import ./book { Book, Case, Court, CourtId, Listing }
 import ./calendar { Calendar }
 import ./calendar_syntax { read_calendar }
+import ./step_syntax { Body }
 import ./tokens { Tokens }
 import ./words { read_known, read_new_name }
 
@@ -24,6 +26,8 @@ pub fn read_file(edit book: Book, source: Str) {
       } else {
         define_court(edit tokens, edit book)
       }
+    } else if tokens.eat("case") {
+      define_case(edit tokens, edit book)
     } else if tokens.eat("announce") {
       announce(edit tokens, edit book)
     } else {
@@ -62,6 +66,25 @@ fn announce(edit tokens: Tokens, edit book: Book) {
   while tokens.eat(",") { courts.push(read_court(edit tokens, book)) }
   listings = read_listings(edit tokens, book)
   for court in courts { book.courts[court].listings.extend(listings) }
+}
+
+fn define_case(edit tokens: Tokens, edit book: Book) {
+  start = tokens.position
+  number = tokens.quoted()
+  if book.cases.has(number) { fail tokens.error_at(start, "this case is already defined") }
+  tokens.need("in")
+  court = read_court(edit tokens, book)
+  tokens.need("\{")
+  var body = Body(), listings = List<Listing>()
+  while not tokens.eat("}") {
+    if book.court_calendars.has(tokens.peek().text) {
+      listings.push(read_listing(edit tokens, book))
+    } else {
+      body.read_statement(edit tokens, book)
+    }
+  }
+
+  book.cases[number] = Case { court, listings, steps: body.steps }
 }
 
 fn read_court(edit tokens: Tokens, book: Book) -> CourtId {

@@ -1,8 +1,35 @@
 import time
+import ./book { Book }
+import ./book_syntax { read_file }
 import ./day { Day }
 
 // Reads a date such as "2027-01-09".
 pub fn on(text: Str) -> Day {
   date = time.Date.parse(text) else panic("a test's date is valid")
   date.day_number()
+}
+
+// March 2027 begins on a Monday, and Good Friday is the 26th.
+const firm = `
+  calendar weekend = saturday or sunday
+  calendar business = every day except closed
+  court state {
+    closed: weekend or easter - 2 as "Good Friday" or december 25 as "Christmas"
+    suspended: december 20 to january 20 as "Recess"
+  }
+  `
+
+// Returns a book with one case, which is named "A".
+pub fn book_with(definitions: Str, case_body: Str) -> Book {
+  var book = Book()
+  read_file(edit book, firm)
+  read_file(edit book, definitions)
+  read_file(edit book, "case \"A\" in state \{ {case_body} }")
+  book
+}
+
+// Returns the reason that `book_with` refuses these.
+pub fn refusal(definitions: Str, case_body: Str) -> Text {
+  _ = book_with(definitions, case_body) catch e { return e.message }
+  "accepted"
 }

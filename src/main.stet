@@ -6,7 +6,7 @@ import time
 import ./book { Book }
 import ./book_syntax { read_file, read_lone_calendar }
 import ./day { Length }
-import ./report { Report, list_days }
+import ./report { Report, list_days, list_deadlines }
 import ./stream { Stream, Walk }
 
 // Derives court deadlines from files of calendars, rules and cases, which are read in order.
@@ -16,6 +16,7 @@ data Options {
 }
 
 type Command =
+  | deadlines(files: Files)   // list every case's deadlines
   | days(files: Files, Days)  // list the next days of a calendar
 
 type Files = List<cli.File> where it.size > 0, "name at least one file"
@@ -82,6 +83,7 @@ fn run_days(book: Book, options: Days, horizon: Length) {
 
 fn run(options: Options) {
   match options.command {
+    :deadlines(files) => print(list_deadlines(load(files), options.horizon))
     :days(files, days) => run_days(load(files), days, options.horizon)
   }
 }

@@ -9,11 +9,52 @@ const firm = `
   `
 
 fn with_tool(scene: fn()) {
-  scenarios.run(main, autostart: false, files: [("firm", firm)], scene)
+  scenarios.run(
+    main,
+    autostart: false,
+    files: [("firm", firm), ("cases", cases), ("stayed", stayed_case)],
+    scene,
+  )
 }
 
 fn refused(message: Str) -> CommandResult {
   CommandResult { exit_code: 2, stderr: "prazo: {message}\n" }
+}
+
+const cases = `
+  case "A-1" in state {
+    date notice = 2027-03-24
+    deadline answer = 3 business days after notice
+    deadline reply = 2 business days after answer
+  }
+  `
+
+const stayed_case = `
+  case "B-2" in state {
+    suspended: every day since 2027-03-26 as "Stayed"
+    deadline answer = 3 business days after 2027-03-24
+    deadline reply = 2 business days after answer
+    deadline fee = first business day after 2027-03-24
+  }
+  `
+
+test "deadlines lists every case, and an error doesn't hide the other dates" with scenarios {
+  with_tool(() => {
+    expect run_command("deadlines firm cases").exit_code == 0
+    expect run_command("deadlines firm stayed cases --horizon 90") == CommandResult {
+      exit_code: 1,
+      stdout: """
+        case  court  deadline  due
+        B-2   state  answer    ERROR: no suitable day within the horizon of 90 days from 2027-03-26
+        B-2   state  reply     ERROR: depends on answer: no suitable day within the horizon of 90 days from 2027-03-26
+        B-2   state  fee       2027-03-25 Thu
+        A-1   state  answer    2027-03-30 Tue
+        A-1   state  reply     2027-04-01 Thu
+
+        """,
+      stderr: "prazo: 2 dates couldn't be derived\n",
+    }
+  })
 }
 
 test "days lists the start of an endless calendar" with scenarios {

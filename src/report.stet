@@ -1,5 +1,8 @@
 // What the commands print.
-import ./day { show_day }
+import unicode
+import ./book { Book }
+import ./day { Length, show_day }
+import ./evaluate { Outcome, deadlines_of }
 import ./stream { Stream, describe_stop }
 
 // Text for standard output, and a message if some of the dates in it couldn't be derived.
@@ -18,4 +21,28 @@ pub fn list_days(take days: Stream, how_many: Int) -> Report {
   }
 
   Report { text }
+}
+
+pub fn list_deadlines(book: Book, horizon: Length) -> Report {
+  var rows: List<List<Text>> = [["case", "court", "deadline", "due"]], errors = 0
+  for number, case in book.cases {
+    for (name, outcome) in deadlines_of(book, case, horizon) {
+      rows.push([number, book.courts[case.court].name, name, show_outcome(name, outcome)])
+      if outcome is :error(_) { errors += 1 }
+    }
+  }
+
+  Report { text: unicode.format_table(rows, []), error: describe_errors(errors) }
+}
+
+pub fn show_outcome(step: Str, outcome: Outcome) -> Text {
+  match outcome {
+    :date(day) => show_day(day)
+    :error(problem) if problem.step == step => "ERROR: {problem.reason}"
+    :error(problem) => "ERROR: depends on {problem.step}: {problem.reason}"
+  }
+}
+
+pub fn describe_errors(errors: Int) -> Text? {
+  if errors == 0 { none } else { "{errors.with_noun("date", "dates")} couldn't be derived" }
 }

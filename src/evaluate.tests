@@ -1,0 +1,61 @@
+import ./day { date_of }
+import ./helpers { book_with, on, refusal }
+
+// Returns the dates of a case's deadlines, or for an error, the step that's to blame.
+fn due(case_body: Str, definitions: Str = "") -> Text {
+  book = book_with(definitions, case_body)
+  shown = deadlines_of(book, book.cases["A"], 3660).map(((_, outcome)) => match outcome {
+    :date(day) => "{date_of(day)}"
+    :error(problem) => "error in {problem.step}"
+  })
+
+  shown.join(", ")
+}
+
+test "each form of count" {
+  expect due("deadline a = 5 days after 2027-03-01") == "2027-03-06"
+  expect due("deadline a = 5 business days after 2027-03-01") == "2027-03-08"
+  expect due("deadline a = 5 business days on or after 2027-03-01") == "2027-03-05"
+  expect due("deadline a = 2 business days before 2027-03-30") == "2027-03-25"
+  expect due("deadline a = first business day on or after 2027-03-25") == "2027-03-25"
+  expect due("deadline a = first business day on or before 2027-03-28") == "2027-03-25"
+  expect due("deadline a = first friday after 2027-03-20") == "2027-03-26"
+  expect due("deadline a = first (friday and business) after 2027-03-20") == "2027-04-02"
+}
+
+test "a suspension pauses a count, and Christmas inside it is skipped once" {
+  expect due("deadline a = 5 business days after 2026-12-15") == "2027-01-22"
+  expect due("deadline a = 5 days after 2026-12-15") == "2027-01-21"
+  expect due("deadline a = 8 business days after 2026-12-15 ignoring suspensions") == "2026-12-28"
+}
+
+test "a case's own suspension adds to the court's, wherever it's written" {
+  expect due("deadline a = 5 business days after 2026-12-15  suspended: 2027-01-15 to 2027-01-21")
+    == "2027-01-25"
+}
+
+test "an error reaches every date that depends on it, and no other" {
+  expect due(`
+    date never = first (monday and tuesday) after 2027-03-01
+    deadline a = 1 day after never
+    deadline b = a
+    deadline c = 2027-03-01
+    `)
+    == "error in never, error in never, 2027-03-01"
+  expect due("deadline a = 2 days after 9999-12-30 ignoring suspensions") == "error in a"
+}
+
+test "a step isn't worked out until it's needed" {
+  book = book_with("", "date a = 2027-03-01  date b = 1 day after a  date c = 2 days after a")
+  var evaluation = Evaluation(book, book.cases["A"], 30)
+  expect evaluation.derive(2) == :date(on("2027-03-03"))
+  expect evaluation.outcomes.map(outcome => outcome is not none) == [true, false, true]
+}
+
+test "a mistake in a case is refused" {
+  expect refusal("", "date a = 1 day after a") == "`a` isn't a date that was defined before here"
+  expect refusal("", "date a = 2027-03-01  deadline a = a") == "`a` is already defined"
+  expect refusal("", "a = 2027-03-01") == "expected `date`, `deadline` or `}`, but found `a`"
+  expect refusal("", "date a = 1 day from a") == "expected `after` or `before`, but found `from`"
+  expect refusal(`case "A" in state {}`, "") == "this case is already defined"
+}
