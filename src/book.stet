@@ -1,7 +1,7 @@
 // Everything that the firm's files define.
 import ./calendar { Calendar, union }
 import ./calendar_syntax { Calendars }
-import ./steps { Step }
+import ./steps { Rule, Step }
 
 // Every court has these two calendars, and staff can declare more.
 pub const closed = "closed"
@@ -22,6 +22,7 @@ pub data Book {
   calendars: Calendars = Map(),
   court_calendars: Set<Text> = Set(),
   courts: List<Court> = [],
+  rules: Map<Text, Frozen<Rule>> = Map(),
   cases: Map<Text, Case> = Map(),
 }
 

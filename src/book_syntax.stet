@@ -4,13 +4,14 @@
 //   "court" "calendar" NAME
 //   "court" NAME ["under" NAME] "{" {listing} "}"
 //   "announce" "in" NAME {"," NAME} "{" {listing} "}"
+//   "rule" NAME parameters "{" step {step} "}"
 //   "case" TEXT "in" NAME "{" {step | listing} "}"
 //
 //   listing = NAME ":" calendar
 import ./book { Book, Case, Court, CourtId, Listing }
 import ./calendar { Calendar }
 import ./calendar_syntax { read_calendar }
-import ./step_syntax { Body }
+import ./step_syntax { Body, read_rule }
 import ./tokens { Tokens }
 import ./words { read_known, read_new_name }
 
@@ -26,6 +27,8 @@ pub fn read_file(edit book: Book, source: Str) {
       } else {
         define_court(edit tokens, edit book)
       }
+    } else if tokens.eat("rule") {
+      define_rule(edit tokens, edit book)
     } else if tokens.eat("case") {
       define_case(edit tokens, edit book)
     } else if tokens.eat("announce") {
@@ -66,6 +69,11 @@ fn announce(edit tokens: Tokens, edit book: Book) {
   while tokens.eat(",") { courts.push(read_court(edit tokens, book)) }
   listings = read_listings(edit tokens, book)
   for court in courts { book.courts[court].listings.extend(listings) }
+}
+
+fn define_rule(edit tokens: Tokens, edit book: Book) {
+  name = read_new_name(edit tokens, word => book.rules.has(word))
+  book.rules[name] = Frozen.of(read_rule(edit tokens, book))
 }
 
 fn define_case(edit tokens: Tokens, edit book: Book) {

@@ -3,7 +3,7 @@ import ./book { Book, Case, suspended }
 import ./calendar { Calendar }
 import ./count { Count }
 import ./day { Day, Length }
-import ./steps { Counting, Operand, Step }
+import ./steps { Amount, Arguments, Counting, Operand, Rule, Step }
 import ./stream { Walk, describe_stop }
 
 // Why there's no date. `step` is the one that failed, which may be earlier in the chain.
@@ -14,7 +14,14 @@ pub type Outcome = date(Day) | error(Problem)
 // What all of a case's steps are worked out against.
 data Setting { listed: Map<Text, Calendar>, horizon: Length }
 
-pub type Evaluation { setting: Frozen<Setting>, steps: [Step], outcomes: List<Outcome?> }
+// The state of a case's steps, or of one use of a rule.
+pub type Evaluation {
+  setting: Frozen<Setting>,
+  steps: [Step],
+  dates: List<Day> = [],  // These are the values of a rule's parameters.
+  numbers: List<Length> = [],
+  outcomes: List<Outcome?>,
+}
 
 pub fn Evaluation.new(book: Book, case: Case, horizon: Length) -> Evaluation {
   setting = Frozen.of(Setting { listed: book.listed_in(case.court, case.listings), horizon })
@@ -38,17 +45,29 @@ pub fn Evaluation.derive(edit self, target: Size) -> Outcome {
 }
 
 fn Evaluation.first_missing_input(self, step: Step) -> Size? {
-  if step.start is :step(index) and @outcomes[index] is none { index } else { none }
+  for input in step.inputs() {
+    if input is :step(index) and @outcomes[index] is none { return index }
+  }
+
+  none
 }
 
 // Fails with the Problem of an input that has no date.
 fn Evaluation.value(self, operand: Operand) -> Day {
   match operand {
     :date(day) => day
+    :parameter(index) => @dates[index]
     :step(index) => match @outcomes[index] else panic("inputs are derived first") {
       :date(day) => day
       :error(problem) => fail problem
     }
+  }
+}
+
+fn Evaluation.amount(self, amount: Amount) -> Length {
+  match amount {
+    :number(number) => number
+    :parameter(index) => @numbers[index]
   }
 }
 
@@ -57,6 +76,22 @@ fn Evaluation.work_out(self, step: Step) -> Outcome {
   match step.operation {
     :given => :date(start)
     :count(counting) => @count(step.name, counting, start)
+    :apply(rule, arguments) => @apply(step.name, rule, start, arguments)
+  }
+}
+
+fn Evaluation.apply(self, name: Str, rule: Rule, start: Day, arguments: Arguments) -> Outcome {
+  var inner = Evaluation {
+    setting: @setting,
+    steps: rule.steps,
+    dates: [start] + arguments.dates.map(operand => @value(operand)),
+    numbers: arguments.numbers.map(amount => @amount(amount)),
+    outcomes: rule.steps.map(_ => none),
+  }
+
+  match inner.derive(rule.steps.size - 1) {
+    :date(day) => :date(day)
+    :error(problem) => :error(Problem { ..problem, step: name })
   }
 }
 
@@ -66,7 +101,7 @@ fn Evaluation.count(self, name: Str, counting: Counting, start: Day) -> Outcome 
     calendar: counting.calendar.without(pauses).fill(@setting.listed),
     walk: Walk { origin: start, direction: counting.direction },
     from: if counting.includes_start { 0 } else { 1 },
-    length: counting.length,
+    length: @amount(counting.length),
   }
 
   match count.run(@setting.horizon) {

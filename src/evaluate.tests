@@ -59,3 +59,39 @@ test "a mistake in a case is refused" {
   expect refusal("", "date a = 1 day from a") == "expected `after` or `before`, but found `from`"
   expect refusal(`case "A" in state {}`, "") == "this case is already defined"
 }
+
+const rules = `
+  rule gazette(available) {
+    date published = first business day after available ignoring suspensions
+  }
+
+  rule term(available, length: number, unused, extra: number) {
+    date notice = gazette(available)
+    date ends = length business days after notice
+    date extended = extra days after ends
+  }
+  `
+
+test "a rule takes dates and numbers, and may use an earlier rule" {
+  expect due("deadline a = gazette(2027-03-25)", rules) == "2027-03-29"
+  expect due("date d = 2027-03-01  deadline term = term(d, 3, d, 2)", rules) == "2027-03-07"
+}
+
+test "an error inside a rule is blamed on the step that used it" {
+  expect due("deadline a = term(9999-12-01, 90, 2027-03-01, 1)  deadline b = a", rules)
+    == "error in a, error in a"
+}
+
+test "a mistake in a rule, or in its use, is refused" {
+  expect refusal(rules, "date a = term(2027-03-01)")
+    == "expected `,` and a value for `length`, but found `)`"
+  expect refusal(rules, "date a = gazette(2027-03-01, 5)") == "expected `)`, but found `,`"
+  expect refusal(rules, "date a = gazette(5)") == "expected a date, but found `5`"
+  expect refusal(`rule r(a) { date b = r(a) }`, "")
+    == "`r` isn't a rule that was defined before here"
+  expect refusal(`rule r(a, a) {}`, "") == "`a` is already defined"
+  expect refusal(`rule r(a) {}`, "") == "a rule needs at least one step"
+  expect refusal(`rule r(n: number) {}`, "") == "the first parameter has to be a date"
+  expect refusal(`rule r(a) { deadline b = a }`, "")
+    == "a rule gives one date, so its steps begin with `date`"
+}

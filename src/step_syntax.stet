@@ -2,22 +2,67 @@
 //
 //   step    = ("date" | "deadline") NAME "=" formula
 //   formula = operand
-//           | (NUMBER | "first") [atom] ["day" | "days"] ["on" "or"] ("after" | "before") operand
+//           | NAME "(" operand {"," (operand | amount)} ")"
+//           | (amount | "first") [atom] ["day" | "days"] ["on" "or"] ("after" | "before") operand
 //             ["ignoring" "suspensions"]
 //   operand = DATE | NAME
+//   amount  = NUMBER | NAME
+//
+//   parameters = "(" NAME {"," NAME [":" "number"]} ")"
 import ./book { Book }
 import ./calendar { Calendar }
 import ./calendar_syntax { read_simple_calendar }
-import ./day { Length }
-import ./steps { Counting, Operand, Operation, Step }
+import ./steps { Amount, Arguments, Counting, Operand, Operation, Parameter, Rule, Step }
 import ./stream { Direction }
 import ./tokens { Tokens }
 import ./words { read_known, read_new_name }
 
 // The steps that have been read so far, and the names that the next one may use.
-pub type Body { pub readonly steps: List<Step> = [], dates: Map<Text, Operand> = Map() }
+pub type Body {
+  pub readonly steps: List<Step> = [],
+  dates: Map<Text, Operand> = Map(),
+  numbers: Map<Text, Amount> = Map(),
+}
 
 pub fn Body.new() -> Body { Body {} }
+
+// Reads a rule's parameters and steps.
+pub fn read_rule(edit tokens: Tokens, book: Book) -> Rule {
+  var body = Body()
+  parameters = body.read_parameters(edit tokens)
+  tokens.need("\{")
+  while not tokens.is_at("}") {
+    if tokens.is_at("deadline") {
+      fail tokens.error("a rule gives one date, so its steps begin with `date`")
+    }
+
+    body.read_statement(edit tokens, book)
+  }
+
+  if body.steps.is_empty() { fail tokens.error("a rule needs at least one step") }
+  tokens.advance()
+  Rule { parameters, steps: body.steps }
+}
+
+fn Body.read_parameters(edit self, edit tokens: Tokens) -> List<Parameter> {
+  tokens.need("(")
+  var parameters = List<Parameter>()
+  while parameters.is_empty() or tokens.eat(",") {
+    name = read_new_name(edit tokens, word => @has_name(word))
+    if tokens.eat(":") {
+      if parameters.is_empty() { fail tokens.error("the first parameter has to be a date") }
+      tokens.need("number")
+      @numbers[name] = :parameter(@numbers.size)
+      parameters.push(Parameter { name, kind: :number })
+    } else {
+      @dates[name] = :parameter(@dates.size)
+      parameters.push(Parameter { name, kind: :date })
+    }
+  }
+
+  tokens.need(")")
+  parameters
+}
 
 pub fn Body.read_statement(edit self, edit tokens: Tokens, book: Book) {
   is_deadline = tokens.eat("deadline")
@@ -32,7 +77,7 @@ pub fn Body.read_statement(edit self, edit tokens: Tokens, book: Book) {
   @add(Step { name, is_deadline, source: tokens.text_since(formula_start), start, operation })
 }
 
-fn Body.has_name(self, name: Str) -> Bool { @dates.has(name) }
+fn Body.has_name(self, name: Str) -> Bool { @dates.has(name) or @numbers.has(name) }
 
 fn Body.add(edit self, take step: Step) {
   @dates[step.name] = :step(@steps.size)
@@ -40,16 +85,41 @@ fn Body.add(edit self, take step: Step) {
 }
 
 fn Body.read_formula(self, edit tokens: Tokens, book: Book) -> (Operand, Operation) {
-  if tokens.eat("first") { return @read_count(edit tokens, book, 1) }
-  if tokens.peek().kind is :number(_) {
-    length = tokens.number()
+  if tokens.eat("first") { return @read_count(edit tokens, book, :number(1)) }
+  if tokens.peek().kind is :number(_) or @numbers.has(tokens.peek().text) {
+    length = @read_amount(edit tokens)
     return @read_count(edit tokens, book, length)
+  }
+
+  if tokens.is_followed_by("(") {
+    rule = read_known(edit tokens, "a rule", name => book.rules.get(name))
+    (start, arguments) = @read_arguments(edit tokens, rule.parameters)
+    return (start, :apply(rule, arguments))
   }
 
   (@read_operand(edit tokens), :given)
 }
 
-fn Body.read_count(self, edit tokens: Tokens, book: Book, length: Length) -> (Operand, Operation) {
+fn Body.read_arguments(self, edit tokens: Tokens, parameters: [Parameter]) -> (Operand, Arguments) {
+  tokens.need("(")
+  start = @read_operand(edit tokens)
+  var arguments = Arguments { dates: [], numbers: [] }
+  for parameter in parameters[1..] {
+    if not tokens.eat(",") {
+      fail tokens.expected("`,` and a value for `{parameter.name}`")
+    }
+
+    match parameter.kind {
+      :date => arguments.dates.push(@read_operand(edit tokens))
+      :number => arguments.numbers.push(@read_amount(edit tokens))
+    }
+  }
+
+  tokens.need(")")
+  (start, arguments)
+}
+
+fn Body.read_count(self, edit tokens: Tokens, book: Book, length: Amount) -> (Operand, Operation) {
   var calendar = Calendar.pattern(:every_day)
   if not eat_days(edit tokens) {
     calendar = read_simple_calendar(edit tokens, book.calendars)
@@ -76,4 +146,9 @@ fn read_direction(edit tokens: Tokens) -> Direction {
 fn Body.read_operand(self, edit tokens: Tokens) -> Operand {
   if tokens.peek().kind is :date(_) { return :date(tokens.date()) }
   read_known(edit tokens, "a date", name => @dates.get(name))
+}
+
+fn Body.read_amount(self, edit tokens: Tokens) -> Amount {
+  if tokens.peek().kind is :number(_) { return :number(tokens.number()) }
+  read_known(edit tokens, "a number", name => @numbers.get(name))
 }

@@ -4,10 +4,11 @@ import ./calendar { Calendar }
 import ./day { Day, Length }
 import ./stream { Direction }
 
-pub type Operand = date(Day) | step(Size)
+pub type Operand = date(Day) | step(Size) | parameter(Size)
+pub type Amount = number(Length) | parameter(Size)
 
 pub data Counting {
-  length: Length,
+  length: Amount,
   calendar: Calendar,
   direction: Direction,
   includes_start: Bool,
@@ -15,7 +16,7 @@ pub data Counting {
 }
 
 // What a step does with its starting date.
-pub type Operation = given | count(Counting)
+pub type Operation = given | count(Counting) | apply(Frozen<Rule>, Arguments)
 
 pub data Step {
   name: Text,
@@ -24,3 +25,21 @@ pub data Step {
   start: Operand,
   operation: Operation,
 }
+
+// Returns every date that the step may read.
+pub fn Step.inputs(self) -> List<Operand> {
+  match @operation {
+    :given | :count(_) => [@start]
+    :apply(_, arguments) => [@start] + arguments.dates
+  }
+}
+
+pub type ParameterKind = date | number
+pub data Parameter { name: Text, kind: ParameterKind }
+
+// A rule's result is its last step. Its first parameter is a date, which it starts from.
+pub data Rule { parameters: List<Parameter>, steps: List<Step> }
+
+// The arguments that follow the starting date. Dates and numbers are numbered separately, and the
+// starting date is date parameter 0.
+pub data Arguments { dates: List<Operand>, numbers: List<Amount> }

@@ -84,6 +84,10 @@ pub fn Tokens.advance(edit self) {
 
 pub fn Tokens.is_at(self, text: Str) -> Bool { @peek().text == text }
 
+pub fn Tokens.is_followed_by(self, text: Str) -> Bool {
+  @items.get(@position + 1) is some(token) and token.text == text
+}
+
 // Consumes a keyword or a symbol if it comes next.
 pub fn Tokens.eat(edit self, text: Str) -> Bool {
   if not @is_at(text) { return false }
