@@ -45,22 +45,38 @@ pub fn Evaluation.derive(edit self, target: Size) -> Outcome {
 }
 
 fn Evaluation.first_missing_input(self, step: Step) -> Size? {
-  for input in step.inputs() {
+  for input in @needed_inputs(step) {
     if input is :step(index) and @outcomes[index] is none { return index }
   }
 
   none
 }
 
+// A choice needs only the branch that it takes, which isn't known until its start has a date.
+fn Evaluation.needed_inputs(self, step: Step) -> List<Operand> {
+  :choose(calendar, if_in, if_out) = step.operation else return step.inputs()
+  some(:date(start)) = @known(step.start) else return [step.start]
+  [if @is_in(calendar, start) { if_in } else { if_out }]
+}
+
+fn Evaluation.is_in(self, calendar: Calendar, day: Day) -> Bool {
+  calendar.fill(@setting.listed).has(day)
+}
+
+// Returns none for a step that hasn't been derived yet.
+fn Evaluation.known(self, operand: Operand) -> Outcome? {
+  match operand {
+    :date(day) => :date(day)
+    :parameter(index) => :date(@dates[index])
+    :step(index) => @outcomes[index]
+  }
+}
+
 // Fails with the Problem of an input that has no date.
 fn Evaluation.value(self, operand: Operand) -> Day {
-  match operand {
+  match @known(operand) else panic("inputs are derived first") {
     :date(day) => day
-    :parameter(index) => @dates[index]
-    :step(index) => match @outcomes[index] else panic("inputs are derived first") {
-      :date(day) => day
-      :error(problem) => fail problem
-    }
+    :error(problem) => fail problem
   }
 }
 
@@ -77,6 +93,10 @@ fn Evaluation.work_out(self, step: Step) -> Outcome {
     :given => :date(start)
     :count(counting) => @count(step.name, counting, start)
     :apply(rule, arguments) => @apply(step.name, rule, start, arguments)
+    :earlier(other) => :date(min(start, @value(other)))
+    :later(other) => :date(max(start, @value(other)))
+    :choose(calendar, if_in, if_out) =>
+      :date(@value(if @is_in(calendar, start) { if_in } else { if_out }))
   }
 }
 

@@ -95,3 +95,19 @@ test "a mistake in a rule, or in its use, is refused" {
   expect refusal(`rule r(a) { deadline b = a }`, "")
     == "a rule gives one date, so its steps begin with `date`"
 }
+
+test "the earlier or the later of two dates needs both of them" {
+  (a, b) = each(("2027-03-01", "2027-03-02"), ("2027-03-02", "2027-03-01"))
+  expect due("deadline x = earlier of {a} and {b}  deadline y = later of {a} and {b}")
+    == "2027-03-01, 2027-03-02"
+  expect due("date lost = 9 days after 9999-12-30  deadline x = earlier of {a} and lost")
+    == "error in lost"
+}
+
+test "a choice looks at the court's calendar, and only follows the branch that it takes" {
+  steps = "date lost = 9 days after 9999-12-30  deadline x ="
+  expect due("{steps} if 2027-03-25 is in business then 2027-04-01 else lost") == "2027-04-01"
+  expect due("{steps} if 2027-03-26 is in business then lost else 2027-04-02") == "2027-04-02"
+  expect due("{steps} if 2027-03-26 is in business then 2027-04-01 else lost") == "error in lost"
+  expect due("{steps} if lost is in business then 2027-04-01 else 2027-04-02") == "error in lost"
+}

@@ -3,6 +3,8 @@
 //   step    = ("date" | "deadline") NAME "=" formula
 //   formula = operand
 //           | NAME "(" operand {"," (operand | amount)} ")"
+//           | ("earlier" | "later") "of" operand "and" operand
+//           | "if" operand "is" "in" calendar "then" operand "else" operand
 //           | (amount | "first") [atom] ["day" | "days"] ["on" "or"] ("after" | "before") operand
 //             ["ignoring" "suspensions"]
 //   operand = DATE | NAME
@@ -11,7 +13,7 @@
 //   parameters = "(" NAME {"," NAME [":" "number"]} ")"
 import ./book { Book }
 import ./calendar { Calendar }
-import ./calendar_syntax { read_simple_calendar }
+import ./calendar_syntax { read_calendar, read_simple_calendar }
 import ./steps { Amount, Arguments, Counting, Operand, Operation, Parameter, Rule, Step }
 import ./stream { Direction }
 import ./tokens { Tokens }
@@ -85,6 +87,8 @@ fn Body.add(edit self, take step: Step) {
 }
 
 fn Body.read_formula(self, edit tokens: Tokens, book: Book) -> (Operand, Operation) {
+  if tokens.is_at("earlier") or tokens.is_at("later") { return @read_comparison(edit tokens) }
+  if tokens.eat("if") { return @read_choice(edit tokens, book) }
   if tokens.eat("first") { return @read_count(edit tokens, book, :number(1)) }
   if tokens.peek().kind is :number(_) or @numbers.has(tokens.peek().text) {
     length = @read_amount(edit tokens)
@@ -98,6 +102,27 @@ fn Body.read_formula(self, edit tokens: Tokens, book: Book) -> (Operand, Operati
   }
 
   (@read_operand(edit tokens), :given)
+}
+
+fn Body.read_comparison(self, edit tokens: Tokens) -> (Operand, Operation) {
+  is_later = tokens.is_at("later")
+  tokens.advance()
+  tokens.need("of")
+  start = @read_operand(edit tokens)
+  tokens.need("and")
+  other = @read_operand(edit tokens)
+  (start, if is_later { :later(other) } else { :earlier(other) })
+}
+
+fn Body.read_choice(self, edit tokens: Tokens, book: Book) -> (Operand, Operation) {
+  start = @read_operand(edit tokens)
+  tokens.need("is")
+  tokens.need("in")
+  calendar = read_calendar(edit tokens, book.calendars)
+  tokens.need("then")
+  if_in = @read_operand(edit tokens)
+  tokens.need("else")
+  (start, :choose(calendar, if_in, @read_operand(edit tokens)))
 }
 
 fn Body.read_arguments(self, edit tokens: Tokens, parameters: [Parameter]) -> (Operand, Arguments) {

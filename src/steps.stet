@@ -16,7 +16,13 @@ pub data Counting {
 }
 
 // What a step does with its starting date.
-pub type Operation = given | count(Counting) | apply(Frozen<Rule>, Arguments)
+pub type Operation =
+  | given
+  | count(Counting)
+  | apply(Frozen<Rule>, Arguments)
+  | earlier(Operand)
+  | later(Operand)
+  | choose(calendar: Calendar, if_in: Operand, if_out: Operand)
 
 pub data Step {
   name: Text,
@@ -31,6 +37,8 @@ pub fn Step.inputs(self) -> List<Operand> {
   match @operation {
     :given | :count(_) => [@start]
     :apply(_, arguments) => [@start] + arguments.dates
+    :earlier(other) | :later(other) => [@start, other]
+    :choose(_, if_in, if_out) => [@start, if_in, if_out]
   }
 }
 
