@@ -50,7 +50,9 @@ pub fn read_lone_calendar(book: Book, source: Str) -> Calendar {
 fn define_calendar(edit tokens: Tokens, edit book: Book) {
   name = read_new_name(edit tokens, word => book.calendars.has(word))
   tokens.need("=")
-  book.calendars[name] = read_calendar(edit tokens, book.calendars)
+  calendar = read_calendar(edit tokens, book.calendars)
+  has_reasons = calendar.has_part(part => part is :labeled(_, _) | :listed(_))
+  book.calendars[name] = if has_reasons { calendar } else { calendar.with_label(name) }
 }
 
 fn declare_court_calendar(edit tokens: Tokens, edit book: Book) {

@@ -10,14 +10,14 @@ pub const last_day = 2_932_896
 // A number of days. The largest is all the days that there are.
 pub type Length = Int where 1 <= it <= last_day - first_day + 1
 
-pub table Weekday | short_name: Str {
-  monday          | "Mon"
-  tuesday         | "Tue"
-  wednesday       | "Wed"
-  thursday        | "Thu"
-  friday          | "Fri"
-  saturday        | "Sat"
-  sunday          | "Sun"
+pub table Weekday | title: Str {
+  monday          | "Monday"
+  tuesday         | "Tuesday"
+  wednesday       | "Wednesday"
+  thursday        | "Thursday"
+  friday          | "Friday"
+  saturday        | "Saturday"
+  sunday          | "Sunday"
 }
 
 pub fn date_of(day: Day) -> time.Date { time.Date.from_day_number(day) }
@@ -26,7 +26,7 @@ pub fn date_of(day: Day) -> time.Date { time.Date.from_day_number(day) }
 pub fn weekday_of(day: Day) -> Weekday { Weekday.all[(day + 3).floor_mod(7)] }
 
 // Writes a day as "2027-01-09 Sat".
-pub fn show_day(day: Day) -> Text { "{date_of(day)} {weekday_of(day).short_name}" }
+pub fn show_day(day: Day) -> Text { "{date_of(day)} {weekday_of(day).title.first_bytes(3)}" }
 
 // Returns Easter Sunday of the Gregorian calendar, by the method of Meeus, Jones and Butcher.
 pub fn easter_in(year: time.Year) -> Int {

@@ -47,3 +47,21 @@ fn is_in_season(date: time.Date, from: MonthDay, to: MonthDay) -> Bool {
 fn is_easter(day: Day) -> Bool {
   weekday_of(day) is :sunday and easter_in(date_of(day).year) == day
 }
+
+pub fn Pattern.describe(self) -> Text {
+  match self {
+    :every_day => "every day"
+    :weekly(weekday) => weekday.title
+    :monthly(ordinal, weekday) => "{ordinal.name} {weekday.title}"
+    :yearly(from, to) if from == to => from.describe()
+    :yearly(from, to) => "{from.describe()} to {to.describe()}"
+    :easter(0) => "Easter"
+    :easter(offset) => "Easter {if offset < 0 { "-" } else { "+" }} {offset.abs()}"
+    :span(from, to) if from == to => "{date_of(from)}"
+    :span(from, to) if to == last_day => "since {date_of(from)}"
+    :span(from, to) if from == first_day => "until {date_of(to)}"
+    :span(from, to) => "{date_of(from)} to {date_of(to)}"
+  }
+}
+
+fn MonthDay.describe(self) -> Text { "{time.month_names[@month - 1]} {@day}" }

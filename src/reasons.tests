@@ -1,0 +1,37 @@
+import ./book_syntax { read_lone_calendar }
+import ./helpers { book_with, on }
+
+fn reasons(formula: Str, date: Str) -> Text {
+  book = book_with("calendar carnival = easter - 48 or easter - 47", "")
+  calendar = read_lone_calendar(book, formula).fill(book.listed_in(book.cases["A"].court))
+  why_out(calendar, on(date)).join("; ")
+}
+
+test "every reason is given" {
+  expect reasons("business except suspended", "2027-12-25") == "weekend; Christmas; Recess"
+  expect reasons("monday and business", "2027-03-26") == "not Monday; Good Friday"
+  expect reasons("business", "2027-03-25") == ""
+}
+
+test "a calendar with no labels is known by its name" {
+  expect reasons("every day except carnival", "2027-02-09") == "carnival"
+  expect reasons("carnival", "2027-02-10") == "not carnival"
+  expect reasons("business as \"open\"", "2027-03-26") == "Good Friday"
+}
+
+test "a pattern with no label describes itself" {
+  (formula, described) = each(
+    ("every day", "every day"),
+    ("last friday", "last Friday"),
+    ("march 26", "March 26"),
+    ("december 20 to april", "December 20 to April 30"),
+    ("easter - 2", "Easter - 2"),
+    ("2027-03-26", "2027-03-26"),
+    ("2027-03-01 to 2027-03-31", "2027-03-01 to 2027-03-31"),
+    ("friday since 2027-01-01", "Friday and since 2027-01-01"),
+    ("friday until 2028-01-01", "Friday and until 2028-01-01"),
+  )
+  expect reasons("every day except {formula}", "2027-03-26") == described
+}
+
+expect reasons("easter or easter + 60", "2027-03-26") == "not Easter; not Easter + 60"
