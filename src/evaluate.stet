@@ -1,7 +1,7 @@
 // Derives a case's dates. A step is worked out when something first needs it, and only once.
 import ./book { Book, Case, suspended }
 import ./calendar { Calendar }
-import ./count { Count }
+import ./count { Count, Ending }
 import ./day { Day, Length }
 import ./steps { Amount, Arguments, Counting, Operand, Rule, Step }
 import ./stream { Walk, describe_stop }
@@ -10,6 +10,22 @@ import ./stream { Walk, describe_stop }
 pub data Problem { step: Text, reason: Text }
 
 pub type Outcome = date(Day) | error(Problem)
+
+// A step's outcome, and how it was reached.
+pub data Derivation { outcome: Outcome, working: Working = :direct }
+
+pub type Working =
+  | direct
+  | counted(count: Count, pauses: Calendar, ending: Ending)
+  | applied(RuleUse)
+
+// `derivations` has none for a step of the rule that wasn't needed.
+pub data RuleUse {
+  rule: Frozen<Rule>,
+  dates: List<Day>,
+  numbers: List<Length>,
+  derivations: List<Derivation?>,
+}
 
 // What all of a case's steps are worked out against.
 data Setting { listed: Map<Text, Calendar>, horizon: Length }
@@ -20,33 +36,35 @@ pub type Evaluation {
   steps: [Step],
   dates: List<Day> = [],  // These are the values of a rule's parameters.
   numbers: List<Length> = [],
-  outcomes: List<Outcome?>,
+  pub readonly derivations: List<Derivation?>,
 }
 
 pub fn Evaluation.new(book: Book, case: Case, horizon: Length) -> Evaluation {
   setting = Frozen.of(Setting { listed: book.listed_in(case.court, case.listings), horizon })
-  Evaluation { setting, steps: case.steps, outcomes: case.steps.map(_ => none) }
+  Evaluation { setting, steps: case.steps, derivations: case.steps.map(_ => none) }
 }
 
 // Derives a step, and those that it needs. They wait in a list, so a long chain needs no stack.
 pub fn Evaluation.derive(edit self, target: Size) -> Outcome {
   var waiting: List<Size> = [target]
   while waiting.last() is some(index) {
-    if @outcomes[index] is not none {
+    if @derivations[index] is not none {
       _ = waiting.pop()
     } else if @first_missing_input(@steps[index]) is some(input) {
       waiting.push(input)
     } else {
-      @outcomes[index] = @work_out(@steps[index]) catch problem { :error(problem) }
+      @derivations[index] = @work_out(@steps[index]) catch problem {
+        Derivation { outcome: :error(problem) }
+      }
     }
   }
 
-  @outcomes[target] else panic("the target was derived")
+  @known(:step(target)) else panic("the target was derived")
 }
 
 fn Evaluation.first_missing_input(self, step: Step) -> Size? {
   for input in @needed_inputs(step) {
-    if input is :step(index) and @outcomes[index] is none { return index }
+    if input is :step(index) and @derivations[index] is none { return index }
   }
 
   none
@@ -68,7 +86,7 @@ fn Evaluation.known(self, operand: Operand) -> Outcome? {
   match operand {
     :date(day) => :date(day)
     :parameter(index) => :date(@dates[index])
-    :step(index) => @outcomes[index]
+    :step(index) => @derivations[index]?.outcome
   }
 }
 
@@ -87,49 +105,61 @@ fn Evaluation.amount(self, amount: Amount) -> Length {
   }
 }
 
-fn Evaluation.work_out(self, step: Step) -> Outcome {
+fn Evaluation.work_out(self, step: Step) -> Derivation {
   start = @value(step.start)
-  match step.operation {
-    :given => :date(start)
-    :count(counting) => @count(step.name, counting, start)
-    :apply(rule, arguments) => @apply(step.name, rule, start, arguments)
-    :earlier(other) => :date(min(start, @value(other)))
-    :later(other) => :date(max(start, @value(other)))
-    :choose(calendar, if_in, if_out) =>
-      :date(@value(if @is_in(calendar, start) { if_in } else { if_out }))
+  day = match step.operation {
+    :count(counting) => return @count(step.name, counting, start)
+    :apply(rule, arguments) => return @apply(step.name, rule, start, arguments)
+    :given => start
+    :earlier(other) => min(start, @value(other))
+    :later(other) => max(start, @value(other))
+    :choose(calendar, if_in, if_out) => @value(if @is_in(calendar, start) { if_in } else { if_out })
   }
+
+  Derivation { outcome: :date(day) }
 }
 
-fn Evaluation.apply(self, name: Str, rule: Rule, start: Day, arguments: Arguments) -> Outcome {
-  var inner = Evaluation {
-    setting: @setting,
-    steps: rule.steps,
-    dates: [start] + arguments.dates.map(operand => @value(operand)),
-    numbers: arguments.numbers.map(amount => @amount(amount)),
-    outcomes: rule.steps.map(_ => none),
-  }
-
-  match inner.derive(rule.steps.size - 1) {
+fn Evaluation.apply(
+  self,
+  name: Str,
+  rule: Frozen<Rule>,
+  start: Day,
+  arguments: Arguments,
+) -> Derivation {
+  dates = [start] + arguments.dates.map(operand => @value(operand))
+  numbers = arguments.numbers.map(amount => @amount(amount))
+  derivations: List<Derivation?> = rule.steps.map(_ => none)
+  var inner = Evaluation { setting: @setting, steps: rule.steps, dates, numbers, derivations }
+  outcome: Outcome = match inner.derive(rule.steps.size - 1) {
     :date(day) => :date(day)
     :error(problem) => :error(Problem { ..problem, step: name })
   }
+
+  Derivation {
+    outcome,
+    working: :applied(RuleUse { rule, dates, numbers, derivations: take inner.derivations }),
+  }
 }
 
-fn Evaluation.count(self, name: Str, counting: Counting, start: Day) -> Outcome {
-  pauses = if counting.ignores_suspensions { Calendar.empty } else { Calendar.listed(suspended) }
+fn Evaluation.count(self, name: Str, counting: Counting, start: Day) -> Derivation {
+  suspensions = @setting.listed.get(suspended) else Calendar.empty
+  pauses = if counting.ignores_suspensions { Calendar.empty } else { suspensions }
   count = Count {
-    calendar: counting.calendar.without(pauses).fill(@setting.listed),
+    calendar: counting.calendar.fill(@setting.listed).without(pauses),
     walk: Walk { origin: start, direction: counting.direction },
     from: if counting.includes_start { 0 } else { 1 },
     length: @amount(counting.length),
   }
 
-  match count.run(@setting.horizon) {
+  ending = count.run(@setting.horizon)
+  outcome: Outcome = match ending {
     :reached(day, _) => :date(day)
     :stopped(limit, at) => {
       :error(Problem { step: name, reason: describe_stop(limit, count.walk, at, @setting.horizon) })
     }
   }
+
+  Derivation { outcome, working: :counted(count, pauses, ending) }
 }
 
 // Derives each of a case's deadlines, and returns them by name, in the order they were written.

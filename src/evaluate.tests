@@ -49,7 +49,7 @@ test "a step isn't worked out until it's needed" {
   book = book_with("", "date a = 2027-03-01  date b = 1 day after a  date c = 2 days after a")
   var evaluation = Evaluation(book, book.cases["A"], 30)
   expect evaluation.derive(2) == :date(on("2027-03-03"))
-  expect evaluation.outcomes.map(outcome => outcome is not none) == [true, false, true]
+  expect evaluation.derivations.map(derived => derived is not none) == [true, false, true]
 }
 
 test "a mistake in a case is refused" {

@@ -6,7 +6,8 @@ import time
 import ./book { Book }
 import ./book_syntax { read_file, read_lone_calendar }
 import ./day { Length }
-import ./report { Report, list_days, list_deadlines }
+import ./explain { explain_case }
+import ./report { Report, describe_errors, list_days, list_deadlines }
 import ./stream { Stream, Walk }
 
 // Derives court deadlines from files of calendars, rules and cases, which are read in order.
@@ -16,10 +17,16 @@ data Options {
 }
 
 type Command =
-  | deadlines(files: Files)   // list every case's deadlines
-  | days(files: Files, Days)  // list the next days of a calendar
+  | deadlines(files: Files)         // list every case's deadlines
+  | explain(files: Files, Explain)  // print the day-by-day count
+  | days(files: Files, Days)        // list the next days of a calendar
 
 type Files = List<cli.File> where it.size > 0, "name at least one file"
+
+data Explain {
+  case: Text?,  // explain only this case
+  step: Text?,  // explain only this date or deadline, and those that it needs
+} where step is none or case is not none, "--step needs --case"
 
 data Days {
   calendar: Text,      // a calendar's name or formula
@@ -29,6 +36,8 @@ data Days {
 }
 
 Options is cli.Cli { command as "COMMAND" }
+
+Explain is cli.Cli { case as "--case NUMBER", step as "--step NAME" }
 
 Days is cli.Cli {
   calendar as "--calendar CALENDAR", court as "--court NAME", from as "--from DATE", count as "-n"
@@ -57,12 +66,33 @@ fn load(files: Files) -> Book {
   book
 }
 
-fn print(report: Report) {
-  io.with_stdout(add => add(report.text)) catch e {
+fn print(text: Str) {
+  io.with_stdout(add => add(text)) catch e {
     fail Failure { trouble: :lost_output, message: "the output is incomplete: {e.unquoted()}" }
   }
+}
 
+fn finish(report: Report) {
+  print(report.text)
   if report.error is some(message) { fail Failure { trouble: :no_date, message } }
+}
+
+// Prints a case at a time, since the counts of thousands of cases are long.
+fn run_explain(book: Book, options: Explain, horizon: Length) {
+  numbers: List<Text> = if options.case is some(number) { [number] } else { book.cases.keys() }
+  var errors = 0
+  for index, number in numbers {
+    case = book.cases.get(number) else fail bad_input("there's no case `{number}`")
+    if options.step is some(name) and not case.steps.any(step => step.name == name) {
+      fail bad_input("that case has no date or deadline named `{name}`")
+    }
+
+    explanation = explain_case(book, number, options.step, horizon)
+    print(if index == 0 { explanation.text } else { "\n{explanation.text}" })
+    errors += explanation.errors
+  }
+
+  finish(Report { text: "", error: describe_errors(errors) })
 }
 
 fn run_days(book: Book, options: Days, horizon: Length) {
@@ -78,12 +108,13 @@ fn run_days(book: Book, options: Days, horizon: Length) {
   }
 
   walk = Walk { origin: options.from.day_number(), direction: :forward }
-  print(list_days(Stream(calendar, walk, 0, horizon), options.count))
+  finish(list_days(Stream(calendar, walk, 0, horizon), options.count))
 }
 
 fn run(options: Options) {
   match options.command {
-    :deadlines(files) => print(list_deadlines(load(files), options.horizon))
+    :deadlines(files) => finish(list_deadlines(load(files), options.horizon))
+    :explain(files, explain) => run_explain(load(files), explain, options.horizon)
     :days(files, days) => run_days(load(files), days, options.horizon)
   }
 }

@@ -57,6 +57,22 @@ test "deadlines lists every case, and an error doesn't hide the other dates" wit
   })
 }
 
+test "explain shows every case, or one case, or one step and those that it needs" with scenarios {
+  with_tool(() => {
+    all = run_command("explain firm cases stayed")
+    expect all.exit_code == 1 and all.stderr == "prazo: 2 dates couldn't be derived\n"
+    one = run_command("explain firm cases stayed --case A-1")
+    expect one.exit_code == 0 and all.stdout.starts_with("{one.stdout}\nCase B-2 in state\n")
+    part = run_command("explain firm cases --case A-1 --step answer")
+    expect part.exit_code == 0 and one.stdout.starts_with("{part.stdout}\ndeadline reply")
+
+    expect run_command("explain firm cases --case A-2") == refused("there's no case `A-2`")
+    expect run_command("explain firm cases --case A-1 --step appeal")
+      == refused("that case has no date or deadline named `appeal`")
+    expect run_command("explain firm cases --step answer").exit_code == 2
+  })
+}
+
 test "days lists the start of an endless calendar" with scenarios {
   with_tool(() => {
     expect run_command("days firm --calendar 'holidays except weekend' --from 2029-01-01 -n 3")

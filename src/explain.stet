@@ -1,0 +1,97 @@
+// Writes out how each of a case's dates was derived, day by day.
+import ./book { Book }
+import ./calendar { Calendar }
+import ./count { Count, Ending }
+import ./day { Length, show_day }
+import ./evaluate { Derivation, Evaluation, RuleUse }
+import ./ledger { Entry, entries }
+import ./report { show_outcome }
+import ./steps { Step }
+import ./stream { Position }
+
+// How much of a search that found nothing is shown. A week is enough to see what's in the way.
+const barren_days_shown = 7
+
+pub data Explanation { text: Text, errors: Int }
+
+// Explains the step that's named `only` and those that it needs, or else all of them.
+pub fn explain_case(book: Book, number: Str, only: Text?, horizon: Length) -> Explanation {
+  case = book.cases[number]
+  var evaluation = Evaluation(book, case, horizon)
+  for index, step in case.steps {
+    if only is none or only == step.name { _ = evaluation.derive(index) }
+  }
+
+  var page = Page { horizon }, errors = 0
+  page.line("Case {number} in {book.courts[case.court].name}")
+  for index, step in case.steps {
+    derivation = evaluation.derivations[index] else continue
+    page.line("")
+    page.write_step(step, derivation)
+    if derivation.outcome is :error(_) { errors += 1 }
+  }
+
+  Explanation { text: page.text, errors }
+}
+
+type Page { horizon: Length, text: Text = "", depth: Int = 0 }
+
+fn Page.line(edit self, text: Str) { @text.add("{"  ".repeat(@depth)}{text}\n") }
+
+fn Page.write_step(edit self, step: Step, derivation: Derivation) {
+  @line("{if step.is_deadline { "deadline" } else { "date" }} {step.name} = {step.source}")
+  @depth += 1
+  match derivation.working {
+    :direct => {}
+    :counted(count, pauses, ending) => @write_count(count, pauses, ending)
+    :applied(used) => @write_rule(used)
+  }
+
+  @line("=> {show_outcome(step.name, derivation.outcome)}")
+  @depth -= 1
+}
+
+fn Page.write_rule(edit self, used: RuleUse) {
+  dates = used.rule.parameters.filter(parameter => parameter.kind is :date)
+  numbers = used.rule.parameters.filter(parameter => parameter.kind is :number)
+  var values = List<Text>()
+  for index, day in used.dates { values.push("{dates[index].name} = {show_day(day)}") }
+  for index, number in used.numbers { values.push("{numbers[index].name} = {number}") }
+  @line("where {values.join(", ")}")
+  for index, step in used.rule.steps {
+    if used.derivations[index] is some(derivation) { @write_step(step, derivation) }
+  }
+}
+
+fn Page.write_count(edit self, count: Count, pauses: Calendar, ending: Ending) {
+  if count.from > 0 { @line("{show_day(count.walk.origin)}  start, not counted") }
+  for entry in entries(count, @shown_until(count, ending)) {
+    @line("{show_day(entry.day)}  {describe(entry, count.length, pauses)}")
+  }
+
+  if ending is :stopped(_, _) { @line("...") }
+}
+
+fn Page.shown_until(self, count: Count, ending: Ending) -> Position {
+  match ending {
+    :reached(_, at) => at + 1
+    :stopped(_, at) => {
+      var end = at
+      while end - at < min(barren_days_shown, @horizon) and count.walk.day_at(end) is not none {
+        end += 1
+      }
+
+      end
+    }
+  }
+}
+
+fn describe(entry: Entry, length: Length, pauses: Calendar) -> Text {
+  match entry.verdict {
+    :counted(number) => "day {number} of {length}"
+    :skipped(reasons) => {
+      verb = if pauses.has(entry.day) { "paused" } else { "skipped" }
+      "{verb}: {Set.of(reasons).keys().join("; ")}"
+    }
+  }
+}

@@ -1,0 +1,75 @@
+import ./helpers { book_with }
+
+fn explained(case_body: Str, definitions: Str = "", horizon: Length = 3660) -> Text {
+  text = explain_case(book_with(definitions, case_body), "A", none, horizon).text
+  text.trim_prefix("Case A in state\n\n").trim_end()
+}
+
+test "each day is shown once, with all of its reasons" {
+  expect explained(`
+    closed: 2027-03-26 to 2027-03-27 as "Flood" or 2027-03-26 as "Flood"
+    suspended: 2027-03-28 to 2027-03-29 as "Settlement talks"
+    deadline answer = 2 business days after 2027-03-24
+    `)
+    == `
+      deadline answer = 2 business days after 2027-03-24
+        2027-03-24 Wed  start, not counted
+        2027-03-25 Thu  day 1 of 2
+        2027-03-26 Fri  skipped: Good Friday; Flood
+        2027-03-27 Sat  skipped: weekend; Flood
+        2027-03-28 Sun  paused: weekend; Settlement talks
+        2027-03-29 Mon  paused: Settlement talks
+        2027-03-30 Tue  day 2 of 2
+        => 2027-03-30 Tue
+      `
+}
+
+test "a rule shows its arguments and the steps that it needed" {
+  rule = `
+    rule notice(hearing, lead: number, unused) {
+      date unneeded = 1 day after unused
+      date latest = lead business days on or before hearing
+    }
+    `
+  expect explained("date d = notice(2027-03-07, 1, 2027-01-01)", rule) == `
+    date d = notice(2027-03-07, 1, 2027-01-01)
+      where hearing = 2027-03-07 Sun, unused = 2027-01-01 Fri, lead = 1
+      date latest = lead business days on or before hearing
+        2027-03-07 Sun  skipped: weekend
+        2027-03-06 Sat  skipped: weekend
+        2027-03-05 Fri  day 1 of 1
+        => 2027-03-05 Fri
+      => 2027-03-05 Fri
+    `
+}
+
+test "a count that runs dry shows how far it got, and what was in the way" {
+  stayed = `
+    suspended: every day since 2027-03-03 as "Stayed"
+    deadline a = 2 days after 2027-03-01
+    deadline b = a
+    `
+  expect explained(stayed, horizon: 2) == `
+    deadline a = 2 days after 2027-03-01
+      2027-03-01 Mon  start, not counted
+      2027-03-02 Tue  day 1 of 2
+      2027-03-03 Wed  paused: Stayed
+      2027-03-04 Thu  paused: Stayed
+      ...
+      => ERROR: no suitable day within the horizon of 2 days from 2027-03-03
+
+    deadline b = a
+      => ERROR: depends on a: no suitable day within the horizon of 2 days from 2027-03-03
+    `
+  expect explained(stayed).count("paused") == barren_days_shown
+}
+
+test "a count that runs out of years stops at the last day" {
+  expect explained("date a = 1 day after 9999-12-30") == `
+    date a = 1 day after 9999-12-30
+      9999-12-30 Thu  start, not counted
+      9999-12-31 Fri  paused: Recess
+      ...
+      => ERROR: no suitable day within the years 0000 to 9999
+    `
+}
