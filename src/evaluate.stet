@@ -3,6 +3,7 @@ import ./book { Book, Case, suspended }
 import ./calendar { Calendar }
 import ./count { Count, Ending }
 import ./day { Day, Length }
+import ./restart { Restart, restarts_after }
 import ./steps { Amount, Arguments, Counting, Operand, Rule, Step }
 import ./stream { Walk, describe_stop }
 
@@ -12,7 +13,15 @@ pub data Problem { step: Text, reason: Text }
 pub type Outcome = date(Day) | error(Problem)
 
 // A step's outcome, and how it was reached.
-pub data Derivation { outcome: Outcome, working: Working = :direct }
+pub data Derivation {
+  outcome: Outcome,
+  working: Working = :direct,
+  abandoned: List<Abandoned> = [],
+  early_restarts: List<Restart> = [],  // These came before the count began, so they did nothing.
+}
+
+// An attempt at a step that a restart set aside.
+pub data Abandoned { attempt: Derivation, restart: Restart }
 
 pub type Working =
   | direct
@@ -106,7 +115,20 @@ fn Evaluation.amount(self, amount: Amount) -> Length {
 }
 
 fn Evaluation.work_out(self, step: Step) -> Derivation {
-  start = @value(step.start)
+  first_start = @value(step.start)
+  declared =
+    step.restarts.map(restart => Restart { day: @value(restart.on), reason: restart.reason })
+  var start = first_start, abandoned = List<Abandoned>()
+  for restart in restarts_after(first_start, declared) {
+    abandoned.push(Abandoned { attempt: @attempt(step, start), restart })
+    start = restart.day
+  }
+
+  early_restarts = declared.filter(restart => not restart.takes_effect(first_start))
+  Derivation { ..@attempt(step, start), abandoned, early_restarts }
+}
+
+fn Evaluation.attempt(self, step: Step, start: Day) -> Derivation {
   day = match step.operation {
     :count(counting) => return @count(step.name, counting, start)
     :apply(rule, arguments) => return @apply(step.name, rule, start, arguments)

@@ -55,7 +55,8 @@ test "a step isn't worked out until it's needed" {
 test "a mistake in a case is refused" {
   expect refusal("", "date a = 1 day after a") == "`a` isn't a date that was defined before here"
   expect refusal("", "date a = 2027-03-01  deadline a = a") == "`a` is already defined"
-  expect refusal("", "a = 2027-03-01") == "expected `date`, `deadline` or `}`, but found `a`"
+  expect refusal("", "a = 2027-03-01")
+    == "expected `date`, `deadline`, `restart` or `}`, but found `a`"
   expect refusal("", "date a = 1 day from a") == "expected `after` or `before`, but found `from`"
   expect refusal(`case "A" in state {}`, "") == "this case is already defined"
 }
@@ -110,4 +111,54 @@ test "a choice looks at the court's calendar, and only follows the branch that i
   expect due("{steps} if 2027-03-26 is in business then lost else 2027-04-02") == "2027-04-02"
   expect due("{steps} if 2027-03-26 is in business then 2027-04-01 else lost") == "error in lost"
   expect due("{steps} if lost is in business then 2027-04-01 else 2027-04-02") == "error in lost"
+}
+
+const appeal = `
+  deadline appeal = 5 business days after 2027-03-01
+  deadline reply = 1 business day after appeal
+  `
+
+test "a suspension keeps the days already counted, and a restart drops them" {
+  expect due(appeal) == "2027-03-08, 2027-03-09"
+  expect due("{appeal} suspended: 2027-03-04") == "2027-03-09, 2027-03-10"
+  expect due("{appeal} restart appeal on 2027-03-04") == "2027-03-11, 2027-03-12"
+}
+
+test "the latest restart stands, even after the count ran out, and an early one does nothing" {
+  (a, b) =
+    each(("2027-03-04", "2027-04-05"), ("2027-04-05", "2027-03-04"), ("2027-04-05", "2027-04-05"))
+  expect due("{appeal} restart appeal on {a}  restart appeal on {b}") == "2027-04-12, 2027-04-13"
+  expect due("{appeal} restart appeal on {each("2027-02-01", "2027-03-01")}") == due(appeal)
+}
+
+test "a restart runs a whole rule again, and its date may come from a later step" {
+  expect due(
+    `
+      deadline a = term(2027-03-01, 3, 2027-01-01, 2)
+      date ruling = gazette(2027-04-02)
+      restart a on ruling
+      `,
+    rules,
+  ) == "2027-04-11"
+}
+
+test "a restart with no date is an error, but a count that it dropped needn't have ended" {
+  expect due("{appeal} date lost = 9 days after 9999-12-30  restart appeal on lost")
+    == "error in lost, error in lost"
+  expect due("{appeal} suspended: 2027-03-03 to 2040-03-01  restart appeal on 2040-03-04")
+    == "2040-03-09, 2040-03-12"
+}
+
+test "a restart that means nothing is refused" {
+  circular = "a step can't be restarted on a date that depends on it"
+  expect refusal("", "{appeal} restart appeal on {each("appeal", "reply")}") == circular
+  expect refusal(
+    "",
+    "{appeal} date x = 1 day after 2027-03-01  restart appeal on x  restart x on reply",
+  ) == circular
+  expect refusal(
+    "",
+    "date x = {each("2027-03-01", "1 day before 2027-03-01")} restart x on 2027-04-01",
+  ) == "only a forward count or the use of a rule can be restarted"
+  expect refusal("", "restart 2027-03-01 on 2027-04-01") == "expected the name of a step"
 }

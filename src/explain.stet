@@ -2,10 +2,11 @@
 import ./book { Book }
 import ./calendar { Calendar }
 import ./count { Count, Ending }
-import ./day { Length, show_day }
-import ./evaluate { Derivation, Evaluation, RuleUse }
+import ./day { Day, Length, show_day }
+import ./evaluate { Abandoned, Derivation, Evaluation, Outcome, RuleUse, Working }
 import ./ledger { Entry, entries }
 import ./report { show_outcome }
+import ./restart { Restart }
 import ./steps { Step }
 import ./stream { Position }
 
@@ -34,21 +35,62 @@ pub fn explain_case(book: Book, number: Str, only: Text?, horizon: Length) -> Ex
   Explanation { text: page.text, errors }
 }
 
-type Page { horizon: Length, text: Text = "", depth: Int = 0 }
+type Page {
+  horizon: Length,
+  text: Text = "",
+  depth: Int = 0,
+  cutoff: Day? = none,  // While an abandoned attempt is written, this is the day of its restart.
+}
+
+fn Page.shows(self, day: Day) -> Bool { not (@cutoff is some(cutoff) and day >= cutoff) }
+
+fn Page.is_interrupted(self, outcome: Outcome) -> Bool {
+  @cutoff is not none and not (outcome is :date(day) and @shows(day))
+}
 
 fn Page.line(edit self, text: Str) { @text.add("{"  ".repeat(@depth)}{text}\n") }
 
 fn Page.write_step(edit self, step: Step, derivation: Derivation) {
   @line("{if step.is_deadline { "deadline" } else { "date" }} {step.name} = {step.source}")
   @depth += 1
-  match derivation.working {
+  for restart in derivation.early_restarts {
+    @line("{show_restart(restart)} (no effect, since the count hadn't begun)")
+  }
+
+  for abandoned in derivation.abandoned { @write_abandoned(abandoned) }
+  @write_working(derivation.working)
+  if not @is_interrupted(derivation.outcome) {
+    @line("=> {show_outcome(step.name, derivation.outcome)}")
+  }
+
+  @depth -= 1
+}
+
+fn Page.write_abandoned(edit self, abandoned: Abandoned) {
+  @cutoff = abandoned.restart.day
+  @write_working(abandoned.attempt.working)
+  had_run_out = not @is_interrupted(abandoned.attempt.outcome)
+  @cutoff = none
+  note = if had_run_out {
+    "the count above had already run out"
+  } else {
+    "the count above is dropped"
+  }
+
+  @line("{show_restart(abandoned.restart)} ({note})")
+}
+
+fn show_restart(restart: Restart) -> Text {
+  reason = if restart.reason is some(text) { ": {text}" } else { "" }
+  "{show_day(restart.day)}  RESTART{reason}"
+}
+
+fn Page.write_working(edit self, working: Working) {
+  match working {
     :direct => {}
     :counted(count, pauses, ending) => @write_count(count, pauses, ending)
     :applied(used) => @write_rule(used)
   }
-
-  @line("=> {show_outcome(step.name, derivation.outcome)}")
-  @depth -= 1
 }
 
 fn Page.write_rule(edit self, used: RuleUse) {
@@ -59,14 +101,21 @@ fn Page.write_rule(edit self, used: RuleUse) {
   for index, number in used.numbers { values.push("{numbers[index].name} = {number}") }
   @line("where {values.join(", ")}")
   for index, step in used.rule.steps {
-    if used.derivations[index] is some(derivation) { @write_step(step, derivation) }
+    derivation = used.derivations[index] else continue
+    @write_step(step, derivation)
+    if @is_interrupted(derivation.outcome) { return }
   }
 }
 
 fn Page.write_count(edit self, count: Count, pauses: Calendar, ending: Ending) {
-  if count.from > 0 { @line("{show_day(count.walk.origin)}  start, not counted") }
+  if count.from > 0 and @shows(count.walk.origin) {
+    @line("{show_day(count.walk.origin)}  start, not counted")
+  }
+
   for entry in entries(count, @shown_until(count, ending)) {
-    @line("{show_day(entry.day)}  {describe(entry, count.length, pauses)}")
+    if @shows(entry.day) {
+      @line("{show_day(entry.day)}  {describe(entry, count.length, pauses)}")
+    }
   }
 
   if ending is :stopped(_, _) { @line("...") }

@@ -73,3 +73,46 @@ test "a count that runs out of years stops at the last day" {
       => ERROR: no suitable day within the years 0000 to 9999
     `
 }
+
+test "each restart is shown where it cut the count" {
+  expect explained(`
+    deadline a = 2 days after 2027-03-01
+    restart a on 2027-03-20 as "Term restored"
+    restart a on 2027-03-03 as "Motion for clarification"
+    restart a on 2027-02-01
+    `)
+    == `
+      deadline a = 2 days after 2027-03-01
+        2027-02-01 Mon  RESTART (no effect, since the count hadn't begun)
+        2027-03-01 Mon  start, not counted
+        2027-03-02 Tue  day 1 of 2
+        2027-03-03 Wed  RESTART: Motion for clarification (the count above is dropped)
+        2027-03-03 Wed  start, not counted
+        2027-03-04 Thu  day 1 of 2
+        2027-03-05 Fri  day 2 of 2
+        2027-03-20 Sat  RESTART: Term restored (the count above had already run out)
+        2027-03-20 Sat  start, not counted
+        2027-03-21 Sun  day 1 of 2
+        2027-03-22 Mon  day 2 of 2
+        => 2027-03-22 Mon
+      `
+}
+
+test "a rule that's cut short shows no date that it never reached" {
+  rule = `rule r(x) { date y = 2 days on or after x  date z = y }`
+  expect explained("deadline a = r(2027-03-01)  restart a on 2027-03-02", rule) == `
+    deadline a = r(2027-03-01)
+      where x = 2027-03-01 Mon
+      date y = 2 days on or after x
+        2027-03-01 Mon  day 1 of 2
+      2027-03-02 Tue  RESTART (the count above is dropped)
+      where x = 2027-03-02 Tue
+      date y = 2 days on or after x
+        2027-03-02 Tue  day 1 of 2
+        2027-03-03 Wed  day 2 of 2
+        => 2027-03-03 Wed
+      date z = y
+        => 2027-03-03 Wed
+      => 2027-03-03 Wed
+    `
+}

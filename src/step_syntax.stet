@@ -1,6 +1,7 @@
 // Reads steps.
 //
 //   step    = ("date" | "deadline") NAME "=" formula
+//           | "restart" NAME "on" operand ["as" TEXT]
 //   formula = operand
 //           | NAME "(" operand {"," (operand | amount)} ")"
 //           | ("earlier" | "later") "of" operand "and" operand
@@ -14,7 +15,10 @@
 import ./book { Book }
 import ./calendar { Calendar }
 import ./calendar_syntax { read_calendar, read_simple_calendar }
-import ./steps { Amount, Arguments, Counting, Operand, Operation, Parameter, Rule, Step }
+import ./steps {
+  Amount, Arguments, Counting, DeclaredRestart, Operand, Operation, Parameter, Rule, Step,
+  depends_on,
+}
 import ./stream { Direction }
 import ./tokens { Tokens }
 import ./words { read_known, read_new_name }
@@ -34,7 +38,7 @@ pub fn read_rule(edit tokens: Tokens, book: Book) -> Rule {
   parameters = body.read_parameters(edit tokens)
   tokens.need("\{")
   while not tokens.is_at("}") {
-    if tokens.is_at("deadline") {
+    if tokens.is_at("deadline") or tokens.is_at("restart") {
       fail tokens.error("a rule gives one date, so its steps begin with `date`")
     }
 
@@ -67,9 +71,10 @@ fn Body.read_parameters(edit self, edit tokens: Tokens) -> List<Parameter> {
 }
 
 pub fn Body.read_statement(edit self, edit tokens: Tokens, book: Book) {
+  if tokens.eat("restart") { return @read_restart(edit tokens) }
   is_deadline = tokens.eat("deadline")
   if not is_deadline and not tokens.eat("date") {
-    fail tokens.expected("`date`, `deadline` or `}`")
+    fail tokens.expected("`date`, `deadline`, `restart` or `}`")
   }
 
   name = read_new_name(edit tokens, word => @has_name(word))
@@ -77,6 +82,24 @@ pub fn Body.read_statement(edit self, edit tokens: Tokens, book: Book) {
   formula_start = tokens.position
   (start, operation) = @read_formula(edit tokens, book)
   @add(Step { name, is_deadline, source: tokens.text_since(formula_start), start, operation })
+}
+
+fn Body.read_restart(edit self, edit tokens: Tokens) {
+  start = tokens.position
+  target = @read_operand(edit tokens)
+  :step(index) = target else fail tokens.error_at(start, "expected the name of a step")
+  if not @steps[index].operation.can_restart() {
+    fail tokens.error_at(start, "only a forward count or the use of a rule can be restarted")
+  }
+
+  tokens.need("on")
+  on = @read_operand(edit tokens)
+  if depends_on(@steps, on, index) {
+    fail tokens.error_at(start, "a step can't be restarted on a date that depends on it")
+  }
+
+  reason: Text? = if tokens.eat("as") { tokens.quoted() } else { none }
+  @steps[index].restarts.push(DeclaredRestart { on, reason })
 }
 
 fn Body.has_name(self, name: Str) -> Bool { @dates.has(name) or @numbers.has(name) }

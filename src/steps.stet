@@ -30,16 +30,44 @@ pub data Step {
   source: Text,  // The formula, as it was written.
   start: Operand,
   operation: Operation,
+  restarts: List<DeclaredRestart> = [],
+}
+
+// The step is done again, with this date as its start. That may be the date of a later step.
+pub data DeclaredRestart { on: Operand, reason: Text? }
+
+pub fn Operation.can_restart(self) -> Bool {
+  match self {
+    :count(counting) => counting.direction is :forward
+    :apply(_, _) => true
+    :given | :earlier(_) | :later(_) | :choose(_, _, _) => false
+  }
 }
 
 // Returns every date that the step may read.
 pub fn Step.inputs(self) -> List<Operand> {
-  match @operation {
-    :given | :count(_) => [@start]
-    :apply(_, arguments) => [@start] + arguments.dates
-    :earlier(other) | :later(other) => [@start, other]
-    :choose(_, if_in, if_out) => [@start, if_in, if_out]
+  others: List<Operand> = match @operation {
+    :given | :count(_) => []
+    :apply(_, arguments) => arguments.dates
+    :earlier(other) | :later(other) => [other]
+    :choose(_, if_in, if_out) => [if_in, if_out]
   }
+
+  [@start] + others + @restarts.map(restart => restart.on)
+}
+
+// Returns true if `operand` is the step `target`, or may be derived from it.
+pub fn depends_on(steps: [Step], operand: Operand, target: Size) -> Bool {
+  var waiting: List<Operand> = [operand], seen = Set<Size>()
+  while waiting.pop() is some(next) {
+    :step(index) = next else continue
+    if index == target { return true }
+    if seen.has(index) { continue }
+    seen.add(index)
+    waiting.append(steps[index].inputs())
+  }
+
+  false
 }
 
 pub type ParameterKind = date | number
