@@ -1,6 +1,7 @@
 // Everything that the firm's files define.
 import ./calendar { Calendar, union }
 import ./calendar_syntax { Calendars }
+import ./chain { Chain }
 import ./steps { Rule, Step }
 
 // Every court has these two calendars, and staff can declare more.
@@ -23,6 +24,7 @@ pub data Book {
   court_calendars: Set<Text> = Set(),
   courts: List<Court> = [],
   rules: Map<Text, Frozen<Rule>> = Map(),
+  chains: Map<Text, Chain> = Map(),
   cases: Map<Text, Case> = Map(),
 }
 

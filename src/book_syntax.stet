@@ -5,13 +5,14 @@
 //   "court" NAME ["under" NAME] "{" {listing} "}"
 //   "announce" "in" NAME {"," NAME} "{" {listing} "}"
 //   "rule" NAME parameters "{" step {step} "}"
+//   "chain" NAME parameters "{" {step} "}"
 //   "case" TEXT "in" NAME "{" {step | listing} "}"
 //
 //   listing = NAME ":" calendar
 import ./book { Book, Case, Court, CourtId, Listing }
 import ./calendar { Calendar }
 import ./calendar_syntax { read_calendar }
-import ./step_syntax { Body, read_rule }
+import ./step_syntax { Body, read_chain, read_rule }
 import ./tokens { Tokens }
 import ./words { read_known, read_new_name }
 
@@ -29,6 +30,8 @@ pub fn read_file(edit book: Book, source: Str) {
       }
     } else if tokens.eat("rule") {
       define_rule(edit tokens, edit book)
+    } else if tokens.eat("chain") {
+      define_chain(edit tokens, edit book)
     } else if tokens.eat("case") {
       define_case(edit tokens, edit book)
     } else if tokens.eat("announce") {
@@ -76,6 +79,11 @@ fn announce(edit tokens: Tokens, edit book: Book) {
 fn define_rule(edit tokens: Tokens, edit book: Book) {
   name = read_new_name(edit tokens, word => book.rules.has(word))
   book.rules[name] = Frozen.of(read_rule(edit tokens, book))
+}
+
+fn define_chain(edit tokens: Tokens, edit book: Book) {
+  name = read_new_name(edit tokens, word => book.chains.has(word))
+  book.chains[name] = read_chain(edit tokens, book)
 }
 
 fn define_case(edit tokens: Tokens, edit book: Book) {

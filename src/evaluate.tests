@@ -1,16 +1,4 @@
-import ./day { date_of }
-import ./helpers { book_with, on, refusal }
-
-// Returns the dates of a case's deadlines, or for an error, the step that's to blame.
-fn due(case_body: Str, definitions: Str = "") -> Text {
-  book = book_with(definitions, case_body)
-  shown = deadlines_of(book, book.cases["A"], 3660).map(((_, outcome)) => match outcome {
-    :date(day) => "{date_of(day)}"
-    :error(problem) => "error in {problem.step}"
-  })
-
-  shown.join(", ")
-}
+import ./helpers { book_with, due, on, refusal }
 
 test "each form of count" {
   expect due("deadline a = 5 days after 2027-03-01") == "2027-03-06"
@@ -56,7 +44,7 @@ test "a mistake in a case is refused" {
   expect refusal("", "date a = 1 day after a") == "`a` isn't a date that was defined before here"
   expect refusal("", "date a = 2027-03-01  deadline a = a") == "`a` is already defined"
   expect refusal("", "a = 2027-03-01")
-    == "expected `date`, `deadline`, `restart` or `}`, but found `a`"
+    == "expected `date`, `deadline`, `follow`, `restart` or `}`, but found `a`"
   expect refusal("", "date a = 1 day from a") == "expected `after` or `before`, but found `from`"
   expect refusal(`case "A" in state {}`, "") == "this case is already defined"
 }

@@ -1,7 +1,8 @@
 import time
 import ./book { Book }
 import ./book_syntax { read_file }
-import ./day { Day }
+import ./day { Day, date_of }
+import ./evaluate { deadlines_of }
 
 // Reads a date such as "2027-01-09".
 pub fn on(text: Str) -> Day {
@@ -32,4 +33,15 @@ pub fn book_with(definitions: Str, case_body: Str) -> Book {
 pub fn refusal(definitions: Str, case_body: Str) -> Text {
   _ = book_with(definitions, case_body) catch e { return e.message }
   "accepted"
+}
+
+// Returns the dates of a case's deadlines, or for an error, the step that's to blame.
+pub fn due(case_body: Str, definitions: Str = "") -> Text {
+  book = book_with(definitions, case_body)
+  shown = deadlines_of(book, book.cases["A"], 3660).map(((_, outcome)) => match outcome {
+    :date(day) => "{date_of(day)}"
+    :error(problem) => "error in {problem.step}"
+  })
+
+  shown.join(", ")
 }

@@ -2,8 +2,9 @@
 //
 //   step    = ("date" | "deadline") NAME "=" formula
 //           | "restart" NAME "on" operand ["as" TEXT]
+//           | "follow" NAME arguments ["as" NAME]
 //   formula = operand
-//           | NAME "(" operand {"," (operand | amount)} ")"
+//           | NAME arguments
 //           | ("earlier" | "later") "of" operand "and" operand
 //           | "if" operand "is" "in" calendar "then" operand "else" operand
 //           | (amount | "first") [atom] ["day" | "days"] ["on" "or"] ("after" | "before") operand
@@ -11,10 +12,12 @@
 //   operand = DATE | NAME
 //   amount  = NUMBER | NAME
 //
+//   arguments  = "(" operand {"," (operand | amount)} ")"
 //   parameters = "(" NAME {"," NAME [":" "number"]} ")"
 import ./book { Book }
 import ./calendar { Calendar }
 import ./calendar_syntax { read_calendar, read_simple_calendar }
+import ./chain { Chain, Placement }
 import ./steps {
   Amount, Arguments, Counting, DeclaredRestart, Operand, Operation, Parameter, Rule, Step,
   depends_on,
@@ -38,7 +41,7 @@ pub fn read_rule(edit tokens: Tokens, book: Book) -> Rule {
   parameters = body.read_parameters(edit tokens)
   tokens.need("\{")
   while not tokens.is_at("}") {
-    if tokens.is_at("deadline") or tokens.is_at("restart") {
+    if tokens.peek().text is "deadline" | "restart" | "follow" {
       fail tokens.error("a rule gives one date, so its steps begin with `date`")
     }
 
@@ -48,6 +51,15 @@ pub fn read_rule(edit tokens: Tokens, book: Book) -> Rule {
   if body.steps.is_empty() { fail tokens.error("a rule needs at least one step") }
   tokens.advance()
   Rule { parameters, steps: body.steps }
+}
+
+// Reads a chain's parameters and steps.
+pub fn read_chain(edit tokens: Tokens, book: Book) -> Chain {
+  var body = Body()
+  parameters = body.read_parameters(edit tokens)
+  tokens.need("\{")
+  while not tokens.eat("}") { body.read_statement(edit tokens, book) }
+  Chain { parameters, steps: body.steps }
 }
 
 fn Body.read_parameters(edit self, edit tokens: Tokens) -> List<Parameter> {
@@ -72,9 +84,10 @@ fn Body.read_parameters(edit self, edit tokens: Tokens) -> List<Parameter> {
 
 pub fn Body.read_statement(edit self, edit tokens: Tokens, book: Book) {
   if tokens.eat("restart") { return @read_restart(edit tokens) }
+  if tokens.eat("follow") { return @read_follow(edit tokens, book) }
   is_deadline = tokens.eat("deadline")
   if not is_deadline and not tokens.eat("date") {
-    fail tokens.expected("`date`, `deadline`, `restart` or `}`")
+    fail tokens.expected("`date`, `deadline`, `follow`, `restart` or `}`")
   }
 
   name = read_new_name(edit tokens, word => @has_name(word))
@@ -82,6 +95,30 @@ pub fn Body.read_statement(edit self, edit tokens: Tokens, book: Book) {
   formula_start = tokens.position
   (start, operation) = @read_formula(edit tokens, book)
   @add(Step { name, is_deadline, source: tokens.text_since(formula_start), start, operation })
+}
+
+fn Body.read_follow(edit self, edit tokens: Tokens, book: Book) {
+  start = tokens.position
+  chain = read_known(edit tokens, "a chain", name => book.chains.get(name))
+  (first_date, arguments) = @read_arguments(edit tokens, chain.parameters)
+  placement = Placement {
+    first_step: @steps.size,
+    prefix: if tokens.eat("as") { "{read_new_name(edit tokens, _ => false)}." } else { "" },
+    dates: [first_date] + arguments.dates,
+    numbers: arguments.numbers,
+  }
+
+  for step in chain.steps {
+    placed = placement.step(step)
+    if @has_name(placed.name) {
+      fail tokens.error_at(
+        start,
+        "this chain defines `{placed.name}` again, so give it a prefix with `as`",
+      )
+    }
+
+    @add(placed)
+  }
 }
 
 fn Body.read_restart(edit self, edit tokens: Tokens) {

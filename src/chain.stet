@@ -1,0 +1,52 @@
+// A chain is a set of steps that many cases share. Following one copies its steps into the case,
+// where they can be used and restarted like any others.
+import ./steps { Amount, Arguments, Counting, DeclaredRestart, Operand, Operation, Parameter, Step }
+
+pub data Chain { parameters: List<Parameter>, steps: List<Step> }
+
+// Where a chain's steps are copied to, and what stands for its parameters there.
+pub data Placement {
+  first_step: Size,
+  prefix: Text,  // This goes before each step's name.
+  dates: List<Operand>,
+  numbers: List<Amount>,
+}
+
+pub fn Placement.step(self, step: Step) -> Step {
+  Step {
+    ..step,
+    name: "{@prefix}{step.name}",
+    start: @operand(step.start),
+    operation: @operation(step.operation),
+    restarts: step.restarts.map(restart => DeclaredRestart { ..restart, on: @operand(restart.on) }),
+  }
+}
+
+fn Placement.operation(self, operation: Operation) -> Operation {
+  match operation {
+    :given => :given
+    :count(counting) => :count(Counting { ..counting, length: @amount(counting.length) })
+    :apply(rule, arguments) => :apply(rule, Arguments {
+      dates: arguments.dates.map(operand => @operand(operand)),
+      numbers: arguments.numbers.map(amount => @amount(amount)),
+    })
+    :earlier(other) => :earlier(@operand(other))
+    :later(other) => :later(@operand(other))
+    :choose(calendar, if_in, if_out) => :choose(calendar, @operand(if_in), @operand(if_out))
+  }
+}
+
+fn Placement.operand(self, operand: Operand) -> Operand {
+  match operand {
+    :date(day) => :date(day)
+    :step(index) => :step(@first_step + index)
+    :parameter(index) => @dates[index]
+  }
+}
+
+fn Placement.amount(self, amount: Amount) -> Amount {
+  match amount {
+    :number(number) => :number(number)
+    :parameter(index) => @numbers[index]
+  }
+}
