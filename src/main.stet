@@ -7,6 +7,7 @@ import ./book { Book }
 import ./book_syntax { read_file, read_lone_calendar }
 import ./day { Length }
 import ./explain { explain_case }
+import ./moved { list_moved }
 import ./report { Report, describe_errors, list_days, list_deadlines }
 import ./stream { Stream, Walk }
 
@@ -19,6 +20,7 @@ data Options {
 type Command =
   | deadlines(files: Files)         // list every case's deadlines
   | explain(files: Files, Explain)  // print the day-by-day count
+  | moved(files: Files, Moved)      // list the deadlines that an announcement moves
   | days(files: Files, Days)        // list the next days of a calendar
 
 type Files = List<cli.File> where it.size > 0, "name at least one file"
@@ -27,6 +29,10 @@ data Explain {
   case: Text?,  // explain only this case
   step: Text?,  // explain only this date or deadline, and those that it needs
 } where step is none or case is not none, "--step needs --case"
+
+data Moved {
+  announcement: cli.File,  // the file that announces new closures or suspensions
+}
 
 data Days {
   calendar: Text,      // a calendar's name or formula
@@ -38,6 +44,8 @@ data Days {
 Options is cli.Cli { command as "COMMAND" }
 
 Explain is cli.Cli { case as "--case NUMBER", step as "--step NAME" }
+
+Moved is cli.Cli { announcement as "--new FILE" }
 
 Days is cli.Cli {
   calendar as "--calendar CALENDAR", court as "--court NAME", from as "--from DATE", count as "-n"
@@ -95,6 +103,29 @@ fn run_explain(book: Book, options: Explain, horizon: Length) {
   finish(Report { text: "", error: describe_errors(errors) })
 }
 
+fn run_moved(files: Files, announcement: cli.File, horizon: Length) {
+  before = load(files)
+
+  // A wildcard can easily name it twice, and then it would seem to move nothing.
+  for file in files {
+    is_same = io.is_same_file(file.path(), announcement.path()) catch e {
+      fail bad_input(e.unquoted())
+    }
+
+    if is_same {
+      fail bad_input("{file.text()} is the announcement, so name it only after --new")
+    }
+  }
+
+  var after = copy before
+  add_file(edit after, announcement)
+  if after.cases.size > before.cases.size {
+    fail bad_input("{announcement.text()}: an announcement can't add cases")
+  }
+
+  finish(list_moved(before, after, horizon))
+}
+
 fn run_days(book: Book, options: Days, horizon: Length) {
   var calendar = read_lone_calendar(book, options.calendar) catch e {
     fail bad_input("--calendar: {e.message}")
@@ -115,6 +146,7 @@ fn run(options: Options) {
   match options.command {
     :deadlines(files) => finish(list_deadlines(load(files), options.horizon))
     :explain(files, explain) => run_explain(load(files), explain, options.horizon)
+    :moved(files, moved) => run_moved(files, moved.announcement, options.horizon)
     :days(files, days) => run_days(load(files), days, options.horizon)
   }
 }

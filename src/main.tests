@@ -73,6 +73,27 @@ test "explain shows every case, or one case, or one step and those that it needs
   })
 }
 
+test "moved lists what an announcement changes" with scenarios {
+  with_tool(() => {
+    write_file("flood", `announce in state { closed: 2027-04-01 as "Flood" }`)
+    expect run_command("moved firm cases --new flood") == CommandResult {
+      stdout: """
+        case  court  deadline  change       was             now
+        A-1   state  reply     1 day later  2027-04-01 Thu  2027-04-02 Fri
+
+        1 of 2 deadlines moved.
+
+        """,
+    }
+
+    expect run_command("moved firm cases flood --new ./flood")
+      == refused("flood is the announcement, so name it only after --new")
+    expect run_command("moved firm cases --new stayed")
+      == refused("stayed: an announcement can't add cases")
+    expect run_command("moved firm cases --new gone") == refused("gone: no such file or folder")
+  })
+}
+
 test "days lists the start of an endless calendar" with scenarios {
   with_tool(() => {
     expect run_command("days firm --calendar 'holidays except weekend' --from 2029-01-01 -n 3")

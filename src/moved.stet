@@ -1,0 +1,70 @@
+// Finds the deadlines that an announcement moves, by deriving each one without it and with it.
+import unicode
+import ./book { Book }
+import ./day { Day, Length }
+import ./evaluate { Outcome, deadlines_of }
+import ./report { Report, describe_errors, show_outcome }
+
+pub data Comparison { case: Text, court: Text, deadline: Text, was: Outcome, now: Outcome }
+
+// Losing or gaining a date is a move. Going from one error to another isn't.
+fn Comparison.has_moved(self) -> Bool {
+  claim result == match (@was, @now) {
+    (:date(was), :date(now)) => was != now
+    (:error(_), :error(_)) => false
+    else => true
+  }
+
+  day_of(@was) != day_of(@now)
+}
+
+fn day_of(outcome: Outcome) -> Day? {
+  if outcome is :date(day) { day } else { none }
+}
+
+// The two books have the same cases, and differ in what their courts list.
+fn compare(before: Book, after: Book, horizon: Length) -> List<Comparison> {
+  var comparisons = List<Comparison>()
+  for number, case in before.cases {
+    court = before.courts[case.court].name
+    now = deadlines_of(after, case, horizon)
+    for index, (deadline, was) in deadlines_of(before, case, horizon) {
+      comparisons.push(Comparison { case: number, court, deadline, was, now: now[index].1 })
+    }
+  }
+
+  comparisons
+}
+
+pub fn list_moved(before: Book, after: Book, horizon: Length) -> Report {
+  all = compare(before, after, horizon)
+  moved = all.filter(comparison => comparison.has_moved())
+  var rows: List<List<Text>> = [["case", "court", "deadline", "change", "was", "now"]]
+  for move in moved {
+    was = if move.was is :error(_) { "no date" } else { show_outcome(move.deadline, move.was) }
+    rows.push([
+      move.case,
+      move.court,
+      move.deadline,
+      describe_change(move),
+      was,
+      show_outcome(move.deadline, move.now),
+    ])
+  }
+
+  var text = if moved.is_empty() { "" } else { unicode.format_table(rows, []) + "\n" }
+  text.add("{moved.size} of {all.size.with_noun("deadline", "deadlines")} moved.\n")
+  undated = all.count(comparison => comparison.was is :error(_) and comparison.now is :error(_))
+  if undated > 0 {
+    text.add("{undated} had no date before, and still can't be derived.\n")
+  }
+
+  Report { text, error: describe_errors(moved.count(move => move.now is :error(_))) }
+}
+
+// A deadline that's counted backward can move earlier, which mustn't be missed.
+fn describe_change(move: Comparison) -> Text {
+  :date(now) = move.now else return "LOST ITS DATE"
+  :date(was) = move.was else return "gained a date"
+  "{(now - was).abs().with_noun("day", "days")} {if now > was { "later" } else { "EARLIER" }}"
+}
