@@ -30,7 +30,8 @@ pub fn Calendar.has(self, day: Day) -> Bool {
     :pattern(pattern) => pattern.has(day)
     :either(left, right) => left.has(day) or right.has(day)
     :both(left, right) => left.has(day) and right.has(day)
-    :except(kept, removed) => kept.has(day) and not removed.has(day)
+    // Suspensions are removed last, so this order passes a long one without testing every closure.
+    :except(kept, removed) => not removed.has(day) and kept.has(day)
     :labeled(_, inner) => inner.has(day)
     :listed(_) | :empty => false
   }

@@ -53,10 +53,10 @@ pub fn list_moved(before: Book, after: Book, horizon: Length) -> Report {
   }
 
   var text = if moved.is_empty() { "" } else { unicode.format_table(rows, []) + "\n" }
-  text.add("{moved.size} of {all.size.with_noun("deadline", "deadlines")} moved.\n")
+  text.add("{moved.size.with_commas()} of {all.size.with_noun("deadline", "deadlines")} moved.\n")
   undated = all.count(comparison => comparison.was is :error(_) and comparison.now is :error(_))
   if undated > 0 {
-    text.add("{undated} had no date before, and still can't be derived.\n")
+    text.add("{undated.with_commas()} had no date before, and still can't be derived.\n")
   }
 
   Report { text, error: describe_errors(moved.count(move => move.now is :error(_))) }

@@ -1,0 +1,56 @@
+#!/bin/sh
+# Runs the built program, $PROGRAM, on a large firm's files and on the longest counts.
+set -eu
+
+expect_equal() {
+  [ "$1" = "$2" ] || { echo "expected '$2', but got '$1'"; exit 1; }
+}
+
+# 10,000 cases in 100 courts, each of which has 200 past closures on file.
+awk 'BEGIN {
+  print "calendar business = every day except closed"
+  print "court state { closed: saturday or sunday or easter - 2 suspended: december 20 to january 20 }"
+  print "chain appeal(available) {"
+  print "  date notice = first business day after available"
+  print "  deadline filed = 15 business days after notice"
+  print "  deadline reply = 15 business days after filed"
+  print "}"
+  for (court = 0; court < 100; court++) {
+    print "court c" court " under state {"
+    for (i = 0; i < 200; i++) printf "  closed: %d-%02d-%02d\n", 2007 + i / 10, 1 + i % 10, 1 + court % 28
+    print "}"
+  }
+  for (i = 0; i < 10000; i++) print "case \"" i "\" in c" i % 100 " { follow appeal(2027-03-01) }"
+}' > firm
+echo 'announce in c7 { closed: 2027-03-30 }' > flood
+
+"$PROGRAM" deadlines firm > out
+expect_equal "$(grep -c 'filed  *2027-03-23 Tue$' out)" 10000
+expect_equal "$(grep -c 'reply  *2027-04-14 Wed$' out)" 10000
+
+"$PROGRAM" moved firm --new flood > out
+expect_equal "$(grep -c ' c7  *reply  *1 day later' out)" 100
+expect_equal "$(tail -n 1 out)" '100 of 20,000 deadlines moved.'
+
+# A suspension with no end makes every count search its whole horizon.
+echo 'announce in state { suspended: every day since 2027-03-10 }' > stay
+code=0
+"$PROGRAM" moved firm --new stay > out 2> err || code=$?
+expect_equal "$code $(grep -c 'LOST ITS DATE' out)" '1 20000'
+expect_equal "$(tail -n 1 out)" '20,000 of 20,000 deadlines moved.'
+
+"$PROGRAM" explain firm > out
+expect_equal "$(grep -c 'skipped: Easter - 2$' out)" 10000
+
+# A chain of 100,000 steps, of which only the last is asked for.
+awk 'BEGIN {
+  print "court c {} case \"long\" in c { date d0 = 2000-01-01"
+  for (i = 1; i < 100000; i++) print "date d" i " = 1 day after d" i - 1
+  print "deadline end = 1 day after d99999 }"
+}' > long
+expect_equal "$("$PROGRAM" deadlines long | tail -n 1)" 'long  c      end       2273-10-16 Thu'
+
+# Every day that there is.
+echo 'court c {} case "all" in c { deadline end = 3652425 days on or after 0000-01-01 }' > all
+expect_equal "$("$PROGRAM" explain all | tail -n 2 | head -n 1)" '  9999-12-31 Fri  day 3652425 of 3652425'
+expect_equal "$("$PROGRAM" days all --calendar easter --from 0000-01-01 -n 10000 | wc -l | tr -d ' ')" 10000
