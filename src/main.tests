@@ -94,6 +94,50 @@ test "moved lists what an announcement changes" with scenarios {
   })
 }
 
+const example_calendars: [u8] = embed "../examples/calendars.prazo"
+const example_rules: [u8] = embed "../examples/rules.prazo"
+const example_cases: [u8] = embed "../examples/cases.prazo"
+const example_flood: [u8] = embed "../examples/flood.prazo"
+
+test "the examples give the dates that were counted by hand" with scenarios {
+  with_tool(() => {
+    write_file("calendars", example_calendars)
+    write_file("rules", example_rules)
+    write_file("cases", example_cases)
+    write_file("flood", example_flood)
+    expect run_command("deadlines calendars rules cases") == CommandResult {
+      stdout: """
+        case     court      deadline       due
+        1001-27  sao_paulo  clarification  2027-01-22 Fri
+        1001-27  sao_paulo  appeal         2027-02-11 Thu
+        1001-27  sao_paulo  reply          2027-03-05 Fri
+        1002-27  santos     clarification  2027-02-11 Thu
+        1002-27  santos     appeal         2027-03-23 Tue
+        1002-27  santos     reply          2027-04-16 Fri
+        1003-27  tjrj       answer         2027-03-11 Thu
+        1004-27  santos     fees           2027-02-11 Thu
+        1004-27  santos     witnesses      2027-03-03 Wed
+
+        """,
+    }
+
+    expect run_command("moved calendars rules cases --new flood") == CommandResult {
+      stdout: """
+        case     court   deadline   change          was             now
+        1002-27  santos  appeal     6 days later    2027-03-23 Tue  2027-03-29 Mon
+        1002-27  santos  reply      4 days later    2027-04-16 Fri  2027-04-20 Tue
+        1004-27  santos  witnesses  2 days EARLIER  2027-03-03 Wed  2027-03-01 Mon
+
+        3 of 9 deadlines moved.
+
+        """,
+    }
+
+    expect run_command("explain calendars rules cases").stdout
+      .contains("2026-12-25 Fri  paused: Natal; Recesso forense; CPC art. 220\n")
+  })
+}
+
 test "days lists the start of an endless calendar" with scenarios {
   with_tool(() => {
     expect run_command("days firm --calendar 'holidays except weekend' --from 2029-01-01 -n 3")

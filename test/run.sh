@@ -29,5 +29,10 @@ expect_text err 'no suitable day'
 expect_exit 2 "$PROGRAM" days missing --calendar carnival --from 2027-01-01
 expect_text err 'no such file or folder'
 
+if [ -w /dev/full ]; then
+  expect_exit 3 sh -c '"$PROGRAM" days firm --calendar carnival --from 2027-01-01 > /dev/full'
+  expect_text err 'the output is incomplete'
+fi
+
 expect_exit 0 "$PROGRAM" --help
 expect_text out usage

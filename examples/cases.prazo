@@ -1,0 +1,23 @@
+# Made-up cases.
+
+case "1001-27" in sao_paulo {
+  follow judgment(2026-12-14)
+}
+
+case "1002-27" in santos {
+  follow judgment(2027-02-01)
+  date ruling = gazette(2027-03-01)
+  restart appeal on ruling as "Embargos de declaração (CPC art. 1.026)"
+}
+
+case "1003-27" in tjrj {
+  suspended: 2027-02-22 to 2027-02-26 as "Settlement talks"
+  date notice = portal(2027-02-01, 2027-02-18)
+  deadline answer = term(notice, 15)
+}
+
+case "1004-27" in santos {
+  deadline fees = 3 business days after 2027-02-04
+  date hearing = 2027-03-10
+  deadline witnesses = 5 business days before hearing
+}
