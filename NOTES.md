@@ -21,3 +21,16 @@ The spec is a short brief, so these were decided here. A lawyer should confirm t
 5. The day-by-day count shows each day once, and gives a reason for each day that it skips.
 6. A new closure never shortens a count, and the list of moved deadlines has every deadline whose
    date changed, and no other.
+
+## Other rules
+- A restart dated on or before the day that its step starts from does nothing, and `explain` says so.
+- A restart changes only the step that it names, and the steps that are derived from that one.
+- Listings only add days. To reopen a day, use `except` where it was closed.
+- An announcement applies to every case in its courts, whether the case is written before or after it.
+- A step that fails is an error even under `earlier of`, or as an argument that its rule doesn't use.
+- `moved` exits with 1 only if a deadline loses its date. It just counts those that had none already.
+- The file after `--new` can't add cases, and can't also be one of the other files.
+- `explain` shows only the first week of a search that found nothing.
+- Dates run from 0000-01-01 to 9999-12-31 in the Gregorian calendar, with no time of day.
+- Counts are in days. There are no terms in months or years.
+- Parentheses can be nested about 1,000 deep.
