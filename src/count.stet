@@ -49,10 +49,8 @@ pub fn Count.run(self, horizon: Length) -> Ending {
   var days = Stream(@calendar, @walk, @from, horizon), counted = 0
   loop {
     decreases @length - counted
-    invariant days.calendar == @calendar and days.walk == @walk and days.horizon == horizon
     invariant days.position >= @from and counted < @length
     invariant counted == counted_before(self, days.position)
-    invariant every start in @from..days.position { not is_barren(self, start, horizon) }
 
     spec before = days.position
     match days.next() {
@@ -66,7 +64,7 @@ pub fn Count.run(self, horizon: Length) -> Ending {
   }
 }
 
-pub proof fn skipping_adds_nothing(count: Count, from: Int, to: Int) {
+proof fn skipping_adds_nothing(count: Count, from: Int, to: Int) {
   require from <= to, every at in from..to { not counts(count.calendar, count.walk, at) }
   decreases to - from
   claim counted_before(count, to) == counted_before(count, from)

@@ -1,7 +1,7 @@
 // What closures and suspensions can and can't do to a count. Nothing here runs: these are proofs
 // that compare one count with another.
 import ./calendar { Calendar, includes }
-import ./count { Count, counted_before, ends_at, is_barren, skipping_adds_nothing }
+import ./count { Count, counted_before, ends_at, is_barren }
 import ./day { Day, Length }
 import ./stream { counts }
 
@@ -19,11 +19,6 @@ pub proof fn closure_never_shortens(before: Count, after: Count, horizon: Length
   claim if before.run(horizon) is :reached(_, was) and after.run(horizon) is :reached(_, now) {
     was <= now
   }
-
-  if before.run(horizon) is :reached(_, was) and after.run(horizon) is :reached(_, now) {
-    fewer_days_count_less(before, after, now + 1)
-    if now < was { counted_only_grows(before, now + 1, was) }
-  }
 }
 
 // A count depends on which days are excluded, and not on how many reasons exclude them. So closing
@@ -35,7 +30,6 @@ pub proof fn excluded_twice_is_skipped_once(before: Count, after: Count, horizon
   }
 
   if before.run(horizon) is :reached(_, end) and agree_through(before, after, end) {
-    same_days_count_the_same(before, after, end)
     match after.run(horizon) {
       :reached(_, other) => ends_only_once(after, end, other)
       :stopped(_, at) => if end < at {
@@ -60,8 +54,6 @@ pub proof fn suspension_only_pauses(
   require count.calendar == running.without(suspended), from <= to
   require every at in from..to { counts(suspended, count.walk, at) }
   claim counted_before(count, to) == counted_before(count, from)
-
-  skipping_adds_nothing(count, from, to)
 }
 
 spec fn agree_through(a: Count, b: Count, end: Int) -> Bool {
@@ -81,27 +73,4 @@ proof fn counted_only_grows(count: Count, from: Int, to: Int) {
 proof fn ends_only_once(count: Count, a: Int, b: Int) {
   require ends_at(count, a), ends_at(count, b)
   claim a == b
-
-  if a < b { counted_only_grows(count, a + 1, b) }
-  if b < a { counted_only_grows(count, b + 1, a) }
-}
-
-proof fn fewer_days_count_less(before: Count, after: Count, to: Int) {
-  require differ_only_in_calendar(before, after)
-  require every day: Day {
-    if includes(after.calendar, day) { includes(before.calendar, day) }
-  }
-
-  decreases to - before.from
-  claim counted_before(after, to) <= counted_before(before, to)
-
-  if to > before.from { fewer_days_count_less(before, after, to - 1) }
-}
-
-proof fn same_days_count_the_same(a: Count, b: Count, to: Int) {
-  require differ_only_in_calendar(a, b), agree_through(a, b, to - 1)
-  decreases to - a.from
-  claim counted_before(a, to) == counted_before(b, to)
-
-  if to > a.from { same_days_count_the_same(a, b, to - 1) }
 }

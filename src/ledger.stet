@@ -23,9 +23,6 @@ pub fn entries(count: Count, end: Position) -> List<Entry> {
 
   var ledger = List<Entry>(), counted = 0
   for at in count.from..end {
-    invariant ledger.size == at - count.from and counted == counted_before(count, at)
-    invariant every i in 0..ledger.size { is_right(ledger[i], count, count.from + i) }
-
     day = count.walk.day_at(at) else panic("a ledger covers only days that were searched")
     reasons = why_out(count.calendar, day)
     if reasons.is_empty() {

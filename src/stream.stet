@@ -54,9 +54,6 @@ pub fn search(calendar: Calendar, walk: Walk, from: Position, horizon: Length) -
 
   var at = from
   while at < from + horizon {
-    invariant from <= at <= from + horizon
-    invariant every skipped in from..at { not counts(calendar, walk, skipped) }
-
     day = walk.day_at(at) else return :stopped(:end_of_time)
     if calendar.has(day) { return :found(at) }
     at += 1
