@@ -43,6 +43,15 @@ test "an announcement reaches the courts that it names and those under them" {
   ) == (court == "town" or court == "federal")
 }
 
+test "an announcement reaches every court of a long list, with every listing" {
+  flood = `
+    court labor {}
+    announce in city, town, federal, labor { closed: 2027-03-05  suspended: 2027-03-05 }
+    `
+  court = each("state", "city", "town", "federal", "labor")
+  expect is_listed(flood, court, each("closed", "suspended"), "2027-03-05") == (court != "state")
+}
+
 test "a mistake in a court is refused" {
   expect complaint(`court city {}`) == "7: `city` is already defined"
   expect complaint(`court a under a {}`) == "15: `a` isn't a court that was defined before here"

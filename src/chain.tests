@@ -44,6 +44,22 @@ test "every kind of step keeps its meaning after steps that the case already had
   ) == "2027-03-01, 2027-03-08, 2027-03-08, 2027-03-10, 2027-03-12, 2027-03-15"
 }
 
+test "each of a chain's parameters gets its own argument, through another chain too" {
+  pair = `
+    chain pair(a, m: number, b, n: number) {
+      deadline x = m days after a
+      deadline y = n days after b
+      deadline z = 2027-05-05
+    }
+
+    chain crossed(a, m: number, b, n: number) { follow pair(b, n, a, m) }
+    `
+  expect due("follow pair(2027-03-01, 2, 2027-04-01, 5)", pair)
+    == "2027-03-03, 2027-04-06, 2027-05-05"
+  expect due("follow crossed(2027-03-01, 2, 2027-04-01, 5)", pair)
+    == "2027-04-06, 2027-03-03, 2027-05-05"
+}
+
 test "a mistake in following a chain is refused" {
   expect refusal(chains, "date reply = 2027-03-01  follow appeal(reply, 2)")
     == "this chain defines `reply` again, so give it a prefix with `as`"

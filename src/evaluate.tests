@@ -11,6 +11,11 @@ test "each form of count" {
   expect due("deadline a = first (friday and business) after 2027-03-20") == "2027-04-02"
 }
 
+test "a court's days count on either side of an `or`" {
+  expect due("deadline a = first ({each("monday or closed", "closed or monday")}) after 2027-03-23")
+    == "2027-03-26"
+}
+
 test "a suspension pauses a count, and Christmas inside it is skipped once" {
   expect due("deadline a = 5 business days after 2026-12-15") == "2027-01-22"
   expect due("deadline a = 5 days after 2026-12-15") == "2027-01-21"
