@@ -1,0 +1,150 @@
+// A firm's files as plain data, for the model, and how they're written out as source text.
+// Nothing here comes from the program. Days are counted from 1970-01-01.
+import time
+
+pub type Listed = closed | suspended | short_hours
+
+pub type Days =
+  | every_day
+  | weekly(weekday: Int)  // Monday is 1.
+  | monthly(weeks_before: Int, weekday: Int)
+  | last_in_month(weekday: Int)
+  | season(from: Int, to: Int)  // Only the month and the day of each end matter.
+  | easter(offset: Int)
+  | period(from: Int, to: Int)
+  | since(Box<Days>, Int)
+  | until(Box<Days>, Int)
+  | listed(Listed)
+  | named(Text)
+  | any_of(List<Days>)
+  | all_of(List<Days>)
+  | except(List<Days>)
+
+pub data Listing { calendar: Listed, days: Days, label: Text }
+pub data Court { parent: Text?, listings: List<Listing> }
+pub data Announcement { courts: List<Text>, listings: List<Listing> }
+
+pub type When = fixed(Int) | named(Text)
+
+pub data Term {
+  length: Int,
+  days: Days,
+  start: When,
+  is_backward: Bool,
+  includes_start: Bool,
+  ignores_suspensions: Bool,
+}
+
+pub type Formula = count(Term)
+
+pub type Statement = step(name: Text, is_deadline: Bool, Formula) | restart(step: Text, on: When)
+
+pub data Case { number: Text, court: Text, listings: List<Listing>, body: List<Statement> }
+
+pub data Firm {
+  horizon: Int,
+  calendars: Map<Text, Days> = Map(),
+  courts: Map<Text, Court> = Map(),
+  cases: List<Case> = [],
+  announcements: List<Announcement> = [],
+}
+
+pub fn date(day: Int) -> time.Date { time.Date.from_day_number(day) }
+
+const weekdays: List<Text> = [
+  "monday", "tuesday", "wednesday", "thursday", "friday", "saturday", "sunday",
+]
+
+const ordinals: List<Text> = ["first", "second", "third", "fourth"]
+
+fn day_of_year(day: Int) -> Text {
+  "{time.month_names[date(day).month - 1].lower_ascii()} {date(day).day}"
+}
+
+fn Days.source(self) -> Text {
+  match self {
+    :every_day => "every day"
+    :weekly(weekday) => weekdays[weekday - 1]
+    :monthly(weeks_before, weekday) => "{ordinals[weeks_before]} {weekdays[weekday - 1]}"
+    :last_in_month(weekday) => "last {weekdays[weekday - 1]}"
+    :season(from, to) if from == to => day_of_year(from)
+    :season(from, to) => "{day_of_year(from)} to {day_of_year(to)}"
+    :easter(0) => "easter"
+    :easter(offset) => "easter {if offset < 0 { "-" } else { "+" }} {offset.abs()}"
+    :period(from, to) if from == to => "{date(from)}"
+    :period(from, to) => "{date(from)} to {date(to)}"
+    :since(days, from) => "({days.source()} since {date(from)})"
+    :until(days, to) => "({days.source()} until {date(to)})"
+    :listed(calendar) => calendar.name
+    :named(name) => name
+    :any_of(parts) => "({parts.map(part => part.source()).join(" or ")})"
+    :all_of(parts) => "({parts.map(part => part.source()).join(" and ")})"
+    :except(parts) => "({parts.map(part => part.source()).join(" except ")})"
+  }
+}
+
+fn listings_source(listings: [Listing]) -> Text {
+  lines = listings.map(it => "  {it.calendar.name}: {it.days.source()} as \"{it.label}\"\n")
+  lines.join("")
+}
+
+pub fn Announcement.source(self) -> Text {
+  "announce in {@courts.join(", ")} \{\n{listings_source(@listings)}}\n"
+}
+
+fn When.source(self) -> Text {
+  match self {
+    :fixed(day) => "{date(day)}"
+    :named(name) => name
+  }
+}
+
+fn Term.source(self) -> Text {
+  var text = if @length == 1 { "first " } else { "{@length} " }
+  text.add(if @days is :every_day { "days " } else { "{@days.source()} days " })
+  if @includes_start { text.add("on or ") }
+  text.add("{if @is_backward { "before" } else { "after" }} {@start.source()}")
+  if @ignores_suspensions { text.add(" ignoring suspensions") }
+  text
+}
+
+fn Formula.source(self) -> Text {
+  match self {
+    :count(term) => term.source()
+  }
+}
+
+fn Statement.source(self) -> Text {
+  match self {
+    :step(name, is_deadline, formula) => {
+      "{if is_deadline { "deadline" } else { "date" }} {name} = {formula.source()}"
+    }
+    :restart(step, on) => "restart {step} on {on.source()}"
+  }
+}
+
+fn body_source(body: [Statement]) -> Text {
+  body.map(statement => "  {statement.source()}\n").join("")
+}
+
+// The first announcement comes before the cases, and the others come after them.
+pub fn Firm.source(self) -> Text {
+  var text = "court calendar short_hours\n"
+  for name, days in @calendars { text.add("calendar {name} = {days.source()}\n") }
+  for name, court in @courts {
+    under = if court.parent is some(parent) { " under {parent}" } else { "" }
+    text.add("court {name}{under} \{\n{listings_source(court.listings)}}\n")
+  }
+
+  if @announcements.first() is some(first) { text.add(first.source()) }
+  for case in @cases {
+    text.add("case \"{case.number}\" in {case.court} \{\n")
+    text.add("{body_source(case.body)}{listings_source(case.listings)}}\n")
+  }
+
+  for index, announcement in @announcements {
+    if index > 0 { text.add(announcement.source()) }
+  }
+
+  text
+}

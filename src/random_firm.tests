@@ -1,0 +1,127 @@
+// Draws random firms. Their dates are close together, so that closures overlap and counts cross
+// them.
+import random
+import ./firm { Announcement, Case, Court, Days, Firm, Listed, Listing, Statement, Term, When }
+import ./helpers { on }
+
+pub type Dice { rng: random.Rng, origin: Int = 0, names_used: Int = 0 }
+
+// The dates are near a new year, a leap day or Easter.
+pub fn Dice.new(seed: u64) -> Dice {
+  var dice = Dice { rng: random.new(seed) }
+  dice.origin = dice.pick([on("2026-12-10"), on("2028-02-10"), on("2027-03-10")])
+  dice
+}
+
+fn Dice.pick<T: Copy>(edit self, items: [T]) -> T { items[@rng.below(items.size)] }
+fn Dice.one_in(edit self, n: Int) -> Bool { @rng.below(n) == 0 }
+fn Dice.day(edit self) -> Int { @origin + @rng.below(40) }
+
+fn Dice.name(edit self, kind: Str) -> Text {
+  @names_used += 1
+  "{kind}{@names_used}"
+}
+
+fn Dice.pattern(edit self) -> Days {
+  day = @day()
+  weekday = @rng.between(1, 7)
+  match @rng.below(8) {
+    0 => :weekly(weekday)
+    1 => :monthly(@rng.below(4), weekday)
+    2 => :last_in_month(weekday)
+    3 | 4 => :season(day, day + @rng.below(7))
+    5 => :easter(day - on("2027-03-28"))
+    else => :period(day, day + @rng.below(7))
+  }
+}
+
+// Draws a formula whose leaves are patterns, or else come from `others`.
+fn Dice.days(edit self, others: [Days], depth: Int = 2) -> Days {
+  if depth == 0 or @one_in(2) {
+    return if @one_in(2) { @pick(others) } else { @pattern() }
+  }
+
+  var parts = List<Days>()
+  for _ in 0..@rng.between(2, 4) { parts.push(@days(others, depth - 1)) }
+  match @rng.below(7) {
+    0 => :since(Box.of(parts[0]), @day())
+    1 => :until(Box.of(parts[0]), @day())
+    2 => :all_of([Days.except([:every_day, parts[0]])] + parts[1..])
+    3 | 4 => :except([Days.every_day] + parts)
+    else => :any_of(parts)
+  }
+}
+
+fn Dice.listings(edit self, count: Int) -> List<Listing> {
+  var listings = List<Listing>()
+  for _ in 0..count {
+    days = if @one_in(6) { @days([:named("holidays")], 1) } else { @pattern() }
+    listings.push(Listing { calendar: @pick(Listed.all), days, label: @name("Order") })
+  }
+
+  listings
+}
+
+// It may name a court twice, or both a court and one that's under it.
+pub fn Dice.announcement(edit self, firm: Firm) -> Announcement {
+  var courts = List<Text>()
+  for _ in 0..@rng.between(1, 4) { courts.push(@pick(firm.courts.keys())) }
+  Announcement { courts, listings: @listings(@rng.between(1, 3)) }
+}
+
+fn Dice.counted_days(edit self) -> Days {
+  match @rng.below(4) {
+    0 => :every_day
+    1 | 2 => :named("business")
+    else => @days(Listed.all.map(it => Days.listed(it)) + [:named("business"), :named("holidays")])
+  }
+}
+
+fn Dice.when(edit self, names: [Text]) -> When {
+  if names.is_empty() or @one_in(4) { :fixed(@day()) } else { :named(@pick(names)) }
+}
+
+fn Dice.term(edit self, names: [Text]) -> Term {
+  Term {
+    length: @rng.between(1, 7),
+    days: @counted_days(),
+    start: @when(names),
+    is_backward: @one_in(4),
+    includes_start: @one_in(3),
+    ignores_suspensions: @one_in(4),
+  }
+}
+
+fn Dice.body(edit self) -> List<Statement> {
+  var body = List<Statement>(), names = List<Text>()
+  for _ in 0..@rng.between(1, 6) {
+    name = @name("step")
+    term = @term(names)
+    body.push(:step(name, not @one_in(4), :count(term)))
+    names.push(name)
+    while not term.is_backward and @one_in(3) { body.push(:restart(name, :fixed(@day()))) }
+  }
+
+  body
+}
+
+pub fn Dice.firm(edit self) -> Firm {
+  var firm = Firm { horizon: if @one_in(3) { @rng.between(1, 8) } else { @rng.between(9, 40) } }
+  firm.calendars["holidays"] = :any_of([@pattern(), @pattern()])
+  firm.calendars["business"] = :except([:every_day, :listed(:closed)])
+  weekend = Listing { calendar: :closed, days: :any_of([:weekly(6), :weekly(7)]), label: "Weekend" }
+  firm.courts["state"] = Court { parent: none, listings: [weekend] + @listings(@rng.below(3)) }
+  for _ in 0..@rng.between(2, 5) {
+    parent: Text? = if @one_in(5) { none } else { @pick(firm.courts.keys()) }
+    firm.courts[@name("court")] = Court { parent, listings: @listings(@rng.below(3)) }
+  }
+
+  for _ in 0..@rng.below(4) { firm.announcements.push(@announcement(firm)) }
+  for _ in 0..@rng.between(1, 3) {
+    court = @pick(firm.courts.keys())
+    listings = @listings(@rng.below(3))
+    firm.cases.push(Case { number: @name("N"), court, listings, body: @body() })
+  }
+
+  firm
+}
