@@ -35,7 +35,12 @@ pub data Term {
   ignores_suspensions: Bool,
 }
 
-pub type Formula = count(Term)
+pub type Formula =
+  | given(When)
+  | count(Term)
+  | earlier(When, When)
+  | later(When, When)
+  | choice(When, Days, if_in: When, if_out: When)
 
 pub type Statement = step(name: Text, is_deadline: Bool, Formula) | restart(step: Text, on: When)
 
@@ -110,7 +115,13 @@ fn Term.source(self) -> Text {
 
 fn Formula.source(self) -> Text {
   match self {
+    :given(when) => when.source()
     :count(term) => term.source()
+    :earlier(a, b) => "earlier of {a.source()} and {b.source()}"
+    :later(a, b) => "later of {a.source()} and {b.source()}"
+    :choice(when, days, if_in, if_out) => {
+      "if {when.source()} is in {days.source()} then {if_in.source()} else {if_out.source()}"
+    }
   }
 }
 

@@ -90,3 +90,21 @@ test "the moved deadlines are just those that differ in the model" (seed: u64) {
   rows = rows_of(list_moved(before, after, firm.horizon).text)
   expect rows.map(row => "{row.words().list()[2]}") == expected
 }
+
+// A circle of steps would never be derived.
+test "a restart is refused just when its date might depend on the step that it restarts" (
+  seed: u64,
+) {
+  var dice = Dice(seed), firm = dice.firm()
+  sheet = sheet_of(firm.cases[0].body)
+  (step, on) = dice.restart(sheet) else return
+  firm.cases[0].body.push(:restart(step, on))
+  var complaint = ""
+  _ = book_of(firm) catch e {
+    complaint = e.message
+    Book()
+  }
+
+  circular = "a step can't be restarted on a date that depends on it"
+  expect complaint == if sheet.leads_to(on, step) { circular } else { "" }
+}

@@ -106,6 +106,25 @@ pub fn sheet_of(body: [Statement]) -> Sheet {
   sheet
 }
 
+// Returns true if the date is that step's, or might be derived from it by either branch of a
+// choice.
+pub fn Sheet.leads_to(self, when: When, step: Str) -> Bool {
+  :named(name) = when else return false
+  line = @lines[name]
+  inputs: List<When> = match line.formula {
+    :given(a) => [a]
+    :count(term) => [term.start]
+    :earlier(a, b) | :later(a, b) => [a, b]
+    :choice(a, _, b, c) => [a, b, c]
+  }
+
+  name == step or (inputs + line.restarts).any(input => @leads_to(input, step))
+}
+
+pub fn Sheet.restartable(self) -> List<Text> {
+  @lines.keys().filter(name => @lines[name].formula is :count(term) and not term.is_backward)
+}
+
 fn Docket.day(self, sheet: Sheet, when: When) -> Int? {
   match when {
     :fixed(day) => day
@@ -123,7 +142,15 @@ fn Docket.restarted(self, sheet: Sheet, start: When, restarts: [When]) -> Int? {
 pub fn Docket.answer(self, sheet: Sheet, name: Str) -> Answer? {
   line = sheet.lines[name]
   match line.formula {
+    :given(when) => Answer { day: try @day(sheet, when) }
     :count(term) => @count(term, try @restarted(sheet, term.start, line.restarts))
+    :earlier(a, b) => Answer { day: min(try @day(sheet, a), try @day(sheet, b)) }
+    :later(a, b) => Answer { day: max(try @day(sheet, a), try @day(sheet, b)) }
+    :choice(when, days, if_in, if_out) => {
+      Answer {
+        day: try @day(sheet, if @has(days, try @day(sheet, when)) { if_in } else { if_out }),
+      }
+    }
   }
 }
 

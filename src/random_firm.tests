@@ -1,8 +1,11 @@
 // Draws random firms. Their dates are close together, so that closures overlap and counts cross
 // them.
 import random
-import ./firm { Announcement, Case, Court, Days, Firm, Listed, Listing, Statement, Term, When }
+import ./firm {
+  Announcement, Case, Court, Days, Firm, Formula, Listed, Listing, Statement, Term, When,
+}
 import ./helpers { on }
+import ./plain { Sheet, sheet_of }
 
 pub type Dice { rng: random.Rng, origin: Int = 0, names_used: Int = 0 }
 
@@ -92,14 +95,32 @@ fn Dice.term(edit self, names: [Text]) -> Term {
   }
 }
 
+fn Dice.formula(edit self, names: [Text]) -> Formula {
+  match @rng.below(10) {
+    0 => :given(@when(names))
+    1 => :earlier(@when(names), @when(names))
+    2 => :later(@when(names), @when(names))
+    3 | 4 => :choice(@when(names), @counted_days(), @when(names), @when(names))
+    else => :count(@term(names))
+  }
+}
+
+// Draws a step and a date to restart it on. The date may be derived, even from that step.
+pub fn Dice.restart(edit self, sheet: Sheet) -> (Text, When)? {
+  step = try @rng.choice(sheet.restartable())
+  (step, @when(sheet.lines.keys()))
+}
+
 fn Dice.body(edit self) -> List<Statement> {
-  var body = List<Statement>(), names = List<Text>()
-  for _ in 0..@rng.between(1, 6) {
-    name = @name("step")
-    term = @term(names)
-    body.push(:step(name, not @one_in(4), :count(term)))
-    names.push(name)
-    while not term.is_backward and @one_in(3) { body.push(:restart(name, :fixed(@day()))) }
+  var body = List<Statement>()
+  for _ in 0..@rng.between(1, 7) {
+    formula = @formula(sheet_of(body).lines.keys())
+    body.push(:step(@name("step"), not @one_in(4), formula))
+    while @one_in(3) {
+      sheet = sheet_of(body)
+      (step, when) = @restart(sheet) else break
+      if not sheet.leads_to(when, step) { body.push(:restart(step, when)) }
+    }
   }
 
   body
