@@ -25,9 +25,14 @@ pub data Court { parent: Text?, listings: List<Listing> }
 pub data Announcement { courts: List<Text>, listings: List<Listing> }
 
 pub type When = fixed(Int) | named(Text)
+pub type HowMany = exactly(Int) | named(Text)
+pub type Argument = date(When) | number(HowMany)
+
+// The use of a rule or a chain.
+pub data Call { name: Text, start: When, others: List<Argument> }
 
 pub data Term {
-  length: Int,
+  length: HowMany,
   days: Days,
   start: When,
   is_backward: Bool,
@@ -38,11 +43,20 @@ pub data Term {
 pub type Formula =
   | given(When)
   | count(Term)
+  | use(Call)
   | earlier(When, When)
   | later(When, When)
   | choice(When, Days, if_in: When, if_out: When)
 
-pub type Statement = step(name: Text, is_deadline: Bool, Formula) | restart(step: Text, on: When)
+pub type Statement =
+  | step(name: Text, is_deadline: Bool, Formula)
+  | restart(step: Text, on: When)
+  | follow(Call, prefix: Text?)
+
+pub data Parameter { name: Text, is_number: Bool }
+
+// A rule or a chain.
+pub data Routine { parameters: List<Parameter>, body: List<Statement> }
 
 pub data Case { number: Text, court: Text, listings: List<Listing>, body: List<Statement> }
 
@@ -50,6 +64,8 @@ pub data Firm {
   horizon: Int,
   calendars: Map<Text, Days> = Map(),
   courts: Map<Text, Court> = Map(),
+  rules: Map<Text, Routine> = Map(),
+  chains: Map<Text, Routine> = Map(),
   cases: List<Case> = [],
   announcements: List<Announcement> = [],
 }
@@ -104,8 +120,24 @@ fn When.source(self) -> Text {
   }
 }
 
+fn HowMany.source(self) -> Text {
+  match self {
+    :exactly(number) => "{number}"
+    :named(name) => name
+  }
+}
+
+fn Call.source(self) -> Text {
+  others = @others.map(argument => match argument {
+    :date(when) => ", {when.source()}"
+    :number(how_many) => ", {how_many.source()}"
+  })
+
+  "{@name}({@start.source()}{others.join("")})"
+}
+
 fn Term.source(self) -> Text {
-  var text = if @length == 1 { "first " } else { "{@length} " }
+  var text = if @length is :exactly(1) { "first " } else { "{@length.source()} " }
   text.add(if @days is :every_day { "days " } else { "{@days.source()} days " })
   if @includes_start { text.add("on or ") }
   text.add("{if @is_backward { "before" } else { "after" }} {@start.source()}")
@@ -117,6 +149,7 @@ fn Formula.source(self) -> Text {
   match self {
     :given(when) => when.source()
     :count(term) => term.source()
+    :use(call) => call.source()
     :earlier(a, b) => "earlier of {a.source()} and {b.source()}"
     :later(a, b) => "later of {a.source()} and {b.source()}"
     :choice(when, days, if_in, if_out) => {
@@ -131,11 +164,18 @@ fn Statement.source(self) -> Text {
       "{if is_deadline { "deadline" } else { "date" }} {name} = {formula.source()}"
     }
     :restart(step, on) => "restart {step} on {on.source()}"
+    :follow(call, some(prefix)) => "follow {call.source()} as {prefix}"
+    :follow(call, none) => "follow {call.source()}"
   }
 }
 
 fn body_source(body: [Statement]) -> Text {
   body.map(statement => "  {statement.source()}\n").join("")
+}
+
+fn Routine.source(self) -> Text {
+  parameters = @parameters.map(it => if it.is_number { "{it.name}: number" } else { it.name })
+  "({parameters.join(", ")}) \{\n{body_source(@body)}}\n"
 }
 
 // The first announcement comes before the cases, and the others come after them.
@@ -147,6 +187,8 @@ pub fn Firm.source(self) -> Text {
     text.add("court {name}{under} \{\n{listings_source(court.listings)}}\n")
   }
 
+  for name, rule in @rules { text.add("rule {name}{rule.source()}") }
+  for name, chain in @chains { text.add("chain {name}{chain.source()}") }
   if @announcements.first() is some(first) { text.add(first.source()) }
   for case in @cases {
     text.add("case \"{case.number}\" in {case.court} \{\n")

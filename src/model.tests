@@ -60,7 +60,7 @@ test "the day-by-day count agrees with the model" (seed: u64) {
   book = book_of(firm)
   for case in firm.cases {
     sections = explain_case(book, case.number, none, firm.horizon).text.split_text("\n\n").list()
-    sheet = sheet_of(case.body)
+    sheet = sheet_of(firm, case.body)
     expect sections.size == sheet.lines.size + 1
     for index, name in sheet.lines.keys() {
       section = sections[index + 1].trim_end()
@@ -96,7 +96,7 @@ test "a restart is refused just when its date might depend on the step that it r
   seed: u64,
 ) {
   var dice = Dice(seed), firm = dice.firm()
-  sheet = sheet_of(firm.cases[0].body)
+  sheet = sheet_of(firm, firm.cases[0].body)
   (step, on) = dice.restart(sheet) else return
   firm.cases[0].body.push(:restart(step, on))
   var complaint = ""

@@ -1,7 +1,10 @@
 // A slow, plain model of what a firm's files mean. It's written from README.md and NOTES.md, and
 // uses none of the program's code.
 import time
-import ./firm { Case, Days, Firm, Formula, Listed, Listing, Statement, Term, When, date }
+import ./firm {
+  Argument, Call, Case, Days, Firm, Formula, HowMany, Listed, Listing, Routine, Statement, Term,
+  When, date,
+}
 
 // Gauss's rule, which is right from 1982 to 2048.
 fn is_easter(day: Int) -> Bool {
@@ -17,7 +20,7 @@ fn turn(from: Int, to: Int) -> Int {
 }
 
 // What one case is derived against.
-pub data Docket { calendars: Map<Text, Days>, listings: List<Listing>, horizon: Int }
+pub data Docket { firm: Firm, listings: List<Listing> }
 
 pub fn docket_of(firm: Firm, case: Case) -> Docket {
   var listings = copy case.listings, court: Text? = case.court
@@ -30,7 +33,7 @@ pub fn docket_of(firm: Firm, case: Case) -> Docket {
     court = firm.courts[name].parent
   }
 
-  Docket { calendars: firm.calendars, listings, horizon: firm.horizon }
+  Docket { firm, listings }
 }
 
 fn Docket.has(self, days: Days, day: Int) -> Bool {
@@ -48,7 +51,7 @@ fn Docket.has(self, days: Days, day: Int) -> Bool {
     :since(inner, from) => day >= from and @has(inner, day)
     :until(inner, to) => day <= to and @has(inner, day)
     :listed(calendar) => not @labels(calendar, day).is_empty()
-    :named(name) => @has(@calendars[name], day)
+    :named(name) => @has(@firm.calendars[name], day)
     :any_of(parts) => parts.any(part => @has(part, day))
     :all_of(parts) => parts.all(part => @has(part, day))
     :except(parts) => @has(parts[0], day) and not parts[1..].any(part => @has(part, day))
@@ -63,15 +66,15 @@ fn Docket.labels(self, calendar: Listed, day: Int) -> List<Text> {
 // A day that a count passes over, and how its line of the day-by-day count begins.
 pub data Row { day: Int, verdict: Text }
 
-// A step's date, and the days that its last count passed over.
+// A step's date, and the days that its counts passed over since its last restart.
 pub data Answer { day: Int, rows: List<Row> = [] }
 
 // Returns none if the count finds too long a gap.
-fn Docket.count(self, term: Term, start: Int) -> Answer? {
+fn Docket.count(self, term: Term, length: Int, start: Int) -> Answer? {
   step = if term.is_backward { -1 } else { 1 }
   var day = if term.includes_start { start } else { start + step }
   var rows = List<Row>(), counted = 0, gap = 0
-  while gap < @horizon {
+  while gap < @firm.horizon {
     is_paused = not term.ignores_suspensions and @has(:listed(:suspended), day)
     if is_paused or not @has(term.days, day) {
       gap += 1
@@ -79,8 +82,8 @@ fn Docket.count(self, term: Term, start: Int) -> Answer? {
     } else {
       gap = 0
       counted += 1
-      rows.push(Row { day, verdict: "day {counted} of {term.length}" })
-      if counted == term.length { return Answer { day, rows } }
+      rows.push(Row { day, verdict: "day {counted} of {length}" })
+      if counted == length { return Answer { day, rows } }
     }
 
     day += step
@@ -89,40 +92,102 @@ fn Docket.count(self, term: Term, start: Int) -> Answer? {
   none
 }
 
-pub data Line { is_deadline: Bool, formula: Formula, restarts: List<When> = [] }
+// What the names mean in one use of a rule or a chain. Any other name is that of a step.
+pub data Names {
+  prefix: Text = "",
+  dates: Map<Text, When> = Map(),
+  numbers: Map<Text, Int> = Map(),
+}
 
-// Steps by name, in the order they were written.
+pub fn Names.date(self, when: When) -> When {
+  :named(name) = when else return when
+  @dates.get(name) else :named("{@prefix}{name}")
+}
+
+fn Names.number(self, how_many: HowMany) -> Int {
+  match how_many {
+    :exactly(number) => number
+    :named(name) => @numbers[name]
+  }
+}
+
+// Returns the names inside a routine, for a call that's written among these ones.
+fn Names.inside(self, routine: Routine, call: Call) -> Names {
+  var names = Names {}
+  for index, argument in [Argument.date(call.start)] + call.others {
+    name = routine.parameters[index].name
+    match argument {
+      :date(when) => names.dates[name] = @date(when)
+      :number(how_many) => names.numbers[name] = @number(how_many)
+    }
+  }
+
+  names
+}
+
+pub data Line { is_deadline: Bool, formula: Formula, names: Names, restarts: List<When> = [] }
+
+fn Line.inputs(self) -> List<When> {
+  written: List<When> = match @formula {
+    :given(a) => [a]
+    :count(term) => [term.start]
+    :use(call) => [call.start] + call.others.filter_map(it => if it is :date(a) { a } else { none })
+    :earlier(a, b) | :later(a, b) => [a, b]
+    :choice(a, _, b, c) => [a, b, c]
+  }
+
+  written.map(when => @names.date(when)) + @restarts
+}
+
+// Steps by their full names, in the order they were written, with each chain's steps in its place.
 pub data Sheet { lines: Map<Text, Line> = Map() }
 
-pub fn sheet_of(body: [Statement]) -> Sheet {
+pub fn sheet_of(firm: Firm, body: [Statement], names: Names = Names {}) -> Sheet {
   var sheet = Sheet {}
   for statement in body {
     match statement {
-      :step(name, is_deadline, formula) => sheet.lines[name] = Line { is_deadline, formula }
-      :restart(step, on) => sheet.lines[step].restarts.push(on)
+      :step(name, is_deadline, formula) => {
+        sheet.lines["{names.prefix}{name}"] = Line { is_deadline, formula, names }
+      }
+      :restart(step, on) => sheet.lines["{names.prefix}{step}"].restarts.push(names.date(on))
+      :follow(call, added) => {
+        chain = firm.chains[call.name]
+        prefix = if added is some(word) { "{names.prefix}{word}." } else { names.prefix }
+        inner = sheet_of(firm, chain.body, Names { ..names.inside(chain, call), prefix })
+        for name, line in inner.lines { sheet.lines[name] = line }
+      }
     }
   }
 
   sheet
 }
 
-// Returns true if the date is that step's, or might be derived from it by either branch of a
-// choice.
+// Returns true if the date is that step's, or might be derived from it by any branch of a choice.
 pub fn Sheet.leads_to(self, when: When, step: Str) -> Bool {
   :named(name) = when else return false
-  line = @lines[name]
-  inputs: List<When> = match line.formula {
-    :given(a) => [a]
-    :count(term) => [term.start]
-    :earlier(a, b) | :later(a, b) => [a, b]
-    :choice(a, _, b, c) => [a, b, c]
-  }
-
-  name == step or (inputs + line.restarts).any(input => @leads_to(input, step))
+  name == step or @lines[name].inputs().any(input => @leads_to(input, step))
 }
 
 pub fn Sheet.restartable(self) -> List<Text> {
-  @lines.keys().filter(name => @lines[name].formula is :count(term) and not term.is_backward)
+  @lines.keys().filter(name => match @lines[name].formula {
+    :count(term) => not term.is_backward
+    :use(_) => true
+    else => false
+  })
+}
+
+// Returns the dates that a step is derived from, which for a choice leaves out one branch.
+fn Docket.needed(self, sheet: Sheet, line: Line) -> List<When> {
+  inputs = line.inputs()
+  :choice(_, days, _, _) = line.formula else return inputs
+  day = @day(sheet, inputs[0]) else return [inputs[0]]
+  [inputs[0], inputs[if @has(days, day) { 1 } else { 2 }]]
+}
+
+fn Docket.needs(self, sheet: Sheet, name: Str, step: Str) -> Bool {
+  name == step
+    or @needed(sheet, sheet.lines[name])
+      .any(input => input is :named(next) and @needs(sheet, next, step))
 }
 
 fn Docket.day(self, sheet: Sheet, when: When) -> Int? {
@@ -132,26 +197,42 @@ fn Docket.day(self, sheet: Sheet, when: When) -> Int? {
   }
 }
 
-// A restart just moves the start, and never to an earlier day.
-fn Docket.restarted(self, sheet: Sheet, start: When, restarts: [When]) -> Int? {
-  var latest = try @day(sheet, start)
-  for restart in restarts { latest = max(latest, try @day(sheet, restart)) }
-  latest
-}
-
+// Returns none if the step has no date.
 pub fn Docket.answer(self, sheet: Sheet, name: Str) -> Answer? {
   line = sheet.lines[name]
+  var days = List<Int>()
+  for input in @needed(sheet, line) { days.push(try @day(sheet, input)) }
+
+  // A restart just moves the start, and never to an earlier day.
+  var start = days[0]
+  for restart in days.last_items(line.restarts.size) { start = max(start, restart) }
   match line.formula {
-    :given(when) => Answer { day: try @day(sheet, when) }
-    :count(term) => @count(term, try @restarted(sheet, term.start, line.restarts))
-    :earlier(a, b) => Answer { day: min(try @day(sheet, a), try @day(sheet, b)) }
-    :later(a, b) => Answer { day: max(try @day(sheet, a), try @day(sheet, b)) }
-    :choice(when, days, if_in, if_out) => {
-      Answer {
-        day: try @day(sheet, if @has(days, try @day(sheet, when)) { if_in } else { if_out }),
+    :given(_) => Answer { day: start }
+    :earlier(_, _) => Answer { day: min(start, days[1]) }
+    :later(_, _) => Answer { day: max(start, days[1]) }
+    :choice(_, _, _, _) => Answer { day: days[1] }
+    :count(term) => @count(term, line.names.number(term.length), start)
+    :use(call) => {
+      rule = @firm.rules[call.name]
+      var names = line.names.inside(rule, call)
+      for index, parameter in names.dates.keys() {
+        names.dates[parameter] = :fixed(if index == 0 { start } else { days[index] })
       }
+
+      @last_answer(sheet_of(@firm, rule.body, names))
     }
   }
+}
+
+// Returns a rule's last date, with the rows of all the steps that it needs.
+fn Docket.last_answer(self, sheet: Sheet) -> Answer? {
+  last = sheet.lines.keys()[sheet.lines.size - 1]
+  var rows = List<Row>()
+  for name in sheet.lines.keys() {
+    if @needs(sheet, last, name) { rows.extend(try @answer(sheet, name)?.rows) }
+  }
+
+  Answer { day: try @answer(sheet, last)?.day, rows }
 }
 
 pub data Due { case: Text, court: Text, deadline: Text, day: Int? }
@@ -160,7 +241,7 @@ pub fn all_due(firm: Firm) -> List<Due> {
   var all = List<Due>()
   for case in firm.cases {
     docket = docket_of(firm, case)
-    sheet = sheet_of(case.body)
+    sheet = sheet_of(firm, case.body)
     for deadline, line in sheet.lines {
       if not line.is_deadline { continue }
       day = docket.answer(sheet, deadline)?.day

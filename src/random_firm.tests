@@ -2,10 +2,11 @@
 // them.
 import random
 import ./firm {
-  Announcement, Case, Court, Days, Firm, Formula, Listed, Listing, Statement, Term, When,
+  Announcement, Argument, Call, Case, Court, Days, Firm, Formula, HowMany, Listed, Listing,
+  Parameter, Routine, Statement, Term, When,
 }
 import ./helpers { on }
-import ./plain { Sheet, sheet_of }
+import ./plain { Names, Sheet, sheet_of }
 
 pub type Dice { rng: random.Rng, origin: Int = 0, names_used: Int = 0 }
 
@@ -80,50 +81,91 @@ fn Dice.counted_days(edit self) -> Days {
   }
 }
 
-fn Dice.when(edit self, names: [Text]) -> When {
-  if names.is_empty() or @one_in(4) { :fixed(@day()) } else { :named(@pick(names)) }
+// The names that a formula may use.
+data Known { dates: List<Text>, numbers: List<Text> = [] }
+
+fn Dice.when(edit self, known: Known) -> When {
+  if known.dates.is_empty() or @one_in(4) { :fixed(@day()) } else { :named(@pick(known.dates)) }
 }
 
-fn Dice.term(edit self, names: [Text]) -> Term {
+fn Dice.how_many(edit self, known: Known) -> HowMany {
+  if known.numbers.is_empty() or @one_in(4) { return :exactly(@rng.between(1, 7)) }
+  :named(@pick(known.numbers))
+}
+
+fn Dice.term(edit self, known: Known) -> Term {
   Term {
-    length: @rng.between(1, 7),
+    length: @how_many(known),
     days: @counted_days(),
-    start: @when(names),
+    start: @when(known),
     is_backward: @one_in(4),
     includes_start: @one_in(3),
     ignores_suspensions: @one_in(4),
   }
 }
 
-fn Dice.formula(edit self, names: [Text]) -> Formula {
-  match @rng.below(10) {
-    0 => :given(@when(names))
-    1 => :earlier(@when(names), @when(names))
-    2 => :later(@when(names), @when(names))
-    3 | 4 => :choice(@when(names), @counted_days(), @when(names), @when(names))
-    else => :count(@term(names))
+fn Dice.call(edit self, routines: Map<Text, Routine>, known: Known) -> Call {
+  name = @pick(routines.keys())
+  var others = List<Argument>()
+  for parameter in routines[name].parameters[1..] {
+    others.push(if parameter.is_number { :number(@how_many(known)) } else { :date(@when(known)) })
+  }
+
+  Call { name, start: @when(known), others }
+}
+
+fn Dice.formula(edit self, firm: Firm, known: Known) -> Formula {
+  match @rng.below(12) {
+    0 => :given(@when(known))
+    1 => :earlier(@when(known), @when(known))
+    2 => :later(@when(known), @when(known))
+    3 | 4 => :choice(@when(known), @counted_days(), @when(known), @when(known))
+    5..=7 if not firm.rules.is_empty() => :use(@call(firm.rules, known))
+    else => :count(@term(known))
   }
 }
 
 // Draws a step and a date to restart it on. The date may be derived, even from that step.
-pub fn Dice.restart(edit self, sheet: Sheet) -> (Text, When)? {
+pub fn Dice.restart(edit self, sheet: Sheet, parameters: [Text] = []) -> (Text, When)? {
   step = try @rng.choice(sheet.restartable())
-  (step, @when(sheet.lines.keys()))
+  (step, @when(Known { dates: sheet.lines.keys() + parameters }))
 }
 
-fn Dice.body(edit self) -> List<Statement> {
-  var body = List<Statement>()
-  for _ in 0..@rng.between(1, 7) {
-    formula = @formula(sheet_of(body).lines.keys())
-    body.push(:step(@name("step"), not @one_in(4), formula))
-    while @one_in(3) {
-      sheet = sheet_of(body)
-      (step, when) = @restart(sheet) else break
-      if not sheet.leads_to(when, step) { body.push(:restart(step, when)) }
+// A rule has only dates, while a case or a chain also has deadlines, restarts and other chains.
+fn Dice.body(edit self, firm: Firm, parameters: [Parameter], is_rule: Bool) -> List<Statement> {
+  // The sheet is only read for its names and its order, so any values will do.
+  var names = Names {}, body = List<Statement>()
+  for it in parameters {
+    if it.is_number { names.numbers[it.name] = 1 } else { names.dates[it.name] = :fixed(0) }
+  }
+
+  for _ in 0..@rng.between(1, if parameters.is_empty() { 6 } else { 3 }) {
+    steps = sheet_of(firm, body, names).lines.keys()
+    known = Known { dates: steps + names.dates.keys(), numbers: names.numbers.keys() }
+    if not is_rule and not firm.chains.is_empty() and @one_in(3) {
+      needs_prefix = body.any(statement => statement is :follow(_, none)) or @one_in(2)
+      body.push(:follow(@call(firm.chains, known), if needs_prefix { @name("as") } else { none }))
+    } else {
+      body.push(:step(@name("step"), not is_rule and not @one_in(4), @formula(firm, known)))
+    }
+
+    while not is_rule and @one_in(3) {
+      sheet = sheet_of(firm, body, names)
+      (step, when) = @restart(sheet, names.dates.keys()) else break
+      if not sheet.leads_to(names.date(when), step) { body.push(:restart(step, when)) }
     }
   }
 
   body
+}
+
+fn Dice.routine(edit self, firm: Firm, is_rule: Bool) -> Routine {
+  var parameters: List<Parameter> = [Parameter { name: @name("given"), is_number: false }]
+  for _ in 0..@rng.below(5) {
+    parameters.push(Parameter { name: @name("given"), is_number: @one_in(2) })
+  }
+
+  Routine { parameters, body: @body(firm, parameters, is_rule) }
 }
 
 pub fn Dice.firm(edit self) -> Firm {
@@ -137,11 +179,13 @@ pub fn Dice.firm(edit self) -> Firm {
     firm.courts[@name("court")] = Court { parent, listings: @listings(@rng.below(3)) }
   }
 
+  for _ in 0..@rng.below(4) { firm.rules[@name("rule")] = @routine(firm, true) }
+  for _ in 0..@rng.below(4) { firm.chains[@name("chain")] = @routine(firm, false) }
   for _ in 0..@rng.below(4) { firm.announcements.push(@announcement(firm)) }
   for _ in 0..@rng.between(1, 3) {
     court = @pick(firm.courts.keys())
     listings = @listings(@rng.below(3))
-    firm.cases.push(Case { number: @name("N"), court, listings, body: @body() })
+    firm.cases.push(Case { number: @name("N"), court, listings, body: @body(firm, [], false) })
   }
 
   firm
