@@ -73,6 +73,13 @@ test "the day-by-day count agrees with the model" (seed: u64) {
   }
 }
 
+fn change(was: Int?, now: Int?) -> Text {
+  to = now else return "LOST ITS DATE {shown(was)} ERROR"
+  from = was else return "gained a date no date {shown(now)}"
+  days = if (to - from).abs() == 1 { "1 day" } else { "{(to - from).abs()} days" }
+  "{days} {if to < from { "EARLIER" } else { "later" }} {shown(was)} {shown(now)}"
+}
+
 test "the moved deadlines are just those that differ in the model" (seed: u64) {
   var dice = Dice(seed)
   firm = dice.firm()
@@ -81,14 +88,23 @@ test "the moved deadlines are just those that differ in the model" (seed: u64) {
   var after = copy before
   read(edit after, news.source())
 
-  now = all_due(Firm { ..firm, announcements: firm.announcements + [news] })
-  var expected = List<Text>()
+  due = all_due(Firm { ..firm, announcements: firm.announcements + [news] })
+  var moves = List<Text>(), lost = 0, undated = 0
   for index, was in all_due(firm) {
-    if was.day != now[index].day { expected.push(was.deadline) }
+    now = due[index].day
+    if was.day != now {
+      moves.push("{was.case} {was.court} {was.deadline} {change(was.day, now)}")
+      if now is none { lost += 1 }
+    } else if now is none {
+      undated += 1
+    }
   }
 
-  rows = rows_of(list_moved(before, after, firm.horizon).text)
-  expect rows.map(row => "{row.words().list()[2]}") == expected
+  report = list_moved(before, after, firm.horizon)
+  expect rows_of(report.text) == moves
+  expect report.text.lines().any(line => line.starts_with("{moves.size} of {due.size} deadline"))
+  expect report.text.contains("\n{undated} had no date before") == (undated > 0)
+  expect (report.error?.cut(' ').0 else "0") == "{lost}"
 }
 
 // A circle of steps would never be derived.

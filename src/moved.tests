@@ -41,6 +41,21 @@ test "a deadline that loses its date is listed, as an error" {
   expect report.error == "1 date couldn't be derived"
 }
 
+test "a closure can give a date to a count of closed days" {
+  before = book_with("", "deadline a = first (monday and closed) after 2027-03-01")
+  var after = copy before
+  read_file(edit after, "announce in state \{ closed: 2027-03-15 }")
+  expect list_moved(before, after, 30) == Report {
+    text: """
+      case  court  deadline  change         was      now
+      A     state  a         gained a date  no date  2027-03-15 Mon
+
+      1 of 1 deadline moved.
+
+      """,
+  }
+}
+
 test "a deadline that never had a date is mentioned, but hasn't moved" {
   stay = `announce in state { suspended: every day since 2027-03-11 }`
   expect moved_by("suspended: 2027-03-10", stay) == Report {
