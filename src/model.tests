@@ -4,7 +4,7 @@ import ./book_syntax { read_file }
 import ./explain { explain_case }
 import ./firm { Firm, date }
 import ./moved { list_moved }
-import ./plain { all_due, docket_of, sheet_of }
+import ./plain { Docket, Row, all_due, docket_of, sheet_of }
 import ./random_firm { Dice }
 import ./report { list_deadlines }
 
@@ -54,21 +54,37 @@ fn last_count(section: Str) -> List<Text> {
   rows
 }
 
+fn expect_row(line: Str, row: Row, docket: Docket) {
+  (start, rest) = line.cut_text(": ")
+  expect start == "{shown(row.day)}  {row.verdict}"
+  reasons = (rest else "").split_text("; ").map(reason => "{reason}")
+  if row.reasons is some(expected) { expect reasons.sorted() == Set.of(expected).keys().sorted() }
+
+  // Whatever the formula, a listing is only blamed for a day that it has, in a case that it
+  // reaches.
+  for label in reasons.filter(reason => reason.starts_with("Order")) {
+    name = label.cut(' ').0
+    expect docket.listings.any(it => it.label == name and docket.has(it.days, row.day))
+  }
+}
+
 test "the day-by-day count agrees with the model" (seed: u64) {
   var dice = Dice(seed)
   firm = dice.firm()
   book = book_of(firm)
   for case in firm.cases {
     sections = explain_case(book, case.number, none, firm.horizon).text.split_text("\n\n").list()
+    docket = docket_of(firm, case)
     sheet = sheet_of(firm, case.body)
     expect sections.size == sheet.lines.size + 1
     for index, name in sheet.lines.keys() {
       section = sections[index + 1].trim_end()
-      answer = docket_of(firm, case).answer(sheet, name)
+      answer = docket.answer(sheet, name)
       expect section.lines().last()?.cut(':').0 == "  => {shown(answer?.day)}"
       rows = answer?.rows else continue
-      printed = last_count(section).map(line => "{line.cut(':').0}")
-      expect printed == rows.map(row => "{shown(row.day)}  {row.verdict}")
+      lines = last_count(section)
+      expect lines.size == rows.size
+      for at, row in rows { expect_row(lines[at], row, docket) }
     }
   }
 }

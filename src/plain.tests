@@ -36,7 +36,7 @@ pub fn docket_of(firm: Firm, case: Case) -> Docket {
   Docket { firm, listings }
 }
 
-fn Docket.has(self, days: Days, day: Int) -> Bool {
+pub fn Docket.has(self, days: Days, day: Int) -> Bool {
   match days {
     :every_day => true
     :weekly(weekday) => date(day).weekday() == weekday
@@ -63,8 +63,18 @@ fn Docket.labels(self, calendar: Listed, day: Int) -> List<Text> {
   @listings.filter(it => it.calendar == calendar and @has(it.days, day)).map(it => it.label)
 }
 
-// A day that a count passes over, and how its line of the day-by-day count begins.
-pub data Row { day: Int, verdict: Text }
+// A day that a count passes over. The model names its reasons only for a count of plain days or of
+// business days. Other formulas have reasons of their own, which reasons.tests tries.
+pub data Row { day: Int, verdict: Text, reasons: List<Text>? = none }
+
+fn Docket.reasons(self, term: Term, day: Int) -> List<Text>? {
+  pauses = if term.ignores_suspensions { List<Text>() } else { @labels(:suspended, day) }
+  match term.days {
+    :every_day => pauses
+    :named("business") => @labels(:closed, day) + pauses
+    else => none
+  }
+}
 
 // A step's date, and the days that its counts passed over since its last restart.
 pub data Answer { day: Int, rows: List<Row> = [] }
@@ -78,7 +88,8 @@ fn Docket.count(self, term: Term, length: Int, start: Int) -> Answer? {
     is_paused = not term.ignores_suspensions and @has(:listed(:suspended), day)
     if is_paused or not @has(term.days, day) {
       gap += 1
-      rows.push(Row { day, verdict: if is_paused { "paused" } else { "skipped" } })
+      verdict = if is_paused { "paused" } else { "skipped" }
+      rows.push(Row { day, verdict, reasons: @reasons(term, day) })
     } else {
       gap = 0
       counted += 1
