@@ -1,7 +1,8 @@
 // Everything that the firm's files define.
-import ./calendar { Calendar, union }
+import ./calendar { Calendar, includes, is_listed, union }
 import ./calendar_syntax { Calendars }
 import ./chain { Chain }
+import ./day { Day }
 import ./steps { Rule, Step }
 
 // Every court has these two calendars, and staff can declare more.
@@ -19,13 +20,33 @@ pub data Court { name: Text, parent: CourtId?, listings: List<Listing> }
 // A case's listings, such as a stay, apply to it alone.
 pub data Case { court: CourtId, listings: List<Listing>, steps: List<Step> }
 
-pub data Book {
-  calendars: Calendars = Map(),
-  court_calendars: Set<Text> = Set(),
-  courts: List<Court> = [],
-  rules: Map<Text, Frozen<Rule>> = Map(),
-  chains: Map<Text, Chain> = Map(),
-  cases: Map<Text, Case> = Map(),
+pub type Book {
+  pub calendars: Calendars = Map(),
+  pub court_calendars: Set<Text> = Set(),
+  pub readonly courts: List<Court> = [],
+  pub rules: Map<Text, Frozen<Rule>> = Map(),
+  pub chains: Map<Text, Chain> = Map(),
+  pub cases: Map<Text, Case> = Map(),
+}
+  // No court is under itself.
+  claim every id, court in @courts {
+    if court.parent is some(parent) { Int(parent) < id }
+  }
+
+// One of the listings adds the day to the court calendar of that name.
+pub spec fn lists(listings: [Listing], name: Text, day: Day) -> Bool {
+  any listing in listings { listing.name == name and includes(listing.days, day) }
+}
+
+// The court lists the day, or one of the courts above it does.
+pub spec fn inherits(courts: [Court], court: Int, name: Text, day: Day) -> Bool {
+  decreases court
+
+  if not 0 <= court < courts.size { return false }
+  lists(courts[court].listings, name, day)
+    or (courts[court].parent is some(parent)
+      and Int(parent) < court
+      and inherits(courts, Int(parent), name, day))
 }
 
 pub fn Book.new() -> Book {
@@ -40,6 +61,31 @@ pub fn Book.add_court_calendar(edit self, name: Str) {
   @calendars[name] = :listed(name)
 }
 
+pub fn Book.add_court(edit self, take court: Court) {
+  require if court.parent is some(parent) { Int(parent) < @courts.size }
+  claim @courts == old @courts + [court]
+
+  @courts.push(court)
+}
+
+// Adds the listings to each of the named courts, and so to those under them.
+pub fn Book.announce(edit self, named: [CourtId], listings: [Listing]) {
+  claim @courts.size == old @courts.size
+  claim every id, was in old @courts {
+    @courts[id].name == was.name and @courts[id].parent == was.parent
+  }
+
+  claim every id, was in old @courts {
+    every name: Text, day: Day {
+      lists(@courts[id].listings, name, day)
+        == (lists(was.listings, name, day)
+          or (named.any(court => Int(court) == id) and lists(listings, name, day)))
+    }
+  }
+
+  for court in named { @courts[court].listings.extend(listings) }
+}
+
 pub fn Book.court_named(self, name: Str) -> CourtId? {
   CourtId.at(@courts, try @courts.find_where(court => court.name == name))
 }
@@ -47,17 +93,62 @@ pub fn Book.court_named(self, name: Str) -> CourtId? {
 // Returns the days of each court calendar: those of a court, those of the courts above it, and any
 // that a case adds.
 pub fn Book.listed_in(self, court: CourtId, added: [Listing] = []) -> Map<Text, Calendar> {
-  var lineage: List<CourtId> = [court]
-  while @courts[lineage[lineage.size - 1]].parent is some(parent) { lineage.push(parent) }
-
-  var parts = Map<Text, List<Calendar>>()
-  for each_court in reverse lineage {
-    for listing in @courts[each_court].listings {
-      parts.get_or_insert(listing.name, []).push(listing.days)
-    }
+  claim every name: Text, day: Day {
+    is_listed(result, name, day)
+      == (inherits(@courts, Int(court), name, day) or lists(added, name, day))
   }
 
-  for listing in added { parts.get_or_insert(listing.name, []).push(listing.days) }
+  var parts = Parts()
+  lineage = @lineage(court)
+  for at, each_court in reverse lineage {
+    invariant every name: Text, day: Day {
+      has_day(parts, name, day)
+        == (at < lineage.size and inherits(@courts, Int(lineage[at]), name, day))
+    }
+
+    gather(edit parts, @courts[each_court].listings)
+  }
+
+  gather(edit parts, added)
+  unite(parts)
+}
+
+// Returns a court, then its parent, and so on to the top.
+fn Book.lineage(self, court: CourtId) -> List<CourtId> {
+  claim result.size > 0 and result[0] == court
+  claim every at, id in result {
+    Int(id) < @courts.size and @courts[id].parent == result.get(at + 1)
+  }
+
+  var lineage: List<CourtId> = [court]
+  while @courts[lineage[lineage.size - 1]].parent is some(parent) { lineage.push(parent) }
+  lineage
+}
+
+// The pieces of each court calendar, by its name.
+type Parts = Map<Text, List<Calendar>>
+
+spec fn has_day(parts: Parts, name: Text, day: Day) -> Bool {
+  parts.get(name) is some(pieces) and any piece in pieces { includes(piece, day) }
+}
+
+fn gather(edit parts: Parts, listings: [Listing]) {
+  claim every name: Text, day: Day {
+    has_day(parts, name, day) == (has_day(old parts, name, day) or lists(listings, name, day))
+  }
+
+  for at, listing in listings {
+    invariant every name: Text, day: Day {
+      has_day(parts, name, day)
+        == (has_day(old parts, name, day) or lists(listings[..at], name, day))
+    }
+
+    parts.get_or_insert(listing.name, []).push(listing.days)
+  }
+}
+
+fn unite(parts: Parts) -> Map<Text, Calendar> {
+  claim every name: Text, day: Day { is_listed(result, name, day) == has_day(parts, name, day) }
 
   Map.of_pairs(parts.map((name, days) => (name, union(days))))
 }

@@ -65,15 +65,14 @@ fn declare_court_calendar(edit tokens: Tokens, edit book: Book) {
 fn define_court(edit tokens: Tokens, edit book: Book) {
   name = read_new_name(edit tokens, word => book.court_named(word) is not none)
   parent: CourtId? = if tokens.eat("under") { read_court(edit tokens, book) } else { none }
-  book.courts.push(Court { name, parent, listings: read_listings(edit tokens, book) })
+  book.add_court(Court { name, parent, listings: read_listings(edit tokens, book) })
 }
 
 fn announce(edit tokens: Tokens, edit book: Book) {
   tokens.need("in")
   var courts: List<CourtId> = [read_court(edit tokens, book)]
   while tokens.eat(",") { courts.push(read_court(edit tokens, book)) }
-  listings = read_listings(edit tokens, book)
-  for court in courts { book.courts[court].listings.extend(listings) }
+  book.announce(courts, read_listings(edit tokens, book))
 }
 
 fn define_rule(edit tokens: Tokens, edit book: Book) {

@@ -23,6 +23,25 @@ pub spec fn includes(calendar: Calendar, day: Day) -> Bool {
   }
 }
 
+// What it means for a day to be one that a court lists under a name.
+pub spec fn is_listed(listed: Map<Text, Calendar>, name: Text, day: Day) -> Bool {
+  listed.get(name) is some(days) and includes(days, day)
+}
+
+// What it means for a day to be in a calendar in one court, given the days that the court lists.
+pub spec fn includes_in(calendar: Calendar, listed: Map<Text, Calendar>, day: Day) -> Bool {
+  match calendar {
+    :pattern(pattern) => pattern.has(day)
+    :either(left, right) => includes_in(left, listed, day) or includes_in(right, listed, day)
+    :both(left, right) => includes_in(left, listed, day) and includes_in(right, listed, day)
+    :except(kept, removed) =>
+      includes_in(kept, listed, day) and not includes_in(removed, listed, day)
+    :labeled(_, inner) => includes_in(inner, listed, day)
+    :listed(name) => is_listed(listed, name, day)
+    :empty => false
+  }
+}
+
 pub fn Calendar.has(self, day: Day) -> Bool {
   claim result == includes(self, day)
 
@@ -92,6 +111,8 @@ pub fn Calendar.depends_on_court(self) -> Bool { @has_part(part => part is :list
 
 // Returns the calendar as it is in one court, given the days that the court lists under each name.
 pub fn Calendar.fill(self, listed: Map<Text, Calendar>) -> Calendar {
+  claim every day: Day { includes(result, day) == includes_in(self, listed, day) }
+
   match self {
     :listed(name) => listed.get(name) else :empty
     :either(left, right) => :either(Frozen.of(left.fill(listed)), Frozen.of(right.fill(listed)))
