@@ -32,19 +32,22 @@ pub spec fn is_barren(count: Count, start: Int, horizon: Int) -> Bool {
   every at in start..start + horizon { not counts(count.calendar, count.walk, at) }
 }
 
+// A count ends on its last day, unless it first meets a whole horizon with no day that counts.
+pub spec fn is_ending(count: Count, horizon: Length, ending: Ending) -> Bool {
+  match ending {
+    :reached(day, at) => day == date_at(count.walk, at)
+      and includes(count.calendar, day)
+      and ends_at(count, at)
+      and every start in count.from..=at { not is_barren(count, start, horizon) }
+    :stopped(_, at) => at >= count.from
+      and counted_before(count, at) < count.length
+      and is_barren(count, at, horizon)
+  }
+}
+
 pub fn Count.run(self, horizon: Length) -> Ending {
   claim terminates
-  claim match result {
-    :reached(day, at) =>
-      day == date_at(@walk, at) and includes(@calendar, day) and ends_at(self, at)
-    :stopped(_, at) =>
-      at >= @from and counted_before(self, at) < @length and is_barren(self, at, horizon)
-  }
-
-  // It never searches past the horizon to find a date.
-  claim if result is :reached(_, at) {
-    every start in @from..=at { not is_barren(self, start, horizon) }
-  }
+  claim is_ending(self, horizon, result)
 
   var days = Stream(@calendar, @walk, @from, horizon), counted = 0
   loop {

@@ -1,8 +1,9 @@
 // Derives a case's dates. A step is worked out when something first needs it, and only once.
 import ./book { Book, Case, suspended }
-import ./calendar { Calendar }
+import ./calendar { Calendar, includes_in }
 import ./count { Count, Ending }
 import ./day { Day, Length }
+import ./meaning { Scope, is_sound_inside, stays_right }
 import ./restart { Restart, restarts_after }
 import ./steps { Amount, Arguments, Counting, Operand, Rule, Step }
 import ./stream { Walk, describe_stop }
@@ -37,7 +38,7 @@ pub data RuleUse {
 }
 
 // What all of a case's steps are worked out against.
-data Setting { listed: Map<Text, Calendar>, horizon: Length }
+pub data Setting { listed: Map<Text, Calendar>, horizon: Length }
 
 // The state of a case's steps, or of one use of a rule.
 pub type Evaluation {
@@ -47,28 +48,60 @@ pub type Evaluation {
   numbers: List<Length> = [],
   pub readonly derivations: List<Derivation?>,
 }
+  claim Scope {
+    setting: @setting.value,
+    dates: @dates,
+    numbers: @numbers,
+    derivations: @derivations,
+  }.is_sound(@steps)
+
+spec fn Evaluation.scope(self) -> Scope {
+  Scope { setting: @setting.value, dates: @dates, numbers: @numbers, derivations: @derivations }
+}
 
 pub fn Evaluation.new(book: Book, case: Case, horizon: Length) -> Evaluation {
+  claim result.scope().is_for(book, case, horizon) and result.steps == case.steps
+
   setting = Frozen.of(Setting { listed: book.listed_in(case.court, case.listings), horizon })
   Evaluation { setting, steps: case.steps, derivations: case.steps.map(_ => none) }
 }
 
 // Derives a step, and those that it needs. They wait in a list, so a long chain needs no stack.
 pub fn Evaluation.derive(edit self, target: Size) -> Outcome {
+  claim @scope().outcome(:step(target)) == result
+  claim (old self).scope().grows_into(@scope()) and @steps == old @steps
+
   var waiting: List<Size> = [target]
   while waiting.last() is some(index) {
+    invariant (old self).scope().grows_into(@scope())
+
     if @derivations[index] is not none {
       _ = waiting.pop()
     } else if @first_missing_input(@steps[index]) is some(input) {
       waiting.push(input)
     } else {
-      @derivations[index] = @work_out(@steps[index]) catch problem {
-        Derivation { outcome: :error(problem) }
-      }
+      @settle(index)
     }
   }
 
   @known(:step(target)) else panic("the target was derived")
+}
+
+fn Evaluation.settle(edit self, index: Size) {
+  require @derivations[index] is none
+  claim (old self).scope().grows_into(@scope()) and @steps == old @steps
+
+  derivation = @work_out(@steps[index]) catch problem { Derivation { outcome: :error(problem) } }
+  spec before = @scope()
+  spec after = Scope { ..before, derivations: before.derivations.with_item_at(index, derivation) }
+  proof stays_right(before, after, @steps[index], derivation)
+  prove every i, derived in before.derivations {
+    if derived is some(it) { after.is_right(@steps[i], it) }
+  } by {
+    if derived is some(it) { stays_right(before, after, @steps[i], it) }
+  }
+
+  @derivations[index] = derivation
 }
 
 fn Evaluation.first_missing_input(self, step: Step) -> Size? {
@@ -101,6 +134,9 @@ fn Evaluation.known(self, operand: Operand) -> Outcome? {
 
 // Fails with the Problem of an input that has no date.
 fn Evaluation.value(self, operand: Operand) -> Day {
+  claim if succeeds { @scope().day(operand) == result }
+  claim if fails problem { @scope().outcome(operand) == :error(problem) }
+
   match @known(operand) else panic("inputs are derived first") {
     :date(day) => day
     :error(problem) => fail problem
@@ -115,20 +151,47 @@ fn Evaluation.amount(self, amount: Amount) -> Length {
 }
 
 fn Evaluation.work_out(self, step: Step) -> Derivation {
+  claim if succeeds {
+    @scope().is_right(step, result) and is_sound_inside(result.working, @setting.value)
+  }
+
+  claim if fails problem {
+    any input: Operand {
+      @scope().needs(step, input) and @scope().outcome(input) == :error(problem)
+    }
+  }
+
   first_start = @value(step.start)
   declared =
     step.restarts.map(restart => Restart { day: @value(restart.on), reason: restart.reason })
+  prove every i, restart in step.restarts { @scope().day(restart.on) == declared[i].day }
   var start = first_start, abandoned = List<Abandoned>()
-  for restart in restarts_after(first_start, declared) {
+  restarts = restarts_after(first_start, declared)
+  for at, restart in restarts {
+    invariant start == if at == 0 { first_start } else { restarts[at - 1].day }
+
     abandoned.push(Abandoned { attempt: @attempt(step, start), restart })
     start = restart.day
   }
 
+  prove @scope().starts_on(step, start)
   early_restarts = declared.filter(restart => not restart.takes_effect(first_start))
   Derivation { ..@attempt(step, start), abandoned, early_restarts }
 }
 
 fn Evaluation.attempt(self, step: Step, start: Day) -> Derivation {
+  proved require step.operation.can_restart() or @scope().day(step.start) == start
+  claim if succeeds {
+    @scope().gives(step, start, result.outcome, result.working)
+      and is_sound_inside(result.working, @setting.value)
+  }
+
+  claim if fails problem {
+    any input: Operand {
+      @scope().needs(step, input) and @scope().outcome(input) == :error(problem)
+    }
+  }
+
   day = match step.operation {
     :count(counting) => return @count(step.name, counting, start)
     :apply(rule, arguments) => return @apply(step.name, rule, start, arguments)
@@ -148,6 +211,15 @@ fn Evaluation.apply(
   start: Day,
   arguments: Arguments,
 ) -> Derivation {
+  claim if succeeds {
+    @scope().is_use(rule.value, arguments, start, result.outcome, result.working)
+      and is_sound_inside(result.working, @setting.value)
+  }
+
+  claim if fails problem {
+    any input in arguments.dates { @scope().outcome(input) == :error(problem) }
+  }
+
   dates = [start] + arguments.dates.map(operand => @value(operand))
   numbers = arguments.numbers.map(amount => @amount(amount))
   derivations: List<Derivation?> = rule.steps.map(_ => none)
@@ -164,6 +236,8 @@ fn Evaluation.apply(
 }
 
 fn Evaluation.count(self, name: Str, counting: Counting, start: Day) -> Derivation {
+  claim @scope().is_count(counting, start, result.outcome, result.working)
+
   suspensions = @setting.listed.get(suspended) else Calendar.empty
   pauses = if counting.ignores_suspensions { Calendar.empty } else { suspensions }
   count = Count {
@@ -186,10 +260,23 @@ fn Evaluation.count(self, name: Str, counting: Counting, start: Day) -> Derivati
 
 // Derives each of a case's deadlines, and returns them by name, in the order they were written.
 pub fn deadlines_of(book: Book, case: Case, horizon: Length) -> List<(Text, Outcome)> {
+  claim result.map(deadline => deadline.0)
+    == case.steps.filter(step => step.is_deadline).map(step => step.name)
+  claim any scope: Scope {
+    scope.is_for(book, case, horizon)
+      and scope.is_sound(case.steps)
+      and scope.reports(case.steps, result)
+  }
+
   var evaluation = Evaluation(book, case, horizon), deadlines = List<(Text, Outcome)>()
   for index, step in case.steps {
+    invariant evaluation.steps == case.steps and evaluation.scope().is_for(book, case, horizon)
+    invariant evaluation.scope().reports(case.steps[..index], deadlines)
+
     if step.is_deadline { deadlines.push((step.name, evaluation.derive(index))) }
   }
 
+  prove evaluation.scope().is_sound(case.steps)
+    and evaluation.scope().reports(case.steps, deadlines)
   deadlines
 }

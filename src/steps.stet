@@ -31,7 +31,7 @@ pub data Step {
   start: Operand,
   operation: Operation,
   restarts: List<DeclaredRestart> = [],
-}
+} where restarts.is_empty() or operation.can_restart()
 
 // The step is done again, with this date as its start. That may be the date of a later step.
 pub data DeclaredRestart { on: Operand, reason: Text? }

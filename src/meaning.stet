@@ -1,0 +1,183 @@
+// What it means for a step's date to be right, given the dates that it's derived from. Nothing here
+// runs. evaluate.stet claims this of every step that it derives.
+import ./book { Book, Case, inherits, lists, suspended }
+import ./calendar { Calendar, includes, includes_in, is_listed }
+import ./count { is_ending }
+import ./day { Day, Length }
+import ./evaluate { Derivation, Outcome, RuleUse, Setting, Working }
+import ./steps { Amount, Arguments, Counting, Operand, Rule, Step }
+
+// All that a step can refer to, in a case or in one use of a rule.
+pub spec data Scope {
+  setting: Setting,
+  dates: [Day],
+  numbers: [Length],
+  derivations: [Derivation?],
+}
+
+// The court calendars have the days of the case, its court and the courts above it, and no others.
+pub spec fn Scope.is_for(self, book: Book, case: Case, horizon: Length) -> Bool {
+  @setting.horizon == horizon
+    and @dates.is_empty()
+    and @numbers.is_empty()
+    and every name: Text, day: Day {
+      is_listed(@setting.listed, name, day)
+        == (inherits(book.courts, Int(case.court), name, day) or lists(case.listings, name, day))
+    }
+}
+
+// This is none for a step that hasn't been derived.
+pub spec fn Scope.outcome(self, operand: Operand) -> Outcome? {
+  match operand {
+    :date(day) => :date(day)
+    :parameter(index) => if index < @dates.size { :date(@dates[index]) } else { none }
+    :step(index) => if index < @derivations.size { @derivations[index]?.outcome } else { none }
+  }
+}
+
+pub spec fn Scope.day(self, operand: Operand) -> Day? {
+  if @outcome(operand) is some(:date(day)) { day } else { none }
+}
+
+pub spec fn Scope.number(self, amount: Amount) -> Length? {
+  match amount {
+    :number(number) => number
+    :parameter(index) => @numbers.get(index)
+  }
+}
+
+// The step depends on this date. A choice doesn't depend on the branch that it doesn't take.
+pub spec fn Scope.needs(self, step: Step, input: Operand) -> Bool {
+  input == step.start
+    or (any restart in step.restarts { input == restart.on })
+    or match step.operation {
+      :given | :count(_) => false
+      :apply(_, arguments) => arguments.dates.has(input)
+      :earlier(other) | :later(other) => input == other
+      :choose(calendar, if_in, if_out) => @day(step.start) is some(day)
+        and input == if includes_in(calendar, @setting.listed, day) { if_in } else { if_out }
+    }
+}
+
+// The step's start and its restarts all have dates, and this is the latest of them.
+pub spec fn Scope.starts_on(self, step: Step, start: Day) -> Bool {
+  (@day(step.start) is some(first) and first <= start)
+    and (every restart in step.restarts { @day(restart.on) is some(day) and day <= start })
+    and (@day(step.start) == start or any restart in step.restarts { @day(restart.on) == start })
+}
+
+pub spec fn Scope.pauses(self, counting: Counting, day: Day) -> Bool {
+  not counting.ignores_suspensions and is_listed(@setting.listed, suspended, day)
+}
+
+// The outcome is that of a whole count from `start`, through the court's calendar.
+pub spec fn Scope.is_count(
+  self,
+  counting: Counting,
+  start: Day,
+  outcome: Outcome,
+  working: Working,
+) -> Bool {
+  :counted(count, pauses, ending) = working else return false
+  count.walk.origin == start
+    and count.walk.direction == counting.direction
+    and (count.from == if counting.includes_start { 0 } else { 1 })
+    and @number(counting.length) == count.length
+    and (every day: Day { includes(pauses, day) == @pauses(counting, day) })
+    and (every day: Day {
+      includes(count.calendar, day)
+        == (includes_in(counting.calendar, @setting.listed, day) and not @pauses(counting, day))
+    })
+    and is_ending(count, @setting.horizon, ending)
+    and if ending is :reached(day, _) { outcome == :date(day) } else { outcome is :error(_) }
+}
+
+// The rule was given `start` and these arguments, and the outcome is that of its last step.
+pub spec fn Scope.is_use(
+  self,
+  rule: Rule,
+  arguments: Arguments,
+  start: Day,
+  outcome: Outcome,
+  working: Working,
+) -> Bool {
+  :applied(used) = working else return false
+  used.rule.steps == rule.steps
+    and used.dates.size == 1 + arguments.dates.size
+    and used.dates[0] == start
+    and (every i, operand in arguments.dates { @day(operand) == used.dates[1 + i] })
+    and used.numbers.size == arguments.numbers.size
+    and (every i, amount in arguments.numbers { @number(amount) == used.numbers[i] })
+    and used.derivations.last() is some(some(last))
+    and if last.outcome is :date(_) { outcome == last.outcome } else { outcome is :error(_) }
+}
+
+// This is what the step gives when it's done from `start`, whatever came before.
+pub spec fn Scope.gives(self, step: Step, start: Day, outcome: Outcome, working: Working) -> Bool {
+  match step.operation {
+    :given => outcome == :date(start)
+    :earlier(other) => @day(other) is some(day) and outcome == :date(min(start, day))
+    :later(other) => @day(other) is some(day) and outcome == :date(max(start, day))
+    :choose(calendar, if_in, if_out) => @day(
+      if includes_in(calendar, @setting.listed, start) { if_in } else { if_out }
+    ) is some(day) and outcome == :date(day)
+    :count(counting) => @is_count(counting, start, outcome, working)
+    :apply(rule, arguments) => @is_use(rule.value, arguments, start, outcome, working)
+  }
+}
+
+// The step either passes on the error of a date that it needs, or is done from its latest start.
+pub spec fn Scope.is_right(self, step: Step, derivation: Derivation) -> Bool {
+  (derivation.outcome is :error(_) and any input: Operand {
+    @needs(step, input) and @outcome(input) == derivation.outcome
+  })
+    or any start: Day {
+      @starts_on(step, start) and @gives(step, start, derivation.outcome, derivation.working)
+    }
+}
+
+// Each step that has been derived is right, and so is each step of the rules that it uses.
+pub spec fn Scope.is_sound(self, steps: [Step]) -> Bool {
+  @derivations.size == steps.size and every i, derived in @derivations {
+    if derived is some(it) {
+      @is_right(steps[i], it) and is_sound_inside(it.working, @setting)
+    }
+  }
+}
+
+pub spec fn is_sound_inside(working: Working, setting: Setting) -> Bool {
+  :applied(used) = working else return true
+  inner = Scope { setting, dates: used.dates, numbers: used.numbers, derivations: used.derivations }
+  used.derivations.size == used.rule.steps.size and every i, derived in used.derivations {
+    if derived is some(it) {
+      inner.is_right(used.rule.steps[i], it) and is_sound_inside(it.working, setting)
+    }
+  }
+}
+
+// The list has the name and the outcome of each step that's a deadline, in order.
+pub spec fn Scope.reports(self, steps: [Step], deadlines: [(Text, Outcome)]) -> Bool {
+  deadlines.size == steps.count(step => step.is_deadline) and every i, step in steps {
+    if step.is_deadline {
+      deadlines.get(steps[..i].count(earlier => earlier.is_deadline)) is some((name, outcome))
+        and name == step.name
+        and @outcome(:step(i)) == outcome
+    }
+  }
+}
+
+// More steps have been derived, and nothing else has changed.
+pub spec fn Scope.grows_into(self, later: Scope) -> Bool {
+  identical(later.setting, @setting)
+    and later.dates == @dates
+    and later.numbers == @numbers
+    and later.derivations.size == @derivations.size
+    and every i, derived in @derivations {
+      if derived is not none { later.derivations[i] == derived }
+    }
+}
+
+pub proof fn stays_right(scope: Scope, later: Scope, step: Step, derivation: Derivation) {
+  require scope.grows_into(later), scope.is_right(step, derivation)
+  claim later.is_right(step, derivation)
+}
