@@ -10,6 +10,9 @@ The spec is a short brief, so these were decided here. A lawyer should confirm t
   day, and not the length of a whole count. It's 3,660 days unless `--horizon` says otherwise.
 - **Does a suspension pause a count of calendar days too?** Here it pauses every count, unless the
   rule says `ignoring suspensions`.
+- **Should staff be able to count closed days?** They can, as in `2 closed days after X`, and a new
+  closure then adds a day that counts. Rule 6's "never shortens" can't hold for such a count, since
+  rule 1 fixes its end. It isn't refused, and `moved` lists it as EARLIER.
 
 ## Rules that must always hold
 1. A count of N days ends on exactly the Nth day that counts, and never on an excluded day.

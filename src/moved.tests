@@ -56,6 +56,14 @@ test "a closure can give a date to a count of closed days" {
   }
 }
 
+test "a closure shortens a count of closed days, and that's flagged" {
+  before = book_with("", "deadline a = 2 closed days after 2027-03-01")
+  var after = copy before
+  read_file(edit after, "announce in state \{ closed: 2027-03-03 }")
+  expect list_moved(before, after, 30).text
+    .contains("1 day EARLIER  2027-03-07 Sun  2027-03-06 Sat")
+}
+
 test "a deadline that never had a date is mentioned, but hasn't moved" {
   stay = `announce in state { suspended: every day since 2027-03-11 }`
   expect moved_by("suspended: 2027-03-10", stay) == Report {

@@ -1,0 +1,112 @@
+// What can never happen to a step that's right, as meaning.stet defines that. Nothing here runs.
+import ./book { suspended }
+import ./calendar { Calendar, includes_in, is_listed }
+import ./day { Day }
+import ./evaluate { Derivation }
+import ./meaning { Scope }
+import ./steps { Operand, Step }
+
+// No date is ever derived from an error.
+pub proof fn error_spreads(scope: Scope, step: Step, derivation: Derivation, input: Operand) {
+  require scope.is_right(step, derivation), scope.needs(step, input)
+  claim if scope.day(input) is none { derivation.outcome is :error(_) }
+}
+
+// A restarted step is just a new one that starts on the day of its latest restart. It keeps nothing
+// from its first start, or from an earlier restart.
+pub proof fn restart_begins_from_nothing(
+  scope: Scope,
+  step: Step,
+  derivation: Derivation,
+  latest: Day,
+) {
+  require scope.is_right(step, derivation),
+    scope.starts_on(step, latest),
+    step.operation.can_restart()
+  claim scope.is_right(Step { ..step, start: :date(latest), restarts: [] }, derivation)
+}
+
+// Nobody has less than a full term after a restart.
+pub proof fn restart_leaves_a_full_term(scope: Scope, step: Step, derivation: Derivation) {
+  require scope.is_right(step, derivation)
+  claim if derivation.outcome is :date(due) and step.operation is :count(counting) {
+    every restart in step.restarts {
+      scope.day(restart.on) is some(day)
+        and scope.number(counting.length) is some(length)
+        and due >= day + length - if counting.includes_start { 1 } else { 0 }
+    }
+  }
+}
+
+// Nothing falls due on a suspended day, unless its count ignores suspensions, or on a closed day,
+// if its count leaves those out.
+pub proof fn never_due_on_an_excluded_day(scope: Scope, step: Step, derivation: Derivation) {
+  require scope.is_right(step, derivation)
+  claim if derivation.outcome is :date(due) and step.operation is :count(counting) {
+    includes_in(counting.calendar, scope.setting.listed, due)
+      and (counting.ignores_suspensions or not is_listed(scope.setting.listed, suspended, due))
+  }
+}
+
+// The calendar uses a court calendar only to leave days out, as `every day except closed` does, if
+// `is_kept` is true. If it's false, the calendar uses it only to add days.
+spec fn only_excludes(calendar: Calendar, is_kept: Bool) -> Bool {
+  match calendar {
+    :either(left, right) | :both(left, right) =>
+      only_excludes(left, is_kept) and only_excludes(right, is_kept)
+    :except(kept, removed) => only_excludes(kept, is_kept) and only_excludes(removed, not is_kept)
+    :labeled(_, inner) => only_excludes(inner, is_kept)
+    :listed(_) => not is_kept
+    :pattern(_) | :empty => true
+  }
+}
+
+spec fn lists_more(before: Map<Text, Calendar>, after: Map<Text, Calendar>) -> Bool {
+  every name: Text, day: Day {
+    if is_listed(before, name, day) { is_listed(after, name, day) }
+  }
+}
+
+proof fn listing_more_excludes_more(
+  calendar: Calendar,
+  is_kept: Bool,
+  before: Map<Text, Calendar>,
+  after: Map<Text, Calendar>,
+  day: Day,
+) {
+  require only_excludes(calendar, is_kept), lists_more(before, after)
+  claim includes_in(calendar, before, day) == includes_in(calendar, after, day)
+    or includes_in(calendar, before, day) == is_kept
+}
+
+// When a court lists more days, a count from the same start never ends nearer to that start.
+pub proof fn announcement_never_shortens(
+  before: Scope,
+  after: Scope,
+  step: Step,
+  start: Day,
+  was: Derivation,
+  now: Derivation,
+) {
+  require lists_more(before.setting.listed, after.setting.listed), before.numbers == after.numbers
+  require before.gives(step, start, was.outcome, was.working),
+    after.gives(step, start, now.outcome, now.working)
+  claim if step.operation is :count(counting)
+      and only_excludes(counting.calendar, true)
+      and was.outcome is :date(old_due)
+      and now.outcome is :date(new_due) {
+    if counting.direction is :forward { old_due <= new_due } else { new_due <= old_due }
+  }
+
+  if step.operation is :count(counting) and only_excludes(counting.calendar, true) {
+    prove every day: Day {
+      if includes_in(counting.calendar, after.setting.listed, day) {
+        includes_in(counting.calendar, before.setting.listed, day)
+      }
+    } by {
+      listing_more_excludes_more(
+        counting.calendar, true, before.setting.listed, after.setting.listed, day,
+      )
+    }
+  }
+}
