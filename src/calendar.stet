@@ -95,8 +95,20 @@ pub fn intersection(parts: [Calendar]) -> Calendar {
   intersection(parts[..middle]).within(intersection(parts[middle..]))
 }
 
+// The calendar itself, and all that it's made of.
+pub spec fn parts_of(calendar: Calendar) -> [Calendar] {
+  [calendar] + match calendar {
+    :either(left, right) | :both(left, right) | :except(left, right) =>
+      parts_of(left) + parts_of(right)
+    :labeled(_, inner) => parts_of(inner)
+    :pattern(_) | :listed(_) | :empty => []
+  }
+}
+
 // Returns true if the calendar, or any part of it, passes the test.
 pub fn Calendar.has_part(self, test: fn(Calendar) -> Bool) -> Bool {
+  claim result == any part in parts_of(self) { test(part) }
+
   if test(self) { return true }
   match self {
     :either(left, right) | :both(left, right) | :except(left, right) => {

@@ -5,6 +5,7 @@ import ./count { Count, Ending }
 import ./day { Day, Length, show_day }
 import ./evaluate { Abandoned, Derivation, Evaluation, Outcome, RuleUse, Working }
 import ./ledger { Entry, entries }
+import ./reasons { show_reasons }
 import ./report { show_outcome }
 import ./restart { Restart }
 import ./steps { Step }
@@ -140,7 +141,7 @@ fn describe(entry: Entry, length: Length, pauses: Calendar) -> Text {
     :counted(number) => "day {number} of {length}"
     :skipped(reasons) => {
       verb = if pauses.has(entry.day) { "paused" } else { "skipped" }
-      "{verb}: {Set.of(reasons).keys().join("; ")}"
+      "{verb}: {show_reasons(reasons)}"
     }
   }
 }

@@ -1,17 +1,21 @@
 // The day-by-day account of a count.
 import ./count { Count, counted_before }
 import ./day { Day }
-import ./reasons { why_out }
+import ./reasons { Reason, keeps_out, mentions, why_out }
 import ./stream { Position, counts, date_at }
 
-pub type Verdict = counted(number: Int) | skipped(reasons: List<Text>)
+pub type Verdict = counted(number: Int) | skipped(reasons: List<Reason>)
 pub data Entry { day: Day, verdict: Verdict }
 
 spec fn is_right(entry: Entry, count: Count, at: Int) -> Bool {
   entry.day == date_at(count.walk, at) and match entry.verdict {
     :counted(number) =>
       counts(count.calendar, count.walk, at) and number == counted_before(count, at + 1)
-    :skipped(reasons) => not counts(count.calendar, count.walk, at) and reasons.size > 0
+    :skipped(reasons) => not counts(count.calendar, count.walk, at)
+      and reasons.size > 0
+      and every fact: Text {
+        mentions(reasons, fact) == keeps_out(count.calendar, entry.day, fact)
+      }
   }
 }
 

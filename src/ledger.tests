@@ -8,7 +8,7 @@ test "a day that's excluded twice has one entry, with both reasons" {
   walk = Walk { origin: on("2027-03-03"), direction: :forward }
   expect entries(Count { calendar, walk, from: 1, length: 2 }, 4) == [
     Entry { day: on("2027-03-04"), verdict: :counted(1) },
-    Entry { day: on("2027-03-05"), verdict: :skipped(["Friday", "Flood"]) },
+    Entry { day: on("2027-03-05"), verdict: :skipped([["Friday"], ["Flood"]]) },
     Entry { day: on("2027-03-06"), verdict: :counted(2) },
   ]
 }

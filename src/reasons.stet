@@ -1,34 +1,97 @@
 // Says why a day is in a calendar, or why it isn't.
-import ./calendar { Calendar, includes }
+import ./calendar { Calendar, includes, parts_of }
 import ./day { Day }
 
+// Facts that make one reason together, such as "Friday" and "since 2027-01-01".
+pub type Reason = List<Text>
+
+const nothing_listed = "the court lists no such days"
+
+pub spec fn mentions(reasons: [Reason], fact: Text) -> Bool {
+  any reason in reasons { reason.has(fact) }
+}
+
+// The fact names a part that puts the day in the calendar. A label stands for all that's under it.
+spec fn puts_in(calendar: Calendar, day: Day, fact: Text) -> Bool {
+  includes(calendar, day) and match calendar {
+    :pattern(pattern) => fact == pattern.describe()
+    :labeled(label, _) => fact == label
+    :either(left, right) | :both(left, right) =>
+      puts_in(left, day, fact) or puts_in(right, day, fact)
+    :except(kept, _) => puts_in(kept, day, fact)
+    :listed(_) | :empty => false
+  }
+}
+
+// The fact names an exception that removes the day, or a part that the day would have to be in.
+pub spec fn keeps_out(calendar: Calendar, day: Day, fact: Text) -> Bool {
+  not includes(calendar, day) and match calendar {
+    :pattern(pattern) => fact == "not {pattern.describe()}"
+    :labeled(label, inner) => if any part in parts_of(inner) { part is :except(_, _) } {
+      keeps_out(inner, day, fact)
+    } else {
+      fact == "not {label}"
+    }
+    :either(left, right) | :both(left, right) =>
+      keeps_out(left, day, fact) or keeps_out(right, day, fact)
+    :except(kept, removed) => keeps_out(kept, day, fact) or puts_in(removed, day, fact)
+    :listed(_) | :empty => fact == nothing_listed
+  }
+}
+
+// The fact is true of this part on this day, whatever the part does in a calendar.
+spec fn is_true_of(part: Calendar, day: Day, fact: Text) -> Bool {
+  match part {
+    :pattern(pattern) => fact
+      == if pattern.has(day) { pattern.describe() } else { "not {pattern.describe()}" }
+    :labeled(label, inner) => fact == if includes(inner, day) { label } else { "not {label}" }
+    :listed(_) | :empty => fact == nothing_listed
+    :either(_, _) | :both(_, _) | :except(_, _) => false
+  }
+}
+
 // Returns the names of all the parts that put the day in the calendar.
-pub fn why_in(calendar: Calendar, day: Day) -> List<Text> {
+pub fn why_in(calendar: Calendar, day: Day) -> List<Reason> {
   claim (result.size > 0) == includes(calendar, day)
+  claim every reason in result { reason.size > 0 }
+  claim every fact: Text { mentions(result, fact) == puts_in(calendar, day, fact) }
 
   if not calendar.has(day) { return [] }
   match calendar {
-    :pattern(pattern) => [pattern.describe()]
+    :pattern(pattern) => [[pattern.describe()]]
     :either(left, right) => why_in(left, day) + why_in(right, day)
-    :both(left, right) => [(why_in(left, day) + why_in(right, day)).join(" and ")]
+    :both(left, right) => [(why_in(left, day) + why_in(right, day)).flat_map(reason => reason)]
     :except(kept, _) => why_in(kept, day)
-    :labeled(label, _) => [label]
+    :labeled(label, _) => [[label]]
     :listed(_) | :empty => []
   }
 }
 
 // Returns every exception that removes the day, and every part that it would have to be in.
-pub fn why_out(calendar: Calendar, day: Day) -> List<Text> {
+pub fn why_out(calendar: Calendar, day: Day) -> List<Reason> {
   claim (result.size > 0) == not includes(calendar, day)
+  claim every reason in result { reason.size > 0 }
+  claim every fact: Text { mentions(result, fact) == keeps_out(calendar, day, fact) }
 
   if calendar.has(day) { return [] }
   match calendar {
-    :pattern(pattern) => ["not {pattern.describe()}"]
+    :pattern(pattern) => [["not {pattern.describe()}"]]
     :either(left, right) | :both(left, right) => why_out(left, day) + why_out(right, day)
     :except(kept, removed) => why_out(kept, day) + why_in(removed, day)
     // "Carnival" says more than "not business", so a label doesn't hide the exceptions under it.
     :labeled(_, inner) if inner.has_part(part => part is :except(_, _)) => why_out(inner, day)
-    :labeled(label, _) => ["not {label}"]
-    :listed(_) | :empty => ["the court lists no such days"]
+    :labeled(label, _) => [["not {label}"]]
+    :listed(_) | :empty => [[nothing_listed]]
   }
+}
+
+// A day is never blamed on a holiday that it isn't, or said to be outside something that it's in.
+pub proof fn no_reason_is_false(calendar: Calendar, day: Day, fact: Text) {
+  require keeps_out(calendar, day, fact) or puts_in(calendar, day, fact)
+  claim any part in parts_of(calendar) { is_true_of(part, day, fact) }
+}
+
+// Writes each reason once.
+pub fn show_reasons(reasons: [Reason]) -> Text {
+  Set.of(reasons.map(reason => reason.join(" and "))).keys().join("; ")
 }

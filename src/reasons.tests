@@ -4,13 +4,25 @@ import ./helpers { book_with, on }
 fn reasons(formula: Str, date: Str) -> Text {
   book = book_with("calendar carnival = easter - 48 or easter - 47", "")
   calendar = read_lone_calendar(book, formula).fill(book.listed_in(book.cases["A"].court))
-  why_out(calendar, on(date)).join("; ")
+  show_reasons(why_out(calendar, on(date)))
 }
 
 test "every reason is given" {
   expect reasons("business except suspended", "2027-12-25") == "weekend; Christmas; Recess"
   expect reasons("monday and business", "2027-03-26") == "not Monday; Good Friday"
   expect reasons("business", "2027-03-25") == ""
+}
+
+test "an exception to an exception isn't blamed, and nor is a part that the day isn't in" {
+  expect reasons("every day except (friday except april)", "2027-03-26") == "Friday"
+  expect reasons("every day except ((friday except march) or easter - 2)", "2027-03-26")
+    == "Easter - 2"
+  expect reasons("every day except ((monday or friday) and march 26)", "2027-03-26")
+    == "Friday and March 26"
+}
+
+test "a court calendar with no days says so" {
+  expect show_reasons(why_out(:empty, on("2027-03-26"))) == "the court lists no such days"
 }
 
 test "a calendar with no labels is known by its name" {
