@@ -1,5 +1,7 @@
 // A chain is a set of steps that many cases share. Following one copies its steps into the case,
 // where they can be used and restarted like any others.
+import ./evaluate { Derivation }
+import ./meaning { Scope }
 import ./steps { Amount, Arguments, Counting, DeclaredRestart, Operand, Operation, Parameter, Step }
 
 pub data Chain { parameters: List<Parameter>, steps: List<Step> }
@@ -12,7 +14,26 @@ pub data Placement {
   numbers: List<Amount>,
 }
 
+// Inside the chain, each parameter stands for its argument, and each step for its copy in the case.
+spec fn Placement.links(self, chain: Scope, case: Scope) -> Bool {
+  identical(chain.setting, case.setting)
+    and chain.dates == @dates.map(operand => case.outcome(operand))
+    and chain.numbers.size == @numbers.size
+    and (every i, amount in @numbers { case.number(amount) == chain.numbers[i] })
+    and @first_step <= case.derivations.size
+    and chain.derivations == case.derivations[@first_step..]
+}
+
 pub fn Placement.step(self, step: Step) -> Step {
+  claim result.name == "{@prefix}{step.name}" and result.is_deadline == step.is_deadline
+
+  // The copy means in the case just what the step means in the chain.
+  claim every chain: Scope, case: Scope, derivation: Derivation {
+    if @links(chain, case) {
+      case.is_right(result, derivation) == chain.is_right(step, derivation)
+    }
+  }
+
   Step {
     ..step,
     name: "{@prefix}{step.name}",
@@ -37,6 +58,10 @@ fn Placement.operation(self, operation: Operation) -> Operation {
 }
 
 fn Placement.operand(self, operand: Operand) -> Operand {
+  claim every chain: Scope, case: Scope {
+    if @links(chain, case) { case.outcome(result) == chain.outcome(operand) }
+  }
+
   match operand {
     :date(day) => :date(day)
     :step(index) => :step(@first_step + index)
@@ -45,6 +70,10 @@ fn Placement.operand(self, operand: Operand) -> Operand {
 }
 
 fn Placement.amount(self, amount: Amount) -> Amount {
+  claim every chain: Scope, case: Scope {
+    if @links(chain, case) { case.number(result) == chain.number(amount) }
+  }
+
   match amount {
     :number(number) => :number(number)
     :parameter(index) => @numbers[index]

@@ -3,7 +3,7 @@ import ./book { Book, Case, suspended }
 import ./calendar { Calendar, includes_in }
 import ./count { Count, Ending }
 import ./day { Day, Length }
-import ./meaning { Scope, is_sound_inside, stays_right }
+import ./meaning { Scope, as_outcomes, is_sound_inside, stays_right }
 import ./restart { Restart, restarts_after }
 import ./steps { Amount, Arguments, Counting, Operand, Rule, Step }
 import ./stream { Walk, describe_stop }
@@ -50,13 +50,18 @@ pub type Evaluation {
 }
   claim Scope {
     setting: @setting.value,
-    dates: @dates,
+    dates: as_outcomes(@dates),
     numbers: @numbers,
     derivations: @derivations,
   }.is_sound(@steps)
 
 spec fn Evaluation.scope(self) -> Scope {
-  Scope { setting: @setting.value, dates: @dates, numbers: @numbers, derivations: @derivations }
+  Scope {
+    setting: @setting.value,
+    dates: as_outcomes(@dates),
+    numbers: @numbers,
+    derivations: @derivations,
+  }
 }
 
 pub fn Evaluation.new(book: Book, case: Case, horizon: Length) -> Evaluation {

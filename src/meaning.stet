@@ -7,13 +7,15 @@ import ./day { Day, Length }
 import ./evaluate { Derivation, Outcome, RuleUse, Setting, Working }
 import ./steps { Amount, Arguments, Counting, Operand, Rule, Step }
 
-// All that a step can refer to, in a case or in one use of a rule.
+// All that a step can refer to, in a case or in one use of a rule or a chain.
 pub spec data Scope {
   setting: Setting,
-  dates: [Day],
+  dates: [Outcome?],
   numbers: [Length],
   derivations: [Derivation?],
 }
+
+pub spec fn as_outcomes(days: [Day]) -> [Outcome?] { days.map(day => some(Outcome.date(day))) }
 
 // The court calendars have the days of the case, its court and the courts above it, and no others.
 pub spec fn Scope.is_for(self, book: Book, case: Case, horizon: Length) -> Bool {
@@ -30,7 +32,7 @@ pub spec fn Scope.is_for(self, book: Book, case: Case, horizon: Length) -> Bool 
 pub spec fn Scope.outcome(self, operand: Operand) -> Outcome? {
   match operand {
     :date(day) => :date(day)
-    :parameter(index) => if index < @dates.size { :date(@dates[index]) } else { none }
+    :parameter(index) => if index < @dates.size { @dates[index] } else { none }
     :step(index) => if index < @derivations.size { @derivations[index]?.outcome } else { none }
   }
 }
@@ -147,7 +149,13 @@ pub spec fn Scope.is_sound(self, steps: [Step]) -> Bool {
 
 pub spec fn is_sound_inside(working: Working, setting: Setting) -> Bool {
   :applied(used) = working else return true
-  inner = Scope { setting, dates: used.dates, numbers: used.numbers, derivations: used.derivations }
+  inner = Scope {
+    setting,
+    dates: as_outcomes(used.dates),
+    numbers: used.numbers,
+    derivations: used.derivations,
+  }
+
   used.derivations.size == used.rule.steps.size and every i, derived in used.derivations {
     if derived is some(it) {
       inner.is_right(used.rule.steps[i], it) and is_sound_inside(it.working, setting)
