@@ -49,6 +49,17 @@ pub spec fn inherits(courts: [Court], court: Int, name: Text, day: Day) -> Bool 
       and inherits(courts, Int(parent), name, day))
 }
 
+// The court is one of those named, or is under one of them.
+spec fn is_under(courts: [Court], court: Int, named: [CourtId]) -> Bool {
+  decreases court
+
+  if not 0 <= court < courts.size { return false }
+  named.any(id => Int(id) == court)
+    or (courts[court].parent is some(parent)
+      and Int(parent) < court
+      and is_under(courts, Int(parent), named))
+}
+
 pub fn Book.new() -> Book {
   var book = Book {}
   book.add_court_calendar(closed)
@@ -80,6 +91,14 @@ pub fn Book.announce(edit self, named: [CourtId], listings: [Listing]) {
       lists(@courts[id].listings, name, day)
         == (lists(was.listings, name, day)
           or (named.any(court => Int(court) == id) and lists(listings, name, day)))
+    }
+  }
+
+  claim every id in 0..@courts.size {
+    every name: Text, day: Day {
+      inherits(@courts, id, name, day)
+        == (inherits(old @courts, id, name, day)
+          or (is_under(old @courts, id, named) and lists(listings, name, day)))
     }
   }
 
