@@ -142,6 +142,13 @@ test "a restart with no date is an error, but a count that it dropped needn't ha
     == "2040-03-09, 2040-03-12"
 }
 
+test "a circle is refused through either branch of a choice, and past a step that's used twice" {
+  steps = "{appeal} date x = 2027-03-01  date y = later of x and x  date z ="
+  formula = each("if x is in weekend then reply else y", "if x is in weekend then y else reply")
+  expect refusal("", "{steps} {formula}  restart appeal on z")
+    == "a step can't be restarted on a date that depends on it"
+}
+
 test "a restart that means nothing is refused" {
   circular = "a step can't be restarted on a date that depends on it"
   expect refusal("", "{appeal} restart appeal on {each("appeal", "reply")}") == circular
