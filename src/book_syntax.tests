@@ -52,6 +52,13 @@ test "an announcement reaches every court of a long list, with every listing" {
   expect is_listed(flood, court, each("closed", "suspended"), "2027-03-05") == (court != "state")
 }
 
+test "a court calendar can't hide anywhere in a listing" {
+  days =
+    each("monday and closed", "closed except monday", "closed as \"x\"", "closed since 2027-01-01")
+  expect complaint("court a \{ closed: {days} }")
+    == "19: these days can't be defined by a court calendar"
+}
+
 test "a mistake in a court is refused" {
   expect complaint(`court city {}`) == "7: `city` is already defined"
   expect complaint(`court a under a {}`) == "15: `a` isn't a court that was defined before here"

@@ -26,6 +26,12 @@ test "each kind of pattern is read" {
   expect in_march("2027-03-05 or 2027-03-09 to 2027-03-11") == "5 9 10 11"
 }
 
+test "a month runs from its first day to its last" {
+  expect in_march("march except march 2 to march 30") == "1 31"
+  expect in_march("march 30 to march") == "30 31"
+  expect in_march("march to march 2") == "1 2"
+}
+
 test "patterns and names are combined" {
   expect in_march("fridays and march and every day") == "5 12 19 26"
   expect in_march("fridays except march 12 except easter - 2") == "5 19"

@@ -116,3 +116,20 @@ test "a rule that's cut short shows no date that it never reached" {
       => 2027-03-03 Wed
     `
 }
+
+test "a rule's numbers are shown by their own names" {
+  rule = `rule r(x, m: number, n: number) { date y = x }`
+  expect explained("date a = r(2027-03-01, 2, 5)", rule)
+    .contains("where x = 2027-03-01 Mon, m = 2, n = 5\n")
+}
+
+test "a chain's restart keeps its reason" {
+  chain = `chain c(x, y) { date a = 2 days after x  restart a on y as "Motion" }`
+  expect explained("follow c(2027-03-01, 2027-03-02)", chain)
+    .contains("2027-03-02 Tue  RESTART: Motion (")
+}
+
+test "a backward search that finds nothing says which way it went" {
+  expect explained("date a = first july day before 2027-03-10", horizon: 2)
+    .ends_with("ERROR: no suitable day within the horizon of 2 days back from 2027-03-09")
+}

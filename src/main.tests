@@ -94,6 +94,25 @@ test "moved lists what an announcement changes" with scenarios {
   })
 }
 
+test "explain fails for an error in any case, and not just in the last" with scenarios {
+  with_tool(() => {
+    result = run_command("explain firm stayed cases")
+    expect result.exit_code == 1 and result.stderr == "prazo: 2 dates couldn't be derived\n"
+  })
+}
+
+test "explain and moved keep to the horizon" with scenarios {
+  with_tool(() => {
+    // Good Friday and the weekend are three days in a row.
+    expect run_command("explain firm cases --horizon 4").exit_code == 0
+    expect run_command("explain firm cases --horizon 3").exit_code == 1
+    write_file("flood", `announce in state { closed: 2027-03-29 }`)
+    expect run_command("moved firm cases --new flood --horizon 5").exit_code == 0
+    lost = run_command("moved firm cases --new flood --horizon 4")
+    expect lost.exit_code == 1 and lost.stdout.count("LOST ITS DATE") == 2
+  })
+}
+
 const example_calendars: [u8] = embed "../examples/calendars.prazo"
 const example_rules: [u8] = embed "../examples/rules.prazo"
 const example_cases: [u8] = embed "../examples/cases.prazo"
@@ -153,6 +172,14 @@ test "days needs a court for a calendar that depends on one" with scenarios {
       == refused("that calendar depends on the court, so name one with --court")
     expect run_command("days firm --calendar business --court city --from 2027-03-25")
       == refused("there's no court named `city`")
+  })
+}
+
+test "days uses the court's own days and those of the court above it" with scenarios {
+  with_tool(() => {
+    write_file("city", `court city under state { closed: march 29 }`)
+    expect run_command("days firm city --calendar business --court city --from 2027-03-26 -n 1")
+      == CommandResult { stdout: "2027-03-30 Tue\n" }
   })
 }
 

@@ -73,10 +73,12 @@ test "the day-by-day count agrees with the model" (seed: u64) {
   firm = dice.firm()
   book = book_of(firm)
   for case in firm.cases {
-    sections = explain_case(book, case.number, none, firm.horizon).text.split_text("\n\n").list()
+    explanation = explain_case(book, case.number, none, firm.horizon)
+    sections = explanation.text.split_text("\n\n").list()
     docket = docket_of(firm, case)
     sheet = sheet_of(firm, case.body)
     expect sections.size == sheet.lines.size + 1
+    expect explanation.errors == sheet.lines.count((name, _) => docket.answer(sheet, name) is none)
     for index, name in sheet.lines.keys() {
       section = sections[index + 1].trim_end()
       answer = docket.answer(sheet, name)

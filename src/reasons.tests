@@ -2,7 +2,8 @@ import ./book_syntax { read_lone_calendar }
 import ./helpers { book_with, on }
 
 fn reasons(formula: Str, date: Str) -> Text {
-  book = book_with("calendar carnival = easter - 48 or easter - 47", "")
+  book =
+    book_with("calendar carnival = easter - 48 or easter - 47  calendar off = closed or friday", "")
   calendar = read_lone_calendar(book, formula).fill(book.listed_in(book.cases["A"].court))
   show_reasons(why_out(calendar, on(date)))
 }
@@ -29,6 +30,10 @@ test "a calendar with no labels is known by its name" {
   expect reasons("every day except carnival", "2027-02-09") == "carnival"
   expect reasons("carnival", "2027-02-10") == "not carnival"
   expect reasons("business as \"open\"", "2027-03-26") == "Good Friday"
+}
+
+test "a calendar's name doesn't hide the court's reasons" {
+  expect reasons("every day except off", "2027-03-26") == "Good Friday; Friday"
 }
 
 test "a pattern with no label describes itself" {
