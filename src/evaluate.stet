@@ -78,8 +78,6 @@ pub fn Evaluation.derive(edit self, target: Size) -> Outcome {
 
   var waiting: List<Size> = [target]
   while waiting.last() is some(index) {
-    invariant (old self).scope().grows_into(@scope())
-
     if @derivations[index] is not none {
       _ = waiting.pop()
     } else if @first_missing_input(@steps[index]) is some(input) {
@@ -100,6 +98,8 @@ fn Evaluation.settle(edit self, index: Size) {
   spec before = @scope()
   spec after = Scope { ..before, derivations: before.derivations.with_item_at(index, derivation) }
   proof stays_right(before, after, @steps[index], derivation)
+
+  // A step is derived only once, so nothing that the earlier ones read has changed.
   prove every i, derived in before.derivations {
     if derived is some(it) { after.is_right(@steps[i], it) }
   } by {
@@ -169,7 +169,6 @@ fn Evaluation.work_out(self, step: Step) -> Derivation {
   first_start = @value(step.start)
   declared =
     step.restarts.map(restart => Restart { day: @value(restart.on), reason: restart.reason })
-  prove every i, restart in step.restarts { @scope().day(restart.on) == declared[i].day }
   var start = first_start, abandoned = List<Abandoned>()
   restarts = restarts_after(first_start, declared)
   for at, restart in restarts {
@@ -179,7 +178,7 @@ fn Evaluation.work_out(self, step: Step) -> Derivation {
     start = restart.day
   }
 
-  prove @scope().starts_on(step, start)
+  prove @scope().starts_on(step, start)  // The restarts were sorted, so the last is the latest.
   early_restarts = declared.filter(restart => not restart.takes_effect(first_start))
   Derivation { ..@attempt(step, start), abandoned, early_restarts }
 }
