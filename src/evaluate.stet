@@ -102,8 +102,6 @@ fn Evaluation.settle(edit self, index: Size) {
   // A step is derived only once, so nothing that the earlier ones read has changed.
   prove every i, derived in before.derivations {
     if derived is some(it) { after.is_right(@steps[i], it) }
-  } by {
-    if derived is some(it) { stays_right(before, after, @steps[i], it) }
   }
 
   @derivations[index] = derivation
