@@ -143,19 +143,54 @@ Proved, for any one count through any calendar:
 - It ends on exactly the Nth day that its calendar has.
 - It gives an error if, and only if, it meets a whole horizon with no suitable day before it's done.
   (There are no suitable days outside the years 0000 to 9999.)
-- Excluding a day that was already excluded, or one after the count's end, changes nothing. Excluding
-  more days never makes it end in fewer days.
+- Excluding a day that was already excluded, or one after the count's end, changes nothing.
+  Excluding more days never makes it end in fewer days.
 - It comes out of a suspension with just the days that it had going in.
-- Its ledger has each day once and in order, numbers the counted days correctly, and has at least one
-  reason for each of the others.
+- Its ledger has each day once and in order, and numbers the counted days correctly. Each other day
+  has a reason. The reasons name all the parts of the calendar that keep that day out, and no
+  others, and each is true of that day.
 
-It's also proved that the last restart to be applied is the latest one, and that none is applied
-that's dated on or before the start.
+Proved, for any case once its files have been read ([src/meaning.stet](src/meaning.stet) has the
+exact words):
 
-Only tested: reading the language, which days each pattern has (Easter, in every year), gathering a
-court's days, passing dates and errors through rules, chains and restarts, the wording of reasons,
-finding the moved deadlines, and printing. The tests compare `deadlines`, `explain` and `moved` with
-a plain model on random cases, and run the built program on 10,000 cases, which takes about a second
-for each command.
+- Its court calendars have the days that are listed by the case, its court and the courts above it,
+  and no others. An announcement adds its days to the courts that it names and those under them, and
+  to no others.
+- Each date, in the case or inside a rule, is what its step gives from the dates that it needs. A
+  count goes through its own formula, with the case's days filled in, and leaves out the suspended
+  days unless it's `ignoring suspensions`.
+- A restarted step gives what a new one would, starting from the latest of its start and its
+  restarts. So a restarted count has its whole length still to run.
+- A date that depends on an error is an error. The only other cause of one is a search that finds
+  nothing.
+- A step that's copied from a chain means what it does in the chain, with each parameter standing
+  for its argument.
+- The deadlines that are derived are just the case's `deadline` steps, in order.
+- `moved` finds every deadline whose date changed, was lost or was gained, and no other, with its
+  old and new dates. It calls a move EARLIER just when it is.
+- When a court lists more days, a count from the same start never gets shorter, provided that its
+  formula uses court calendars only to leave days out, as `business` does. A deadline can still come
+  earlier: by a backward count, a count of closed days, or an `if` that goes the other way.
+
+The proofs begin after the files are read, and end before anything is printed. They're about runs
+that finish, and don't show that deriving a case always does, or that it never runs out of stack.
+The search for a circle of steps is proved to miss none, but that every restart goes through it is
+only tested.
+
+Only tested:
+
+- Reading the language, including which courts, steps and arguments its names stand for, and where a
+  chain's steps are put.
+- Which days each pattern has (Easter, in every year), and how a pattern is worded in a reason. The
+  claims take both as given.
+- The command line, exit codes, the `days` command, the wording of errors, and laying out the tables
+  and the day-by-day count, including a count that a restart dropped.
+
+Checked at run time: a court's parent exists before it, and only a forward count or a rule has
+restarts.
+
+The tests compare `deadlines`, `explain` and `moved` with a plain model on thousands of random
+firms, which have nested courts, every kind of pattern and step, rules, chains and restarts. They
+also run the built program on 10,000 cases, which takes about a second for each command.
 
 [NOTES.md](NOTES.md) has the open questions and the smaller rules.
