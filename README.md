@@ -148,7 +148,7 @@ Proved, for any one count through any calendar:
 - It comes out of a suspension with just the days that it had going in.
 - Its ledger has each day once and in order, and numbers the counted days correctly. Each other day
   has a reason. The reasons name all the parts of the calendar that keep that day out, and no
-  others, and each is true of that day.
+  others, and each is true of that day. A part that's under a label goes by that label.
 
 Proved, for any case once its files have been read ([src/meaning.stet](src/meaning.stet) has the
 exact words):

@@ -92,6 +92,7 @@ pub fn Evaluation.derive(edit self, target: Size) -> Outcome {
 
 fn Evaluation.settle(edit self, index: Size) {
   require @derivations[index] is none
+  claim @derivations[index] is not none
   claim (old self).scope().grows_into(@scope()) and @steps == old @steps
 
   derivation = @work_out(@steps[index]) catch problem { Derivation { outcome: :error(problem) } }
