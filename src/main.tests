@@ -94,6 +94,14 @@ test "moved lists what an announcement changes" with scenarios {
   })
 }
 
+test "an announcement whose lines end with a lone CR isn't lost in its first comment"
+    with scenarios {
+  with_tool(() => {
+    write_file("flood", "# From the gazette\rannounce in state \{ closed: 2027-04-01 }\r")
+    expect run_command("moved firm cases --new flood").stdout.ends_with("1 of 2 deadlines moved.\n")
+  })
+}
+
 test "explain fails for an error in any case, and not just in the last" with scenarios {
   with_tool(() => {
     result = run_command("explain firm stayed cases")
