@@ -12,6 +12,26 @@ test "each kind of token is read, and comments and a byte-order mark aren't" {
     == [:word, :symbol, :number(15), :date(on("2027-03-01")), :quoted("São João #1"), :end]
 }
 
+// These are all the characters that Unicode says must break a line.
+const line_ends: List<Text> = [
+  "\n",
+  "\r\n",
+  "\r",
+  "\u{b}",
+  "\u{c}",
+  "\u{85}",
+  "\u{2028}",
+  "\u{2029}",
+]
+
+test "a comment hides the rest of its line and no more, however the line ends" (remark: Text) {
+  var comment = "#{remark}"
+  for end in line_ends { comment = comment.replace(end, " ") }
+  end = each(line_ends)
+  expect kinds("{comment}{end}1 {comment}{end}2{end}{end}3{comment}")
+    == [:number(1), :number(2), :number(3), :end]
+}
+
 test "what was written is given back on one line" {
   var tokens = Tokens("f(a,  # why\n   b) rest")
   while not tokens.is_at("rest") { tokens.advance() }
