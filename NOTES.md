@@ -36,4 +36,5 @@ The spec is a short brief, so these were decided here. A lawyer should confirm t
 - `explain` shows only the first week of a search that found nothing.
 - Dates run from 0000-01-01 to 9999-12-31 in the Gregorian calendar, with no time of day.
 - Counts are in days. There are no terms in months or years.
+- A comment ends at any kind of line break, but the line number in a message counts only LF and CR LF.
 - Parentheses can be nested about 1,000 deep.

@@ -13,9 +13,9 @@ const symbols = ascii_set(`(){},=:+-`)
 const numeral_bytes = ascii_set("0123456789-/.")
 
 pub fn Tokens.new(source: Str) -> Tokens {
-  var scanner = scan.new(source, scan.Comments { line: "#" }), items = List<Token>()
+  var scanner = scan.new(source), items = List<Token>()
   _ = scanner.eat("\u{feff}")
-  while scanner.skip_to_token() is some(first_byte) {
+  while skip_to_token(edit scanner) is some(first_byte) {
     offset = scanner.offset()
     kind = read_token(edit scanner, first_byte)
     items.push(Token { kind, text: source[offset..scanner.offset()], offset })
@@ -24,6 +24,17 @@ pub fn Tokens.new(source: Str) -> Tokens {
   items.push(Token { kind: :end, text: "", offset: source.size })
   Tokens { source, items }
 }
+
+// The scanner's own comments end only at LF, so one of them could hide the rest of a file.
+fn skip_to_token(edit scanner: scan.Scanner) -> u8? {
+  loop {
+    _ = scanner.eat_chars_while(c => c is ' ' | '\t' or is_line_break(c))
+    if not scanner.eat("#") { return scanner.peek_byte() }
+    _ = scanner.eat_chars_while(c => not is_line_break(c))
+  }
+}
+
+fn is_line_break(c: Char) -> Bool { c is '\n'..='\r' | '\u{85}' | '\u{2028}' | '\u{2029}' }
 
 fn read_token(edit scanner: scan.Scanner, first_byte: u8) -> Kind {
   if first_byte.is_digit() { return read_numeral(edit scanner) }
