@@ -94,6 +94,28 @@ test "moved lists what an announcement changes" with scenarios {
   })
 }
 
+const two_announcements: List<(Text, Text)> = [
+  ("fee", `case "C-3" in state { deadline fee = 1 business day after 2027-05-31 }`),
+  ("flood", `announce in state { closed: 2027-04-01 }`),
+  ("strike", `announce in state { closed: 2027-06-01 }`),
+]
+
+test "moved lists what both of two announcements move" with scenarios {
+  with_tool(() => {
+    for (name, text) in two_announcements { write_file(name, text) }
+    expect run_command("moved firm cases fee --new flood --new strike") == CommandResult {
+      stdout: """
+        case  court  deadline  change       was             now
+        A-1   state  reply     1 day later  2027-04-01 Thu  2027-04-02 Fri
+        C-3   state  fee       1 day later  2027-06-01 Tue  2027-06-02 Wed
+
+        2 of 3 deadlines moved.
+
+        """,
+    }
+  })
+}
+
 test "an announcement whose lines end with a lone CR isn't lost in its first comment"
     with scenarios {
   with_tool(() => {
