@@ -116,6 +116,34 @@ test "moved lists what both of two announcements move" with scenarios {
   })
 }
 
+test "no file after --new is dropped or taken as old" with scenarios {
+  with_tool(() => {
+    for (name, text) in two_announcements { write_file(name, text) }
+    command = "moved firm cases fee {each("--new flood", "--new=flood")} {each("", "--horizon 9")}"
+    expect run_command("{command} {each("--new strike", "--new=strike")}").stdout
+      .ends_with("2 of 3 deadlines moved.\n")
+    expect run_command("{command} {each("strike", "-- strike", "strike --new fee")}")
+      == refused("strike comes after --new, so name it earlier, or give it a --new of its own")
+  })
+}
+
+test "no option is dropped for a later one" with scenarios {
+  with_tool(() => {
+    (command, option) = each(
+      ("deadlines firm cases", "--horizon 9"),
+      ("explain firm cases", "--case A-1"),
+      ("explain firm cases --case A-1", "--step reply"),
+      ("days firm --from 2027-01-01", "--calendar monday"),
+      ("days firm --calendar monday", "--from 2027-01-01"),
+      ("days firm --calendar monday --from 2027-01-01", "--court state"),
+      ("days firm --calendar monday --from 2027-01-01", "-n 1"),
+    )
+    expect run_command("{command} {option}").exit_code == 0
+    twice = run_command("{command} {option} {option}")
+    expect twice.exit_code == 2 and twice.stderr.contains("was given twice")
+  })
+}
+
 test "an announcement whose lines end with a lone CR isn't lost in its first comment"
     with scenarios {
   with_tool(() => {
