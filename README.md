@@ -43,10 +43,10 @@ $ out/prazo days $FILES --calendar 'closed except weekend' --court santos --from
 2027-02-09 Tue
 ```
 
-Once you've seen what an announcement moves, add its file to the others. A search for the next
-suitable day looks at 3,660 days, or as many as `--horizon` says, and then gives an error. The exit
-code is 1 if a date couldn't be derived (the others are still printed), 2 for a mistake in the input,
-and 3 if the output couldn't be written.
+Announcements are named last, each after a `--new` of its own. Once you've seen what one moves, add
+its file to the others. A search for the next suitable day looks at 3,660 days, or as many as
+`--horizon` says, and then gives an error. The exit code is 1 if a date couldn't be derived (the
+others are still printed), 2 for a mistake in the input, and 3 if the output couldn't be written.
 
 No holidays or legal rules are built in. Those in [examples/](examples) are samples, to be checked
 against each court's own calendar.

@@ -20,7 +20,7 @@ data Options {
 type Command =
   | deadlines(files: Files)         // list every case's deadlines
   | explain(files: Files, Explain)  // print the day-by-day count
-  | moved(files: Files, Moved)      // list the deadlines that an announcement moves
+  | moved(Moved)                    // list the deadlines that an announcement moves
   | days(files: Files, Days)        // list the next days of a calendar
 
 type Files = List<cli.File> where it.size > 0, "name at least one file"
@@ -30,9 +30,12 @@ data Explain {
   step: Text?,  // explain only this date or deadline, and those that it needs
 } where step is none or case is not none, "--step needs --case"
 
-data Moved {
-  announcement: cli.File,  // the file that announces new closures or suspensions
-}
+// The files are kept in the order given, to see whether one comes after --new.
+data Moved { files: List<MovedFile> }
+
+type MovedFile =
+  | known(cli.File)
+  | announcement(cli.File)  // a file of new closures or suspensions, named after the others
 
 data Days {
   calendar: Text,      // a calendar's name or formula
@@ -45,7 +48,7 @@ Options is cli.Cli { command as "COMMAND" }
 
 Explain is cli.Cli { case as "--case NUMBER", step as "--step NAME" }
 
-Moved is cli.Cli { announcement as "--new FILE" }
+MovedFile is cli.Cli { known as "FILES", announcement as "--new FILE" }
 
 Days is cli.Cli {
   calendar as "--calendar CALENDAR", court as "--court NAME", from as "--from DATE", count as "-n"
@@ -103,11 +106,44 @@ fn run_explain(book: Book, options: Explain, horizon: Length) {
   finish(Report { text: "", error: describe_errors(errors) })
 }
 
-fn run_moved(files: Files, announcement: cli.File, horizon: Length) {
-  before = load(files)
+// Returns the files that were known, and the announcements.
+fn split_files(options: Moved) -> (Files, Files) {
+  var known = List<cli.File>(), announcements = List<cli.File>()
+  for given in options.files {
+    match given {
+      :announcement(file) => announcements.push(file)
+      :known(file) if announcements.is_empty() => known.push(file)
+      // A wildcard gives --new just its first file, and the rest mustn't be taken as old news.
+      :known(file) => fail bad_input(
+        "{file.text()} comes after --new, so name it earlier, or give it a --new of its own"
+      )
+    }
+  }
 
-  // A wildcard can easily name it twice, and then it would seem to move nothing.
-  for file in files {
+  (
+    Files.of(known) else fail bad_input("name at least one file before --new"),
+    Files.of(announcements) else fail bad_input("--new is needed"),
+  )
+}
+
+fn run_moved(options: Moved, horizon: Length) {
+  (files, announcements) = split_files(options)
+  before = load(files)
+  var after = copy before
+  for announcement in announcements {
+    check_is_new(announcement, files)
+    add_file(edit after, announcement)
+    if after.cases.size > before.cases.size {
+      fail bad_input("{announcement.text()}: an announcement can't add cases")
+    }
+  }
+
+  finish(list_moved(before, after, horizon))
+}
+
+// A wildcard can easily name an announcement twice, and then it would seem to move nothing.
+fn check_is_new(announcement: cli.File, known: Files) {
+  for file in known {
     is_same = io.is_same_file(file.path(), announcement.path()) catch e {
       fail bad_input(e.unquoted())
     }
@@ -116,14 +152,6 @@ fn run_moved(files: Files, announcement: cli.File, horizon: Length) {
       fail bad_input("{file.text()} is the announcement, so name it only after --new")
     }
   }
-
-  var after = copy before
-  add_file(edit after, announcement)
-  if after.cases.size > before.cases.size {
-    fail bad_input("{announcement.text()}: an announcement can't add cases")
-  }
-
-  finish(list_moved(before, after, horizon))
 }
 
 fn run_days(book: Book, options: Days, horizon: Length) {
@@ -146,13 +174,13 @@ fn run(options: Options) {
   match options.command {
     :deadlines(files) => finish(list_deadlines(load(files), options.horizon))
     :explain(files, explain) => run_explain(load(files), explain, options.horizon)
-    :moved(files, moved) => run_moved(files, moved.announcement, options.horizon)
+    :moved(moved) => run_moved(moved, options.horizon)
     :days(files, days) => run_days(load(files), days, options.horizon)
   }
 }
 
 fn main() -> u8 {
-  options = cli.read<Options>("prazo") catch e { return cli.report(e) }
+  options = cli.read<Options>("prazo", reject_repeats: true) catch e { return cli.report(e) }
   run(options) catch failure {
     return io.report(failure.trouble.exit_code, "prazo: {system.unquoted_line(failure.message)}")
   }

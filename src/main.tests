@@ -90,6 +90,8 @@ test "moved lists what an announcement changes" with scenarios {
       == refused("flood is the announcement, so name it only after --new")
     expect run_command("moved firm cases --new stayed")
       == refused("stayed: an announcement can't add cases")
+    expect run_command("moved firm cases") == refused("--new is needed")
+    expect run_command("moved --new flood") == refused("name at least one file before --new")
     expect run_command("moved firm cases --new gone") == refused("gone: no such file or folder")
   })
 }
