@@ -162,3 +162,16 @@ test "a restart that means nothing is refused" {
   ) == "only a forward count or the use of a rule can be restarted"
   expect refusal("", "restart 2027-03-01 on 2027-04-01") == "expected the name of a step"
 }
+
+// Run again from March 15, this rule would still count from March 2, and be due on the 9th.
+test "a rule that would keep its old count can't be restarted" {
+  answer = `
+    rule answer(sent, opened) {
+      date lapsed = 10 days after sent
+      date seen = earlier of opened and lapsed
+      date due = 5 business days after seen
+    }
+    `
+  expect refusal(answer, "deadline a = answer(2027-03-01, 2027-03-02)  restart a on 2027-03-15")
+    == "this rule's date can come before its first argument, so restart its count as a step of its own"
+}
