@@ -3,7 +3,7 @@ import ./book { suspended }
 import ./calendar { Calendar, includes_in, is_listed }
 import ./day { Day }
 import ./evaluate { Derivation }
-import ./meaning { Scope }
+import ./meaning { Scope, is_sound_inside }
 import ./steps { Operand, Step }
 
 // No date is ever derived from an error.
@@ -35,6 +35,14 @@ pub proof fn restart_leaves_a_full_term(scope: Scope, step: Step, derivation: De
         and scope.number(counting.length) is some(length)
         and due >= day + length - if counting.includes_start { 1 } else { 0 }
     }
+  }
+}
+
+// Nothing falls due before a restart that was declared for it, whether it's a count or a rule.
+pub proof fn never_due_before_a_restart(scope: Scope, step: Step, derivation: Derivation) {
+  require scope.is_right(step, derivation), is_sound_inside(derivation.working, scope.setting)
+  claim if derivation.outcome is :date(due) {
+    every restart in step.restarts { scope.day(restart.on) is some(day) and day <= due }
   }
 }
 
