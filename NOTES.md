@@ -6,6 +6,10 @@ The spec is a short brief, so these were decided here. A lawyer should confirm t
 - **Does a restart revive a count that had already run out?** Here it does. A motion for
   clarification is often decided long after the first term would have ended, so the restart is
   taken as declared, and the day-by-day count says that the earlier one had run out.
+- **What should a restart do to a rule that might not count from its first argument?** Here it's
+  refused, as for a rule that uses `portal` or counts backward. Running it again could keep the old
+  count, and leave the deadline before the restart. This also refuses a term that's capped by
+  `earlier of`, or that rolls back to a business day. A rule could instead name the count to restart.
 - **What does the search horizon measure?** Here it's the longest search for the *next* suitable
   day, and not the length of a whole count. It's 3,660 days unless `--horizon` says otherwise.
 - **Does a suspension pause a count of calendar days too?** Here it pauses every count, unless the
@@ -18,7 +22,7 @@ The spec is a short brief, so these were decided here. A lawyer should confirm t
 1. A count of N days ends on exactly the Nth day that counts, and never on an excluded day.
 2. A day that's excluded for several reasons is skipped only once.
 3. A suspension pauses a count and loses none of the days already counted. A restart begins the
-   count again from nothing.
+   count again from nothing, so nothing falls due before its restart.
 4. No date is ever guessed. With no suitable day within the horizon the answer is an error, and so
    is the answer for every date that depends on it.
 5. The day-by-day count shows each day once, and gives a reason for each day that it skips.

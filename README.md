@@ -134,6 +134,9 @@ Y and Z are dates or the names of earlier steps.
   they're named `again.appeal` and so on.
 - `restart STEP on X` does a forward count or a rule again, with X as the count's start or the rule's
   first argument. The latest restart stands, even if the earlier count had run out.
+- A rule can be restarted only if it leads onward from its first argument: by forward counts, other
+  such rules, one side of `later of`, or both sides of `earlier of` or `if`. For any other, write
+  its steps in the case or in a chain, and restart the count itself.
 - A case can list days of its own, as a court does.
 
 ## What's proved and what's tested
@@ -160,7 +163,8 @@ exact words):
   count goes through its own formula, with the case's days filled in, and leaves out the suspended
   days unless it's `ignoring suspensions`.
 - A restarted step gives what a new one would, starting from the latest of its start and its
-  restarts. So a restarted count has its whole length still to run.
+  restarts. So a restarted count has its whole length still to run, and no step, whether it's a
+  count or a rule, falls due before its restart.
 - A date that depends on an error is an error. The only other cause of one is a search that finds
   nothing.
 - A step that's copied from a chain means what it does in the chain, with each parameter standing
@@ -186,8 +190,8 @@ Only tested:
 - The command line, exit codes, the `days` command, the wording of errors, and laying out the tables
   and the day-by-day count, including a count that a restart dropped.
 
-Checked at run time: a court's parent exists before it, and only a forward count or a rule has
-restarts.
+Checked at run time: a court's parent exists before it, and only a forward count or a rule
+that leads onward has restarts.
 
 The tests compare `deadlines`, `explain` and `moved` with a plain model on thousands of random
 firms, which have nested courts, every kind of pattern and step, rules, chains and restarts. They

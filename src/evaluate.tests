@@ -175,3 +175,34 @@ test "a rule that would keep its old count can't be restarted" {
   expect refusal(answer, "deadline a = answer(2027-03-01, 2027-03-02)  restart a on 2027-03-15")
     == "this rule's date can come before its first argument, so restart its count as a step of its own"
 }
+
+test "a rule can be restarted just when its date can't come before its first argument" {
+  (formula, can_restart) = each(
+    ("x", true),
+    ("y", false),
+    ("2027-03-01", false),
+    ("2 days on or after next", true),
+    ("2 days after y", false),
+    ("2 days before next", false),
+    ("earlier of x and next", true),
+    ("earlier of next and y", false),
+    ("earlier of y and next", false),
+    ("later of next and y", true),
+    ("later of y and next", true),
+    ("later of y and y", false),
+    ("if y is in monday then x else next", true),
+    ("if x is in monday then y else next", false),
+    ("if x is in monday then next else y", false),
+    ("ahead(next, y)", true),
+    ("ahead(y, next)", false),
+    ("behind(next)", false),
+  )
+  definitions = """
+    rule ahead(x, y) \{ date z = 1 day after x }
+    rule behind(x) \{ date z = 3 days before x }
+    rule r(x, y) \{ date next = 1 day after x  date z = {formula} }
+    """
+  complaint =
+    refusal(definitions, "deadline a = r(2027-03-01, 2027-03-02)  restart a on 2027-03-15")
+  expect complaint.starts_with(if can_restart { "accepted" } else { "this rule's date" })
+}

@@ -104,7 +104,7 @@ pub spec fn Scope.is_use(
   working: Working,
 ) -> Bool {
   :applied(used) = working else return false
-  used.rule.steps == rule.steps
+  used.rule.value == rule
     and used.dates.size == 1 + arguments.dates.size
     and used.dates[0] == start
     and (every i, operand in arguments.dates { @day(operand) == used.dates[1 + i] })

@@ -126,7 +126,7 @@ test "the moved deadlines are just those that differ in the model" (seed: u64) {
 }
 
 // A circle of steps would never be derived.
-test "a restart is refused just when its date might depend on the step that it restarts" (
+test "a restart is refused just when it might make a circle, or its rule might go back" (
   seed: u64,
 ) {
   var dice = Dice(seed), firm = dice.firm()
@@ -140,5 +140,9 @@ test "a restart is refused just when its date might depend on the step that it r
   }
 
   circular = "a step can't be restarted on a date that depends on it"
-  expect complaint == if sheet.leads_to(on, step) { circular } else { "" }
+  if sheet.may_go_back(firm, step) {
+    expect complaint.starts_with("this rule's date can come before its first argument")
+  } else {
+    expect complaint == if sheet.leads_to(on, step) { circular } else { "" }
+  }
 }

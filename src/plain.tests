@@ -179,12 +179,38 @@ pub fn Sheet.leads_to(self, when: When, step: Str) -> Bool {
   name == step or @lines[name].inputs().any(input => @leads_to(input, step))
 }
 
+// The forward counts and the uses of rules.
 pub fn Sheet.restartable(self) -> List<Text> {
   @lines.keys().filter(name => match @lines[name].formula {
     :count(term) => not term.is_backward
     :use(_) => true
     else => false
   })
+}
+
+// Returns true if the step uses a rule whose date might come before the rule's first argument.
+pub fn Sheet.may_go_back(self, firm: Firm, step: Str) -> Bool {
+  @lines[step].formula is :use(call) and may_go_back(firm, firm.rules[call.name])
+}
+
+fn may_go_back(firm: Firm, rule: Routine) -> Bool {
+  sheet = sheet_of(firm, rule.body)
+  last = sheet.lines.keys()[sheet.lines.size - 1]
+  sheet.may_precede(firm, :named(last), rule.parameters[0].name)
+}
+
+fn Sheet.may_precede(self, firm: Firm, when: When, first: Str) -> Bool {
+  :named(name) = when else return true
+  line = @lines.get(name) else return name != first
+  early = line.inputs().map(input => @may_precede(firm, input, first))
+  match line.formula {
+    :given(_) => early[0]
+    :count(term) => early[0] or term.is_backward
+    :use(_) => early[0] or @may_go_back(firm, name)
+    :earlier(_, _) => early[0] or early[1]
+    :later(_, _) => early[0] and early[1]
+    :choice(_, _, _, _) => early[1] or early[2]
+  }
 }
 
 // Returns the dates that a step is derived from, which for a choice leaves out one branch.

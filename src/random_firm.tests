@@ -82,9 +82,10 @@ fn Dice.counted_days(edit self) -> Days {
 }
 
 // The names that a formula may use.
-data Known { dates: List<Text>, numbers: List<Text> = [] }
+data Known { dates: List<Text>, numbers: List<Text> = [], favorite: Text? = none }
 
 fn Dice.when(edit self, known: Known) -> When {
+  if known.favorite is some(name) and @one_in(2) { return :named(name) }
   if known.dates.is_empty() or @one_in(4) { :fixed(@day()) } else { :named(@pick(known.dates)) }
 }
 
@@ -141,7 +142,10 @@ fn Dice.body(edit self, firm: Firm, parameters: [Parameter], is_rule: Bool) -> L
 
   for _ in 0..@rng.between(1, if parameters.is_empty() { 6 } else { 3 }) {
     steps = sheet_of(firm, body, names).lines.keys()
-    known = Known { dates: steps + names.dates.keys(), numbers: names.numbers.keys() }
+
+    // A rule often builds on its last step, or few would be of the kind that can be restarted.
+    favorite: Text? = if is_rule { steps.last() else parameters[0].name } else { none }
+    known = Known { dates: steps + names.dates.keys(), numbers: names.numbers.keys(), favorite }
     if not is_rule and not firm.chains.is_empty() and @one_in(3) {
       needs_prefix = body.any(statement => statement is :follow(_, none)) or @one_in(2)
       body.push(:follow(@call(firm.chains, known), if needs_prefix { @name("as") } else { none }))
@@ -152,7 +156,8 @@ fn Dice.body(edit self, firm: Firm, parameters: [Parameter], is_rule: Bool) -> L
     while not is_rule and @one_in(3) {
       sheet = sheet_of(firm, body, names)
       (step, when) = @restart(sheet, names.dates.keys()) else break
-      if not sheet.leads_to(names.date(when), step) { body.push(:restart(step, when)) }
+      if sheet.leads_to(names.date(when), step) or sheet.may_go_back(firm, step) { continue }
+      body.push(:restart(step, when))
     }
   }
 

@@ -2,9 +2,9 @@
 import ./book { suspended }
 import ./calendar { Calendar, includes_in, is_listed }
 import ./day { Day }
-import ./evaluate { Derivation }
-import ./meaning { Scope, is_sound_inside }
-import ./steps { Operand, Step }
+import ./evaluate { Derivation, Setting, Working }
+import ./meaning { Scope, as_outcomes, is_sound_inside }
+import ./steps { Operand, Rule, Step }
 
 // No date is ever derived from an error.
 pub proof fn error_spreads(scope: Scope, step: Step, derivation: Derivation, input: Operand) {
@@ -43,6 +43,108 @@ pub proof fn never_due_before_a_restart(scope: Scope, step: Step, derivation: De
   require scope.is_right(step, derivation), is_sound_inside(derivation.working, scope.setting)
   claim if derivation.outcome is :date(due) {
     every restart in step.restarts { scope.day(restart.on) is some(day) and day <= due }
+  }
+
+  rule_goes_onward(derivation.working, scope.setting)
+  if derivation.outcome is :date(due) and not step.restarts.is_empty() {
+    prove every start: Day {
+      if scope.gives(step, start, derivation.outcome, derivation.working) { start <= due }
+    } by {
+      never_before_its_start(scope, step, start, derivation)
+    }
+  }
+}
+
+// If this is the use of a rule that can be restarted, its date isn't before its first argument.
+spec fn ends_onward(working: Working) -> Bool {
+  :applied(used) = working else return true
+  if used.rule.goes_onward()
+      and used.dates.first() is some(start)
+      and used.derivations.last() is some(some(last))
+      and last.outcome is :date(day) {
+    start <= day
+  } else {
+    true
+  }
+}
+
+// None of the steps that are marked has a date before `start`.
+spec fn are_onward(scope: Scope, marks: [Bool], start: Day) -> Bool {
+  every i, is_marked in marks {
+    if is_marked and scope.day(:step(i)) is some(day) { start <= day }
+  }
+}
+
+proof fn never_before_its_start(scope: Scope, step: Step, start: Day, derivation: Derivation) {
+  require ends_onward(derivation.working)
+  claim if step.operation.can_restart()
+      and scope.gives(step, start, derivation.outcome, derivation.working)
+      and derivation.outcome is :date(day) {
+    start <= day
+  }
+}
+
+proof fn step_goes_onward(
+  scope: Scope,
+  step: Step,
+  derivation: Derivation,
+  marks: [Bool],
+  first: Day,
+) {
+  require scope.is_right(step, derivation), ends_onward(derivation.working)
+  require scope.day(:parameter(0)) == first, are_onward(scope, marks, first)
+  claim if step.goes_onward(marks) and derivation.outcome is :date(day) { first <= day }
+
+  prove every operand: Operand {
+    if operand.is_onward(marks) and scope.day(operand) is some(day) { first <= day }
+  }
+
+  if step.operation.can_restart() and derivation.outcome is :date(due) {
+    prove every start: Day {
+      if scope.gives(step, start, derivation.outcome, derivation.working) { start <= due }
+    } by {
+      never_before_its_start(scope, step, start, derivation)
+    }
+  }
+}
+
+proof fn steps_go_onward(scope: Scope, rule: Rule, first: Day, count: Int) {
+  require 0 <= count <= rule.steps.size, scope.is_sound(rule.steps)
+  require scope.day(:parameter(0)) == first
+  require every derived in scope.derivations {
+    if derived is some(it) { ends_onward(it.working) }
+  }
+
+  decreases count
+  claim are_onward(scope, rule.onward[..count], first)
+
+  if count > 0 {
+    steps_go_onward(scope, rule, first, count - 1)
+    if scope.derivations[count - 1] is some(it) {
+      step_goes_onward(scope, rule.steps[count - 1], it, rule.onward[..count - 1], first)
+    }
+  }
+}
+
+proof fn rule_goes_onward(working: Working, setting: Setting) {
+  require is_sound_inside(working, setting)
+  claim ends_onward(working)
+
+  if working is :applied(used) and used.dates.first() is some(first) {
+    prove every derived in used.derivations {
+      if derived is some(it) { ends_onward(it.working) }
+    } by {
+      if derived is some(it) { rule_goes_onward(it.working, setting) }
+    }
+
+    inside = Scope {
+      setting,
+      dates: as_outcomes(used.dates),
+      numbers: used.numbers,
+      derivations: used.derivations,
+    }
+
+    steps_go_onward(inside, used.rule.value, first, used.rule.steps.size)
   }
 }
 

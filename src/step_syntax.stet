@@ -50,7 +50,7 @@ pub fn read_rule(edit tokens: Tokens, book: Book) -> Rule {
 
   if body.steps.is_empty() { fail tokens.error("a rule needs at least one step") }
   tokens.advance()
-  Rule { parameters, steps: body.steps }
+  Rule(parameters, body.steps)
 }
 
 // Reads a chain's parameters and steps.
@@ -125,6 +125,13 @@ fn Body.read_restart(edit self, edit tokens: Tokens) {
   start = tokens.position
   target = @read_operand(edit tokens)
   :step(index) = target else fail tokens.error_at(start, "expected the name of a step")
+  if @steps[index].operation is :apply(rule, _) and not rule.goes_onward() {
+    fail tokens.error_at(
+      start,
+      "this rule's date can come before its first argument, so restart its count as a step of its own",
+    )
+  }
+
   if not @steps[index].operation.can_restart() {
     fail tokens.error_at(start, "only a forward count or the use of a rule can be restarted")
   }

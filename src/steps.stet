@@ -39,7 +39,7 @@ pub data DeclaredRestart { on: Operand, reason: Text? }
 pub fn Operation.can_restart(self) -> Bool {
   match self {
     :count(counting) => counting.direction is :forward
-    :apply(_, _) => true
+    :apply(rule, _) => rule.goes_onward()
     :given | :earlier(_) | :later(_) | :choose(_, _, _) => false
   }
 }
@@ -116,7 +116,42 @@ pub type ParameterKind = date | number
 pub data Parameter { name: Text, kind: ParameterKind }
 
 // A rule's result is its last step. Its first parameter is a date, which it starts from.
-pub data Rule { parameters: List<Parameter>, steps: List<Step> }
+pub type Rule {
+  pub readonly parameters: List<Parameter>,
+  pub readonly steps: List<Step>,
+  pub readonly onward: List<Bool>,  // For each step, whether it can never precede that first date.
+}
+  claim @onward.size == @steps.size
+  claim every i, step in @steps { @onward[i] == step.goes_onward(@onward[..i]) }
+
+pub fn Rule.new(take parameters: List<Parameter>, take steps: List<Step>) -> Rule {
+  var onward = List<Bool>()
+  for step in steps { onward.push(step.goes_onward(onward)) }
+  Rule { parameters, steps, onward }
+}
+
+// Returns true if the rule's date can never come before its first argument. Any other rule might
+// ignore a restart, and go on counting from where it did.
+pub fn Rule.goes_onward(self) -> Bool { @onward.last() == true }
+
+// `earlier` has the answer for each of the rule's steps before this one.
+pub fn Step.goes_onward(self, earlier: [Bool]) -> Bool {
+  match @operation {
+    :given => @start.is_onward(earlier)
+    :count(_) | :apply(_, _) => @start.is_onward(earlier) and @operation.can_restart()
+    :earlier(other) => @start.is_onward(earlier) and other.is_onward(earlier)
+    :later(other) => @start.is_onward(earlier) or other.is_onward(earlier)
+    :choose(_, if_in, if_out) => if_in.is_onward(earlier) and if_out.is_onward(earlier)
+  }
+}
+
+pub fn Operand.is_onward(self, steps: [Bool]) -> Bool {
+  match self {
+    :date(_) => false
+    :step(index) => steps.get(index) == true
+    :parameter(index) => index == 0
+  }
+}
 
 // The arguments that follow the starting date. Dates and numbers are numbered separately, and the
 // starting date is date parameter 0.
