@@ -133,3 +133,23 @@ test "a backward search that finds nothing says which way it went" {
   expect explained("date a = first july day before 2027-03-10", horizon: 2)
     .ends_with("ERROR: no suitable day within the horizon of 2 days back from 2027-03-09")
 }
+
+test "a rule that had run out before its restart shows the count that ran out" {
+  rule = `
+    rule r(x) { date long = 9 days after x  date short = 1 day after x  date due = earlier of long and short }
+    `
+  expect explained("deadline a = r(2027-03-01)  restart a on 2027-03-03", rule).starts_with(`
+    deadline a = r(2027-03-01)
+      where x = 2027-03-01 Mon
+      date long = 9 days after x
+        2027-03-01 Mon  start, not counted
+        2027-03-02 Tue  day 1 of 9
+      date short = 1 day after x
+        2027-03-01 Mon  start, not counted
+        2027-03-02 Tue  day 1 of 1
+        => 2027-03-02 Tue
+      date due = earlier of long and short
+        => 2027-03-02 Tue
+      2027-03-03 Wed  RESTART (the count above had already run out)
+    `)
+}
