@@ -1,4 +1,4 @@
-import ./helpers { book_with }
+import ./helpers { book_with, on }
 
 fn explained(case_body: Str, definitions: Str = "", horizon: Length = 3660) -> Text {
   text = explain_case(book_with(definitions, case_body), "A", none, horizon).text
@@ -152,4 +152,51 @@ test "a rule that had run out before its restart shows the count that ran out" {
         => 2027-03-02 Tue
       2027-03-03 Wed  RESTART (the count above had already run out)
     `)
+}
+
+fn in_march(day: Int) -> Text { show_day(on("2027-03-01") + day - 1) }
+
+// The lines of a count of plain days in March, as it stood before a restart. A backward count isn't
+// run as time passes, so it's there whole or not at all.
+fn dropped_count(start: Int, length: Int, step: Int, restart: Int) -> List<Text> {
+  end = start + step * length
+  if min(start, end) >= restart { return [] }
+  var lines: List<Text> = ["{in_march(start)}  start, not counted"]
+  for number in 1..=length {
+    day = start + step * number
+    if step < 0 or day < restart { lines.push("{in_march(day)}  day {number} of {length}") }
+  }
+
+  lines
+}
+
+// Returns the days and the ellipses that are shown before the first restart.
+fn dropped_days(text: Str) -> List<Text> {
+  lines = text.cut_text("RESTART").0.cut_last('\n').0.lines().map(line => "{line.trim()}")
+  lines.filter(line => line.starts_with("2027") or line == "...")
+}
+
+test "a dropped rule shows each of its counts as far as it had got" {
+  (way, step) = each(("after", 1), ("before", -1))
+  other = each("3 days {way} y", "inner(y)")
+  rules = """
+    rule inner(y) \{ date b = 3 days {way} y }
+    rule r(x, y) \{ date a = 3 days after x  date b = {other}  date c = later of a and b }
+    """
+  y = each(7..15)
+  restart = each(11..17)
+  text = explained(
+    "date d = r(2027-03-10, 2027-03-{y.zero_pad(2)})  restart d on 2027-03-{restart}",
+    rules,
+  )
+  expect dropped_days(text) == dropped_count(10, 3, 1, restart) + dropped_count(y, 3, step, restart)
+}
+
+test "a dropped count has an ellipsis just when days before the restart are left out" {
+  restart = each(11..25)
+  steps = `suspended: 2027-03-13 to 2040-01-01  date d = 9 days after 2027-03-10`
+  shown = dropped_days(explained("{steps}  restart d on 2027-03-{restart}"))
+  days = shown.count(line => line != "...")
+  expect days == min(restart - 10, 3 + barren_days_shown)
+  expect shown.has("...") == (days < restart - 10)
 }
