@@ -49,6 +49,20 @@ fn Page.is_interrupted(self, outcome: Outcome) -> Bool {
   @cutoff is not none and not (outcome is :date(day) and @shows(day))
 }
 
+// Returns false for a step of a dropped rule that has nothing to show from before the restart.
+fn Page.has_begun(self, derivation: Derivation) -> Bool {
+  not @is_interrupted(derivation.outcome) or match derivation.working {
+    :direct => false
+    :counted(count, _, _) => @shows(count.walk.origin)
+    :applied(used) => used.derivations.any(inner => inner is some(it) and @has_begun(it))
+  }
+}
+
+// A backward count isn't run as time passes, so a restart can't cut it short.
+fn Page.shows_in(self, count: Count, day: Day) -> Bool {
+  count.walk.direction is :backward or @shows(day)
+}
+
 fn Page.line(edit self, text: Str) { @text.add("{"  ".repeat(@depth)}{text}\n") }
 
 fn Page.write_step(edit self, step: Step, derivation: Derivation) {
@@ -103,23 +117,24 @@ fn Page.write_rule(edit self, used: RuleUse) {
   @line("where {values.join(", ")}")
   for index, step in used.rule.steps {
     derivation = used.derivations[index] else continue
-    @write_step(step, derivation)
-    if @is_interrupted(derivation.outcome) { return }
+    if @has_begun(derivation) { @write_step(step, derivation) }
   }
 }
 
 fn Page.write_count(edit self, count: Count, pauses: Calendar, ending: Ending) {
-  if count.from > 0 and @shows(count.walk.origin) {
+  if count.from > 0 and @shows_in(count, count.walk.origin) {
     @line("{show_day(count.walk.origin)}  start, not counted")
   }
 
-  for entry in entries(count, @shown_until(count, ending)) {
-    if @shows(entry.day) {
+  end = @shown_until(count, ending)
+  for entry in entries(count, end) {
+    if @shows_in(count, entry.day) {
       @line("{show_day(entry.day)}  {describe(entry, count.length, pauses)}")
     }
   }
 
-  if ending is :stopped(_, _) { @line("...") }
+  is_cut = count.walk.day_at(end) is some(next) and not @shows_in(count, next)
+  if ending is :stopped(_, _) and not is_cut { @line("...") }
 }
 
 fn Page.shown_until(self, count: Count, ending: Ending) -> Position {
