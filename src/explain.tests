@@ -200,3 +200,23 @@ test "a dropped count has an ellipsis just when days before the restart are left
   expect days == min(restart - 10, 3 + barren_days_shown)
   expect shown.has("...") == (days < restart - 10)
 }
+
+test "a chain's step is shown with the case's names for its dates and numbers" {
+  chain = `
+    rule notice(notice, n: number) { date ends = n days after notice }
+    chain c(notice, n: number) { date filed = notice(notice, n)  date final = later of filed and notice }
+    `
+  text = explained(
+    "date notice = 2027-03-01  follow c(notice, 1)  follow c(2027-06-01, 2) as again",
+    chain,
+  )
+  expect text.lines().filter(line => line.trim().starts_with("date")).join("\n") == `
+    date notice = 2027-03-01
+    date filed = notice(notice, 1)
+      date ends = n days after notice
+    date final = later of filed and notice
+    date again.filed = notice(2027-06-01, 2)
+      date ends = n days after notice
+    date again.final = later of again.filed and 2027-06-01
+    `
+}
