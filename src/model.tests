@@ -91,6 +91,24 @@ test "the day-by-day count agrees with the model" (seed: u64) {
   }
 }
 
+// Each name that's drawn for a step, a parameter or a prefix begins with one of these.
+fn is_name(word: Str) -> Bool { ["step", "given", "as"].any(kind => word.starts_with(kind)) }
+
+test "a formula is shown with the names of just the steps that it reads" (seed: u64) {
+  var dice = Dice(seed)
+  firm = dice.firm()
+  book = book_of(firm)
+  for case in firm.cases {
+    sections = explain_case(book, case.number, none, firm.horizon).text.split_text("\n\n").list()
+    for index, line in sheet_of(firm, case.body).lines.values() {
+      formula = sections[index + 1].lines()[0].cut('=').1 else panic("a step has a formula")
+      shown_names = formula.split_in(ascii_set(" (),")).filter(is_name)
+      expect shown_names
+        == line.operands().filter_map(it => if it is :named(name) { name } else { none })
+    }
+  }
+}
+
 fn change(was: Int?, now: Int?) -> Text {
   to = now else return "LOST ITS DATE {shown(was)} ERROR"
   from = was else return "gained a date no date {shown(now)}"

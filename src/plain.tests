@@ -138,7 +138,10 @@ fn Names.inside(self, routine: Routine, call: Call) -> Names {
 
 pub data Line { is_deadline: Bool, formula: Formula, names: Names, restarts: List<When> = [] }
 
-fn Line.inputs(self) -> List<When> {
+fn Line.inputs(self) -> List<When> { @operands() + @restarts }
+
+// The dates in the formula, in the order that they're written.
+pub fn Line.operands(self) -> List<When> {
   written: List<When> = match @formula {
     :given(a) => [a]
     :count(term) => [term.start]
@@ -147,7 +150,7 @@ fn Line.inputs(self) -> List<When> {
     :choice(a, _, b, c) => [a, b, c]
   }
 
-  written.map(when => @names.date(when)) + @restarts
+  written.map(when => @names.date(when))
 }
 
 // Steps by their full names, in the order they were written, with each chain's steps in its place.
