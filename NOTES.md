@@ -38,6 +38,7 @@ The spec is a short brief, so these were decided here. A lawyer should confirm t
 - `moved` exits with 1 only if a deadline loses its date. It just counts those that had none already.
 - A file after `--new` can't add cases, and can't also be one of the other files.
 - No option but `--new` can be given twice.
+- `explain` shows a chain's steps with the case's names, and with arguments in place of parameters.
 - `explain` shows a dropped count up to the day before its restart. A backward count inside a dropped
   rule is shown whole, if it reaches a day before the restart.
 - `explain` shows only the first week of a search that found nothing.

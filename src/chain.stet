@@ -2,7 +2,9 @@
 // where they can be used and restarted like any others.
 import ./evaluate { Derivation }
 import ./meaning { Scope }
-import ./steps { Amount, Arguments, Counting, DeclaredRestart, Operand, Operation, Parameter, Step }
+import ./steps {
+  Amount, Arguments, Counting, DeclaredRestart, Operand, Operation, Parameter, Step, Wording,
+}
 
 pub data Chain { parameters: List<Parameter>, steps: List<Step> }
 
@@ -37,9 +39,18 @@ pub fn Placement.step(self, step: Step) -> Step {
   Step {
     ..step,
     name: "{@prefix}{step.name}",
+    source: step.source.map(wording => @wording(wording)),
     start: @operand(step.start),
     operation: @operation(step.operation),
     restarts: step.restarts.map(restart => DeclaredRestart { ..restart, on: @operand(restart.on) }),
+  }
+}
+
+fn Placement.wording(self, wording: Wording) -> Wording {
+  match wording {
+    :text(text) => :text(text)
+    :date(operand) => :date(@operand(operand))
+    :number(amount) => :number(@amount(amount))
   }
 }
 

@@ -2,13 +2,13 @@
 import ./book { Book }
 import ./calendar { Calendar }
 import ./count { Count, Ending }
-import ./day { Day, Length, show_day }
+import ./day { Day, Length, date_of, show_day }
 import ./evaluate { Abandoned, Derivation, Evaluation, Outcome, RuleUse, Working }
 import ./ledger { Entry, entries }
 import ./reasons { show_reasons }
 import ./report { show_outcome }
 import ./restart { Restart }
-import ./steps { Step }
+import ./steps { Parameter, ParameterKind, Step, Wording }
 import ./stream { Position }
 
 // How much of a search that found nothing is shown. A week is enough to see what's in the way.
@@ -29,11 +29,29 @@ pub fn explain_case(book: Book, number: Str, only: Text?, horizon: Length) -> Ex
   for index, step in case.steps {
     derivation = evaluation.derivations[index] else continue
     page.line("")
-    page.write_step(step, derivation)
+    page.write_step(step, derivation, Names { steps: case.steps, parameters: [] })
     if derivation.outcome is :error(_) { errors += 1 }
   }
 
   Explanation { text: page.text, errors }
+}
+
+// What the names in a formula refer to, in a case or in a rule.
+data Names { steps: [Step], parameters: [Parameter] }
+
+fn Names.parameter(self, kind: ParameterKind, index: Size) -> Text {
+  @parameters.filter(parameter => parameter.kind == kind)[index].name
+}
+
+fn Names.show(self, wording: Wording) -> Text {
+  match wording {
+    :text(text) => text
+    :date(:date(day)) => "{date_of(day)}"
+    :date(:step(index)) => @steps[index].name
+    :date(:parameter(index)) => @parameter(:date, index)
+    :number(:number(number)) => "{number}"
+    :number(:parameter(index)) => @parameter(:number, index)
+  }
 }
 
 type Page {
@@ -65,8 +83,9 @@ fn Page.shows_in(self, count: Count, day: Day) -> Bool {
 
 fn Page.line(edit self, text: Str) { @text.add("{"  ".repeat(@depth)}{text}\n") }
 
-fn Page.write_step(edit self, step: Step, derivation: Derivation) {
-  @line("{if step.is_deadline { "deadline" } else { "date" }} {step.name} = {step.source}")
+fn Page.write_step(edit self, step: Step, derivation: Derivation, names: Names) {
+  formula = step.source.map(wording => names.show(wording)).join("")
+  @line("{if step.is_deadline { "deadline" } else { "date" }} {step.name} = {formula}")
   @depth += 1
   for restart in derivation.early_restarts {
     @line("{show_restart(restart)} (no effect, since the count hadn't begun)")
@@ -109,15 +128,17 @@ fn Page.write_working(edit self, working: Working) {
 }
 
 fn Page.write_rule(edit self, used: RuleUse) {
-  dates = used.rule.parameters.filter(parameter => parameter.kind is :date)
-  numbers = used.rule.parameters.filter(parameter => parameter.kind is :number)
+  names = Names { steps: used.rule.steps, parameters: used.rule.parameters }
   var values = List<Text>()
-  for index, day in used.dates { values.push("{dates[index].name} = {show_day(day)}") }
-  for index, number in used.numbers { values.push("{numbers[index].name} = {number}") }
+  for index, day in used.dates {
+    values.push("{names.parameter(:date, index)} = {show_day(day)}")
+  }
+
+  for index, number in used.numbers { values.push("{names.parameter(:number, index)} = {number}") }
   @line("where {values.join(", ")}")
   for index, step in used.rule.steps {
     derivation = used.derivations[index] else continue
-    if @has_begun(derivation) { @write_step(step, derivation) }
+    if @has_begun(derivation) { @write_step(step, derivation, names) }
   }
 }
 

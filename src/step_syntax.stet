@@ -19,7 +19,7 @@ import ./calendar { Calendar }
 import ./calendar_syntax { read_calendar, read_simple_calendar }
 import ./chain { Chain, Placement }
 import ./steps {
-  Amount, Arguments, Counting, DeclaredRestart, Operand, Operation, Parameter, Rule, Step,
+  Amount, Arguments, Counting, DeclaredRestart, Operand, Operation, Parameter, Rule, Step, Wording,
   depends_on,
 }
 import ./stream { Direction }
@@ -31,6 +31,7 @@ pub type Body {
   pub readonly steps: List<Step> = [],
   dates: Map<Text, Operand> = Map(),
   numbers: Map<Text, Amount> = Map(),
+  names_read: Map<Size, Wording> = Map(),  // Those of the latest formula, by their positions.
 }
 
 pub fn Body.new() -> Body { Body {} }
@@ -93,8 +94,20 @@ pub fn Body.read_statement(edit self, edit tokens: Tokens, book: Book) {
   name = read_new_name(edit tokens, word => @has_name(word))
   tokens.need("=")
   formula_start = tokens.position
+  @names_read = Map()
   (start, operation) = @read_formula(edit tokens, book)
-  @add(Step { name, is_deadline, source: tokens.text_since(formula_start), start, operation })
+  @add(Step { name, is_deadline, source: @source_since(tokens, formula_start), start, operation })
+}
+
+fn Body.source_since(self, tokens: Tokens, start: Size) -> List<Wording> {
+  var source = List<Wording>()
+  names = @names_read.values()
+  for index, text in tokens.text_since(start, @names_read.keys()) {
+    if index > 0 { source.push(names[index - 1]) }
+    source.push(:text(text))
+  }
+
+  source
 }
 
 fn Body.read_follow(edit self, edit tokens: Tokens, book: Book) {
@@ -153,7 +166,7 @@ fn Body.add(edit self, take step: Step) {
   @steps.push(step)
 }
 
-fn Body.read_formula(self, edit tokens: Tokens, book: Book) -> (Operand, Operation) {
+fn Body.read_formula(edit self, edit tokens: Tokens, book: Book) -> (Operand, Operation) {
   if tokens.is_at("earlier") or tokens.is_at("later") { return @read_comparison(edit tokens) }
   if tokens.eat("if") { return @read_choice(edit tokens, book) }
   if tokens.eat("first") { return @read_count(edit tokens, book, :number(1)) }
@@ -171,7 +184,7 @@ fn Body.read_formula(self, edit tokens: Tokens, book: Book) -> (Operand, Operati
   (@read_operand(edit tokens), :given)
 }
 
-fn Body.read_comparison(self, edit tokens: Tokens) -> (Operand, Operation) {
+fn Body.read_comparison(edit self, edit tokens: Tokens) -> (Operand, Operation) {
   is_later = tokens.is_at("later")
   tokens.advance()
   tokens.need("of")
@@ -181,7 +194,7 @@ fn Body.read_comparison(self, edit tokens: Tokens) -> (Operand, Operation) {
   (start, if is_later { :later(other) } else { :earlier(other) })
 }
 
-fn Body.read_choice(self, edit tokens: Tokens, book: Book) -> (Operand, Operation) {
+fn Body.read_choice(edit self, edit tokens: Tokens, book: Book) -> (Operand, Operation) {
   start = @read_operand(edit tokens)
   tokens.need("is")
   tokens.need("in")
@@ -192,7 +205,11 @@ fn Body.read_choice(self, edit tokens: Tokens, book: Book) -> (Operand, Operatio
   (start, :choose(calendar, if_in, @read_operand(edit tokens)))
 }
 
-fn Body.read_arguments(self, edit tokens: Tokens, parameters: [Parameter]) -> (Operand, Arguments) {
+fn Body.read_arguments(
+  edit self,
+  edit tokens: Tokens,
+  parameters: [Parameter],
+) -> (Operand, Arguments) {
   tokens.need("(")
   start = @read_operand(edit tokens)
   var arguments = Arguments { dates: [], numbers: [] }
@@ -211,7 +228,12 @@ fn Body.read_arguments(self, edit tokens: Tokens, parameters: [Parameter]) -> (O
   (start, arguments)
 }
 
-fn Body.read_count(self, edit tokens: Tokens, book: Book, length: Amount) -> (Operand, Operation) {
+fn Body.read_count(
+  edit self,
+  edit tokens: Tokens,
+  book: Book,
+  length: Amount,
+) -> (Operand, Operation) {
   var calendar = Calendar.pattern(:every_day)
   if not eat_days(edit tokens) {
     calendar = read_simple_calendar(edit tokens, book.calendars)
@@ -235,12 +257,16 @@ fn read_direction(edit tokens: Tokens) -> Direction {
   fail tokens.expected("`after` or `before`")
 }
 
-fn Body.read_operand(self, edit tokens: Tokens) -> Operand {
+fn Body.read_operand(edit self, edit tokens: Tokens) -> Operand {
   if tokens.peek().kind is :date(_) { return :date(tokens.date()) }
-  read_known(edit tokens, "a date", name => @dates.get(name))
+  operand = read_known(edit tokens, "a date", name => @dates.get(name))
+  @names_read[tokens.position - 1] = :date(operand)
+  operand
 }
 
-fn Body.read_amount(self, edit tokens: Tokens) -> Amount {
+fn Body.read_amount(edit self, edit tokens: Tokens) -> Amount {
   if tokens.peek().kind is :number(_) { return :number(tokens.number()) }
-  read_known(edit tokens, "a number", name => @numbers.get(name))
+  amount = read_known(edit tokens, "a number", name => @numbers.get(name))
+  @names_read[tokens.position - 1] = :number(amount)
+  amount
 }

@@ -24,10 +24,14 @@ pub type Operation =
   | later(Operand)
   | choose(calendar: Calendar, if_in: Operand, if_out: Operand)
 
+// A piece of a formula as it was written. A name is kept as what it stands for, since a chain's
+// steps and parameters have other names in a case that follows it.
+pub type Wording = text(Text) | date(Operand) | number(Amount)
+
 pub data Step {
   name: Text,
   is_deadline: Bool,
-  source: Text,  // The formula, as it was written.
+  source: List<Wording>,
   start: Operand,
   operation: Operation,
   restarts: List<DeclaredRestart> = [],

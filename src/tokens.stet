@@ -129,15 +129,21 @@ pub fn Tokens.quoted(edit self) -> Text {
 }
 
 // Returns what was written from an earlier position up to here, on one line and without comments.
-pub fn Tokens.text_since(self, start: Size) -> Text {
-  var text = "", end = @items[start].offset
-  for token in @items[start..@position] {
+// The tokens at `gaps` are left out, so there's one more piece than there are gaps.
+pub fn Tokens.text_since(self, start: Size, gaps: [Size]) -> List<Text> {
+  var pieces = List<Text>(), text = "", end = @items[start].offset
+  for index, token in @items[start..@position] {
     if token.offset > end { text.add(" ") }
-    text.add(token.text)
+    if gaps.get(pieces.size) == start + index {
+      pieces.push(replace(edit text, ""))
+    } else {
+      text.add(token.text)
+    }
+
     end = token.offset + token.text.size
   }
 
-  text
+  pieces + [text]
 }
 
 pub fn Tokens.expected(self, what: Str) -> ParseError {

@@ -35,7 +35,8 @@ test "a comment hides the rest of its line and no more, however the line ends" (
 test "what was written is given back on one line" {
   var tokens = Tokens("f(a,  # why\n   b) rest")
   while not tokens.is_at("rest") { tokens.advance() }
-  expect tokens.text_since(0) == "f(a, b)"
+  expect tokens.text_since(0, []) == ["f(a, b)"]
+  expect tokens.text_since(1, [2, 4]) == ["(", ", ", ")"]
 }
 
 expect complaint("x\n 2027-02-29") == "2:2: 2027-02-29 isn't a real date, written as YYYY-MM-DD"
