@@ -70,3 +70,21 @@ test "a mistake in a court is refused" {
   expect complaint(`court a { closed: monday friday }`)
     == "26: expected `}`, or a court calendar such as `closed` or `suspended`, but found `friday`"
 }
+
+test "a calendar that doubles with each amendment is refused before it fills the memory" {
+  var source = "calendar c0 = every day except closed"
+  for i in 1..=30 {
+    year = 2000 + i
+    source.add(
+      " calendar c{i} = c{i - 1} until {year}-06-30 or (c{i - 1} except july {i}) since {year}-07-01"
+    )
+  }
+
+  expect complaint(source).ends_with("written out in full, this has more than 100,000 parts")
+}
+
+test "rules that are nested too deeply are refused before they overflow the stack" {
+  var source = "rule r0(x) \{ date y = x }"
+  for i in 1..40_000 { source.add("\nrule r{i}(x) \{ date y = r{i - 1}(x) }") }
+  expect complaint(source).ends_with("written out in full, this is nested more than 5,000 deep")
+}
