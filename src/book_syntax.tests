@@ -88,3 +88,52 @@ test "rules that are nested too deeply are refused before they overflow the stac
   for i in 1..40_000 { source.add("\nrule r{i}(x) \{ date y = r{i - 1}(x) }") }
   expect complaint(source).ends_with("written out in full, this is nested more than 5,000 deep")
 }
+
+// Defines `n0` to `n{count}`. In the template, NEW is each name and OLD is the one before it.
+fn tower(template: Str, count: Int) -> Text {
+  var source = "calendar n0 = monday  rule n0(x) \{ date y = x }  chain n0(x) \{ date y = x }\n"
+  for i in 1..=count {
+    source.add(template.replace("NEW", "n{i}").replace("OLD", "n{i - 1}") + "\n")
+  }
+
+  source
+}
+
+test "no kind of definition can double without end" {
+  template = each(
+    "calendar NEW = OLD or OLD",
+    "calendar NEW = OLD and OLD",
+    "calendar NEW = OLD except OLD",
+    "calendar NEW = (OLD or OLD) as \"x\"",
+    "rule NEW(x) \{ date y = OLD(x)  date z = OLD(y) }",
+    "chain NEW(x) \{ follow OLD(x) as a  follow OLD(x) as b }",
+  )
+  expect complaint(tower(template, 14)) == "accepted"
+  expect complaint(tower(template, 17)).ends_with("has more than 100,000 parts")
+}
+
+test "no calendar is too large, wherever it's written" {
+  place = each(
+    "court a \{ closed: BIG }",
+    "announce in state \{ suspended: BIG }",
+    "rule r(x) \{ date y = first (BIG) after x }",
+    "case \"A\" in state \{ date y = if 2027-03-01 is in BIG then 2027-03-01 else 2027-03-02 }",
+  )
+  source = tower("calendar NEW = OLD or OLD", 15) + place
+  expect complaint(source.replace("BIG", "n15")) == "accepted"
+  expect complaint(source.replace("BIG", "n15 or n15")).ends_with("has more than 100,000 parts")
+}
+
+test "no kind of definition can be nested without end" {
+  template = each(
+    "calendar NEW = OLD or friday",
+    "calendar NEW = friday and OLD",
+    "calendar NEW = OLD except friday",
+    "calendar NEW = friday except OLD",
+    "calendar NEW = OLD since 2027-01-01",
+    "calendar NEW = OLD as \"x\"",
+    "rule NEW(x) \{ date y = OLD(x)  date z = y }",
+  )
+  expect complaint(tower(template, 4990)) == "accepted"
+  expect complaint(tower(template, 5000)).ends_with("is nested more than 5,000 deep")
+}

@@ -54,3 +54,16 @@ expect_equal "$("$PROGRAM" deadlines long | tail -n 1)" 'long  c      end       
 echo 'court c {} case "all" in c { deadline end = 3652425 days on or after 0000-01-01 }' > all
 expect_equal "$("$PROGRAM" explain all | tail -n 2 | head -n 1)" '  9999-12-31 Fri  day 3652425 of 3652425'
 expect_equal "$("$PROGRAM" days all --calendar easter --from 0000-01-01 -n 10000 | wc -l | tr -d ' ')" 10000
+
+# The deepest rules there can be, around the deepest calendar, filled with the deepest listing.
+awk 'BEGIN {
+  print "calendar off0 = 2027-03-02  calendar open0 = every day except closed"
+  for (i = 1; i < 4999; i++) {
+    print "calendar off" i " = off" i - 1 " or 2000-01-01  calendar open" i " = open" i - 1 " as \"x\""
+  }
+  print "court c { closed: off4998 }  rule r0(x) { date y = first open4998 day after x }"
+  for (i = 1; i < 5000; i++) print "rule r" i "(x) { date y = r" i - 1 "(x) }"
+  print "case \"deep\" in c { deadline end = r4999(2027-03-01) }"
+}' > deep
+expect_equal "$("$PROGRAM" deadlines deep | tail -n 1)" 'deep  c      end       2027-03-03 Wed'
+expect_equal "$("$PROGRAM" explain deep | tail -n 1)" '  => 2027-03-03 Wed'
