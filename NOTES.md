@@ -45,4 +45,6 @@ The spec is a short brief, so these were decided here. A lawyer should confirm t
 - Dates run from 0000-01-01 to 9999-12-31 in the Gregorian calendar, with no time of day.
 - Counts are in days. There are no terms in months or years.
 - A comment ends at any kind of line break, but the line number in a message counts only LF and CR LF.
-- Parentheses can be nested about 1,000 deep.
+- Parentheses can be nested about 1,000 deep. With its names written out in full, a calendar or a
+  rule can have 100,000 parts, nested 5,000 deep. `follow` can't take a case or a chain past 100,000
+  steps.

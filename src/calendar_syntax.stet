@@ -7,6 +7,7 @@ import scan { ParseError }
 import time
 import ./calendar { Calendar, intersection, union }
 import ./day { Weekday, first_day, last_day }
+import ./extent { extent_of }
 import ./pattern { MonthDay, Ordinal, Pattern }
 import ./tokens { Tokens }
 import ./words { month_named, read_known }
@@ -17,12 +18,18 @@ pub type Calendars = Map<Text, Calendar>
 type Operator = either | both | except
 
 pub fn read_calendar(edit tokens: Tokens, known: Calendars) -> Calendar {
-  read_formula(edit tokens, known) catch TooDeep(_) { fail too_deep(tokens) }
+  start = tokens.position
+  calendar = read_formula(edit tokens, known) catch TooDeep(_) { fail too_deep(tokens) }
+  extent_of(calendar).check(tokens, start)
+  calendar
 }
 
 // Reads a calendar that's a single pattern or name, or is in parentheses.
 pub fn read_simple_calendar(edit tokens: Tokens, known: Calendars) -> Calendar {
-  read_atom(edit tokens, known) catch TooDeep(_) { fail too_deep(tokens) }
+  start = tokens.position
+  calendar = read_atom(edit tokens, known) catch TooDeep(_) { fail too_deep(tokens) }
+  extent_of(calendar).check(tokens, start)
+  calendar
 }
 
 fn too_deep(tokens: Tokens) -> ParseError { tokens.error("parentheses are nested too deeply") }

@@ -18,6 +18,7 @@ import ./book { Book }
 import ./calendar { Calendar }
 import ./calendar_syntax { read_calendar, read_simple_calendar }
 import ./chain { Chain, Placement }
+import ./extent { Extent }
 import ./steps {
   Amount, Arguments, Counting, DeclaredRestart, Operand, Operation, Parameter, Rule, Step, Wording,
   depends_on,
@@ -38,6 +39,7 @@ pub fn Body.new() -> Body { Body {} }
 
 // Reads a rule's parameters and steps.
 pub fn read_rule(edit tokens: Tokens, book: Book) -> Rule {
+  start = tokens.position
   var body = Body()
   parameters = body.read_parameters(edit tokens)
   tokens.need("\{")
@@ -51,7 +53,9 @@ pub fn read_rule(edit tokens: Tokens, book: Book) -> Rule {
 
   if body.steps.is_empty() { fail tokens.error("a rule needs at least one step") }
   tokens.advance()
-  Rule(parameters, body.steps)
+  rule = Rule(parameters, body.steps)
+  rule.extent.check(tokens, start)
+  rule
 }
 
 // Reads a chain's parameters and steps.
@@ -113,6 +117,7 @@ fn Body.source_since(self, tokens: Tokens, start: Size) -> List<Wording> {
 fn Body.read_follow(edit self, edit tokens: Tokens, book: Book) {
   start = tokens.position
   chain = read_known(edit tokens, "a chain", name => book.chains.get(name))
+  Extent { parts: @steps.size + chain.steps.size, depth: 1 }.check(tokens, start)
   (first_date, arguments) = @read_arguments(edit tokens, chain.parameters)
   placement = Placement {
     first_step: @steps.size,

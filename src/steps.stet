@@ -2,6 +2,7 @@
 // deadline has a name, and can be shown.
 import ./calendar { Calendar }
 import ./day { Day, Length }
+import ./extent { Extent }
 import ./stream { Direction }
 
 pub type Operand = date(Day) | step(Size) | parameter(Size)
@@ -124,6 +125,7 @@ pub type Rule {
   pub readonly parameters: List<Parameter>,
   pub readonly steps: List<Step>,
   pub readonly onward: List<Bool>,  // For each step, whether it can never precede that first date.
+  pub readonly extent: Extent,      // This counts its steps, with those of the rules that it uses.
 }
   claim @onward.size == @steps.size
   claim every i, step in @steps { @onward[i] == step.goes_onward(@onward[..i]) }
@@ -131,7 +133,14 @@ pub type Rule {
 pub fn Rule.new(take parameters: List<Parameter>, take steps: List<Step>) -> Rule {
   var onward = List<Bool>()
   for step in steps { onward.push(step.goes_onward(onward)) }
-  Rule { parameters, steps, onward }
+  used =
+    steps.filter_map(step => if step.operation is :apply(rule, _) { rule.extent } else { none })
+  extent = Extent {
+    parts: steps.size + used.sum(inner => inner.parts),
+    depth: 1 + (used.map(inner => inner.depth).max() else 0),
+  }
+
+  Rule { parameters, steps, onward, extent }
 }
 
 // Returns true if the rule's date can never come before its first argument. Any other rule might
