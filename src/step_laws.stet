@@ -46,13 +46,6 @@ pub proof fn never_due_before_a_restart(scope: Scope, step: Step, derivation: De
   }
 
   rule_goes_onward(derivation.working, scope.setting)
-  if derivation.outcome is :date(due) and not step.restarts.is_empty() {
-    prove every start: Day {
-      if scope.gives(step, start, derivation.outcome, derivation.working) { start <= due }
-    } by {
-      never_before_its_start(scope, step, start, derivation)
-    }
-  }
 }
 
 // If this is the use of a rule that can be restarted, its date isn't before its first argument.
@@ -75,39 +68,6 @@ spec fn are_onward(scope: Scope, marks: [Bool], start: Day) -> Bool {
   }
 }
 
-proof fn never_before_its_start(scope: Scope, step: Step, start: Day, derivation: Derivation) {
-  require ends_onward(derivation.working)
-  claim if step.operation.can_restart()
-      and scope.gives(step, start, derivation.outcome, derivation.working)
-      and derivation.outcome is :date(day) {
-    start <= day
-  }
-}
-
-proof fn step_goes_onward(
-  scope: Scope,
-  step: Step,
-  derivation: Derivation,
-  marks: [Bool],
-  first: Day,
-) {
-  require scope.is_right(step, derivation), ends_onward(derivation.working)
-  require scope.day(:parameter(0)) == first, are_onward(scope, marks, first)
-  claim if step.goes_onward(marks) and derivation.outcome is :date(day) { first <= day }
-
-  prove every operand: Operand {
-    if operand.is_onward(marks) and scope.day(operand) is some(day) { first <= day }
-  }
-
-  if step.operation.can_restart() and derivation.outcome is :date(due) {
-    prove every start: Day {
-      if scope.gives(step, start, derivation.outcome, derivation.working) { start <= due }
-    } by {
-      never_before_its_start(scope, step, start, derivation)
-    }
-  }
-}
-
 proof fn steps_go_onward(scope: Scope, rule: Rule, first: Day, count: Int) {
   require 0 <= count <= rule.steps.size, scope.is_sound(rule.steps)
   require scope.day(:parameter(0)) == first
@@ -118,12 +78,7 @@ proof fn steps_go_onward(scope: Scope, rule: Rule, first: Day, count: Int) {
   decreases count
   claim are_onward(scope, rule.onward[..count], first)
 
-  if count > 0 {
-    steps_go_onward(scope, rule, first, count - 1)
-    if scope.derivations[count - 1] is some(it) {
-      step_goes_onward(scope, rule.steps[count - 1], it, rule.onward[..count - 1], first)
-    }
-  }
+  if count > 0 { steps_go_onward(scope, rule, first, count - 1) }
 }
 
 proof fn rule_goes_onward(working: Working, setting: Setting) {

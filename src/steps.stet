@@ -148,7 +148,7 @@ pub fn Rule.new(take parameters: List<Parameter>, take steps: List<Step>) -> Rul
 pub fn Rule.goes_onward(self) -> Bool { @onward.last() == true }
 
 // `earlier` has the answer for each of the rule's steps before this one.
-pub fn Step.goes_onward(self, earlier: [Bool]) -> Bool {
+fn Step.goes_onward(self, earlier: [Bool]) -> Bool {
   match @operation {
     :given => @start.is_onward(earlier)
     :count(_) | :apply(_, _) => @start.is_onward(earlier) and @operation.can_restart()
@@ -158,7 +158,7 @@ pub fn Step.goes_onward(self, earlier: [Bool]) -> Bool {
   }
 }
 
-pub fn Operand.is_onward(self, steps: [Bool]) -> Bool {
+fn Operand.is_onward(self, steps: [Bool]) -> Bool {
   match self {
     :date(_) => false
     :step(index) => steps.get(index) == true
