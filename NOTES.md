@@ -32,6 +32,9 @@ The spec is a short brief, so these were decided here. A lawyer should confirm t
 ## Other rules
 - A restart dated on or before the day that its step starts from does nothing, and `explain` says so.
 - A restart changes only the step that it names, and the steps that are derived from that one.
+- `days` and `if X is in` look at just the calendar that's named. Unlike a count, they don't leave
+  out suspended days, unless it says `except suspended`.
+- An accented letter in a name has to be one character. A separate combining accent is refused.
 - Listings only add days. To reopen a day, use `except` where it was closed.
 - An announcement applies to every case in its courts, whether the case is written before or after it.
 - A step that fails is an error even under `earlier of`, or as an argument that its rule doesn't use.

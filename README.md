@@ -151,7 +151,8 @@ Proved, for any one count through any calendar:
 - It comes out of a suspension with just the days that it had going in.
 - Its ledger has each day once and in order, and numbers the counted days correctly. Each other day
   has a reason. The reasons name all the parts of the calendar that keep that day out, and no
-  others, and each is true of that day. A part that's under a label goes by that label.
+  others, and each is true of that day. A part that's under a label goes by that label, except
+  that a day which is missing from a labeled calendar with an `except` in it gets the reasons inside.
 
 Proved, for any case once its files have been read ([src/meaning.stet](src/meaning.stet) has the
 exact words):
@@ -178,8 +179,9 @@ exact words):
 
 The proofs begin after the files are read, and end before anything is printed. They're about runs
 that finish, and don't show that deriving a case always does, or that it never runs out of stack.
-The search for a circle of steps is proved to miss none, but that every restart goes through it is
-only tested.
+The limits on a definition's size that keep it within the stack are only tested. The search for a
+circle of steps is proved to miss none. That every restart goes through it, and that no good restart
+is refused, are only tested.
 
 Only tested:
 
@@ -187,8 +189,11 @@ Only tested:
   chain's steps are put.
 - Which days each pattern has (Easter, in every year), and how a pattern is worded in a reason. The
   claims take both as given.
+- That labels keep their wording on the way from a file to a count. The claims about a case say
+  which days its calendars have, and not what they're called.
+- That `moved` lists each deadline just once, and its totals.
 - The command line, exit codes, the `days` command, the wording of errors, and laying out the tables
-  and the day-by-day count, including a count that a restart dropped.
+  and the day-by-day count, including the names in a formula and a count that a restart dropped.
 
 Checked at run time: a court's parent exists before it, and only a forward count or a rule
 that leads onward has restarts.
