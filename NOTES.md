@@ -1,22 +1,11 @@
 # Notes
 
 ## Open questions
-The spec is a short brief, so these were decided here. A lawyer should confirm them.
-
-- **Does a restart revive a count that had already run out?** Here it does. A motion for
-  clarification is often decided long after the first term would have ended, so the restart is
-  taken as declared, and the day-by-day count says that the earlier one had run out.
-- **What should a restart do to a rule that might not count from its first argument?** Here it's
-  refused, as for a rule that uses `portal` or counts backward. Running it again could keep the old
-  count, and leave the deadline before the restart. This also refuses a term that's capped by
-  `earlier of`, or that rolls back to a business day. A rule could instead name the count to restart.
-- **What does the search horizon measure?** Here it's the longest search for the *next* suitable
-  day, and not the length of a whole count. It's 3,660 days unless `--horizon` says otherwise.
-- **Does a suspension pause a count of calendar days too?** Here it pauses every count, unless the
-  rule says `ignoring suspensions`.
-- **Should staff be able to count closed days?** They can, as in `2 closed days after X`, and a new
-  closure then adds a day that counts. Rule 6's "never shortens" can't hold for such a count, since
-  rule 1 fixes its end. It isn't refused, and `moved` lists it as EARLIER.
+- **Should a restart reopen the deadlines that are derived from the restarted step?** Here it doesn't,
+  since only a deadline's own restart voids its marks. So a reply that was waived stays off the
+  agenda when the appeal before it restarts, and so does `deadline appeal = ends` when `ends` does.
+- **Should a void mark ever stand again?** Here it can. If an announcement moves a deadline's start up
+  to or past its restart, that restart does nothing, so it no longer voids an earlier mark.
 
 ## Rules that must always hold
 1. A count of N days ends on exactly the Nth day that counts, and never on an excluded day.
@@ -26,12 +15,31 @@ The spec is a short brief, so these were decided here. A lawyer should confirm t
 4. No date is ever guessed. With no suitable day within the horizon the answer is an error, and so
    is the answer for every date that depends on it.
 5. The day-by-day count shows each day once, and gives a reason for each day that it skips.
-6. A new closure never shortens a count, and the list of moved deadlines has every deadline whose
-   date changed, and no other.
+6. A new closure never shortens a count that uses court calendars only to leave days out. The list
+   of moved deadlines has every deadline whose date changed, and no other.
+7. No open deadline that's overdue, due within the window or without a date is ever missing from its
+   court's agenda. Each appears once, and nothing else does.
+8. A mark never changes a date or which deadlines `moved` lists, and never closes a deadline that
+   restarted after it.
+9. A file that worked before there were marks gives the same answers, even if it uses `met` or
+   `waived` as a name.
 
 ## Other rules
+- A restart revives a count that had already run out, and `explain` says that it had.
+- A rule that doesn't lead onward from its first argument can't be restarted. That includes one that
+  counts backward, is capped by `earlier of`, or rolls back to a business day.
+- The horizon bounds each search for the next suitable day, and not the length of a whole count.
+- A suspension pauses a count of calendar days too, unless it's `ignoring suspensions`.
+- Staff may count closed days, as in `2 closed days after X`. A new closure can shorten such a
+  count, and `moved` then lists it as EARLIER.
 - A restart dated on or before the day that its step starts from does nothing, and `explain` says so.
 - A restart changes only the step that it names, and the steps that are derived from that one.
+- A mark is void if it's dated before its deadline's own standing restart, whether that's written
+  above the mark or below it. A restart that does nothing voids nothing.
+- `agenda` ignores marks dated after today, but not restarts. So a restart that's still to come
+  already voids the marks before it.
+- In a case, `met:` or `waived:` lists days, if a court calendar has that name. Without the colon,
+  the word begins a mark.
 - `days` and `if X is in` look at just the calendar that's named. Unlike a count, they don't leave
   out suspended days, unless it says `except suspended`.
 - An accented letter in a name has to be one character. A separate combining accent is refused.
