@@ -6,13 +6,13 @@
 //   "announce" "in" NAME {"," NAME} "{" {listing} "}"
 //   "rule" NAME parameters "{" step {step} "}"
 //   "chain" NAME parameters "{" {step} "}"
-//   "case" TEXT "in" NAME "{" {step | listing} "}"
+//   "case" TEXT "in" NAME "{" {step | mark | listing} "}"
 //
 //   listing = NAME ":" calendar
 import ./book { Book, Case, Court, CourtId, Listing }
 import ./calendar { Calendar }
 import ./calendar_syntax { read_calendar }
-import ./step_syntax { Body, read_chain, read_rule }
+import ./step_syntax { Body, next_mark, read_chain, read_rule }
 import ./tokens { Tokens }
 import ./words { read_known, read_new_name }
 
@@ -94,7 +94,9 @@ fn define_case(edit tokens: Tokens, edit book: Book) {
   tokens.need("\{")
   var body = Body(), listings = List<Listing>()
   while not tokens.eat("}") {
-    if book.court_calendars.has(tokens.peek().text) {
+    if next_mark(tokens) is some(kind) {
+      body.read_mark(edit tokens, kind)
+    } else if book.court_calendars.has(tokens.peek().text) {
       listings.push(read_listing(edit tokens, book))
     } else {
       body.read_statement(edit tokens, book)

@@ -3,6 +3,7 @@ import ./book { Book, Case, suspended }
 import ./calendar { Calendar, includes_in }
 import ./count { Count, Ending }
 import ./day { Day, Length }
+import ./marks { Status, status_of }
 import ./meaning { Scope, as_outcomes, is_sound_inside, stays_right }
 import ./restart { Restart, restarts_after }
 import ./steps { Amount, Arguments, Counting, Operand, Rule, Step }
@@ -20,6 +21,9 @@ pub data Derivation {
   abandoned: List<Abandoned> = [],
   early_restarts: List<Restart> = [],  // These came before the count began, so they did nothing.
 }
+
+// Returns the day of the restart that the step was last done from, if any took effect.
+pub fn Derivation.standing_restart(self) -> Day? { @abandoned.last()?.restart.day }
 
 // An attempt at a step that a restart set aside.
 pub data Abandoned { attempt: Derivation, restart: Restart }
@@ -261,9 +265,18 @@ fn Evaluation.count(self, name: Str, counting: Counting, start: Day) -> Derivati
   Derivation { outcome, working: :counted(count, pauses, ending) }
 }
 
-// Derives each of a case's deadlines, and returns them by name, in the order they were written.
-pub fn deadlines_of(book: Book, case: Case, horizon: Length) -> List<(Text, Outcome)> {
-  claim result.map(deadline => deadline.0)
+// Says what the marks of a step come to, once it's been derived. With no date, it ignores them.
+pub fn Evaluation.status(self, index: Size) -> Status {
+  derivation = @derivations[index] else panic("the step was derived")
+  :date(due) = derivation.outcome else return :unmarked
+  status_of(@steps[index].marks, due, derivation.standing_restart())
+}
+
+pub data Deadline { name: Text, outcome: Outcome, status: Status }
+
+// Derives each of a case's deadlines, and returns them in the order they were written.
+pub fn deadlines_of(book: Book, case: Case, horizon: Length) -> List<Deadline> {
+  claim result.map(deadline => deadline.name)
     == case.steps.filter(step => step.is_deadline).map(step => step.name)
   claim any scope: Scope {
     scope.is_for(book, case, horizon)
@@ -271,12 +284,14 @@ pub fn deadlines_of(book: Book, case: Case, horizon: Length) -> List<(Text, Outc
       and scope.reports(case.steps, result)
   }
 
-  var evaluation = Evaluation(book, case, horizon), deadlines = List<(Text, Outcome)>()
+  var evaluation = Evaluation(book, case, horizon), deadlines = List<Deadline>()
   for index, step in case.steps {
     invariant evaluation.steps == case.steps and evaluation.scope().is_for(book, case, horizon)
     invariant evaluation.scope().reports(case.steps[..index], deadlines)
 
-    if step.is_deadline { deadlines.push((step.name, evaluation.derive(index))) }
+    if not step.is_deadline { continue }
+    outcome = evaluation.derive(index)
+    deadlines.push(Deadline { name: step.name, outcome, status: evaluation.status(index) })
   }
 
   prove evaluation.scope().is_sound(case.steps)

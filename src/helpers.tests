@@ -38,7 +38,7 @@ pub fn refusal(definitions: Str, case_body: Str) -> Text {
 // Returns the dates of a case's deadlines, or for an error, the step that's to blame.
 pub fn due(case_body: Str, definitions: Str = "") -> Text {
   book = book_with(definitions, case_body)
-  shown = deadlines_of(book, book.cases["A"], 3660).map(((_, outcome)) => match outcome {
+  shown = deadlines_of(book, book.cases["A"], 3660).map(deadline => match deadline.outcome {
     :date(day) => "{date_of(day)}"
     :error(problem) => "error in {problem.step}"
   })

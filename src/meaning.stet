@@ -4,7 +4,7 @@ import ./book { Book, Case, inherits, lists, suspended }
 import ./calendar { Calendar, includes, includes_in, is_listed }
 import ./count { is_ending }
 import ./day { Day, Length }
-import ./evaluate { Derivation, Outcome, RuleUse, Setting, Working }
+import ./evaluate { Deadline, Derivation, Outcome, RuleUse, Setting, Working }
 import ./steps { Amount, Arguments, Counting, Operand, Rule, Step }
 
 // All that a step can refer to, in a case or in one use of a rule or a chain.
@@ -164,12 +164,12 @@ pub spec fn is_sound_inside(working: Working, setting: Setting) -> Bool {
 }
 
 // The list has the name and the outcome of each step that's a deadline, in order.
-pub spec fn Scope.reports(self, steps: [Step], deadlines: [(Text, Outcome)]) -> Bool {
+pub spec fn Scope.reports(self, steps: [Step], deadlines: [Deadline]) -> Bool {
   deadlines.size == steps.count(step => step.is_deadline) and every i, step in steps {
     if step.is_deadline {
-      deadlines.get(steps[..i].count(earlier => earlier.is_deadline)) is some((name, outcome))
-        and name == step.name
-        and @outcome(:step(i)) == outcome
+      deadlines.get(steps[..i].count(earlier => earlier.is_deadline)) is some(deadline)
+        and deadline.name == step.name
+        and @outcome(:step(i)) == deadline.outcome
     }
   }
 }

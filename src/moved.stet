@@ -30,15 +30,15 @@ fn day_of(outcome: Outcome) -> Day? {
 fn compare(before: Book, after: Book, horizon: Length) -> List<Comparison> {
   // Every deadline of every case is there, with the outcomes that `deadlines` gives in each book.
   claim every number, case in before.cases {
-    every index, (deadline, was) in deadlines_of(before, case, horizon) {
-      deadlines_of(after, case, horizon).get(index) is some((name, now))
-        and name == deadline
+    every index, was in deadlines_of(before, case, horizon) {
+      deadlines_of(after, case, horizon).get(index) is some(now)
+        and now.name == was.name
         and result.has(Comparison {
           case: number,
           court: before.courts[case.court].name,
-          deadline,
-          was,
-          now,
+          deadline: was.name,
+          was: was.outcome,
+          now: now.outcome,
         })
     }
   }
@@ -48,8 +48,11 @@ fn compare(before: Book, after: Book, horizon: Length) -> List<Comparison> {
     before.cases.get(it.case) is some(case)
       and it.court == before.courts[case.court].name
       and any index, was in deadlines_of(before, case, horizon) {
-        was == (it.deadline, it.was)
-          and deadlines_of(after, case, horizon).get(index) == (it.deadline, it.now)
+        was.name == it.deadline
+          and was.outcome == it.was
+          and deadlines_of(after, case, horizon).get(index) is some(now)
+          and now.name == it.deadline
+          and now.outcome == it.now
       }
   }
 
@@ -57,8 +60,14 @@ fn compare(before: Book, after: Book, horizon: Length) -> List<Comparison> {
   for number, case in before.cases {
     court = before.courts[case.court].name
     now = deadlines_of(after, case, horizon)
-    for index, (deadline, was) in deadlines_of(before, case, horizon) {
-      comparisons.push(Comparison { case: number, court, deadline, was, now: now[index].1 })
+    for index, was in deadlines_of(before, case, horizon) {
+      comparisons.push(Comparison {
+        case: number,
+        court,
+        deadline: was.name,
+        was: was.outcome,
+        now: now[index].outcome,
+      })
     }
   }
 

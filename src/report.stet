@@ -1,8 +1,9 @@
 // What the commands print.
 import unicode
 import ./book { Book }
-import ./day { Length, show_day }
+import ./day { Length, date_of, show_day }
 import ./evaluate { Outcome, deadlines_of }
+import ./marks { Status }
 import ./stream { Stream, describe_stop }
 
 // Text for standard output, and a message if some of the dates in it couldn't be derived.
@@ -26,20 +27,31 @@ pub fn list_days(take days: Stream, how_many: Int) -> Report {
 pub fn list_deadlines(book: Book, horizon: Length) -> Report {
   var rows: List<List<Text>> = [["case", "court", "deadline", "due"]], errors = 0
   for number, case in book.cases {
-    for (name, outcome) in deadlines_of(book, case, horizon) {
-      rows.push([number, book.courts[case.court].name, name, show_outcome(name, outcome)])
-      if outcome is :error(_) { errors += 1 }
+    for deadline in deadlines_of(book, case, horizon) {
+      due = show_outcome(deadline.name, deadline.outcome, deadline.status)
+      rows.push([number, book.courts[case.court].name, deadline.name, due])
+      if deadline.outcome is :error(_) { errors += 1 }
     }
   }
 
   Report { text: unicode.format_table(rows, []), error: describe_errors(errors) }
 }
 
-pub fn show_outcome(step: Str, outcome: Outcome) -> Text {
+pub fn show_outcome(step: Str, outcome: Outcome, status: Status = :unmarked) -> Text {
   match outcome {
-    :date(day) => show_day(day)
+    :date(day) => show_day(day) + show_status(status)
     :error(problem) if problem.step == step => "ERROR: {problem.reason}"
     :error(problem) => "ERROR: depends on {problem.step}: {problem.reason}"
+  }
+}
+
+fn show_status(status: Status) -> Text {
+  match status {
+    :unmarked => ""
+    :met(day) => ", met {date_of(day)}"
+    :met_late(day) => ", met LATE {date_of(day)}"
+    :waived(day) => ", waived {date_of(day)}"
+    :reopened => ", reopened"
   }
 }
 

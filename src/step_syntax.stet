@@ -3,6 +3,7 @@
 //   step    = ("date" | "deadline") NAME "=" formula
 //           | "restart" NAME "on" operand ["as" TEXT]
 //           | "follow" NAME arguments ["as" NAME]
+//   mark    = ("met" | "waived") NAME "on" DATE
 //   formula = operand
 //           | NAME arguments
 //           | ("earlier" | "later") "of" operand "and" operand
@@ -19,6 +20,7 @@ import ./calendar { Calendar }
 import ./calendar_syntax { read_calendar, read_simple_calendar }
 import ./chain { Chain, Placement }
 import ./extent { Extent }
+import ./marks { Mark, MarkKind }
 import ./steps {
   Amount, Arguments, Counting, DeclaredRestart, Operand, Operation, Parameter, Rule, Step, Wording,
   depends_on,
@@ -90,6 +92,7 @@ fn Body.read_parameters(edit self, edit tokens: Tokens) -> List<Parameter> {
 pub fn Body.read_statement(edit self, edit tokens: Tokens, book: Book) {
   if tokens.eat("restart") { return @read_restart(edit tokens) }
   if tokens.eat("follow") { return @read_follow(edit tokens, book) }
+  if next_mark(tokens) is not none { fail tokens.error("only a case can have a mark") }
   is_deadline = tokens.eat("deadline")
   if not is_deadline and not tokens.eat("date") {
     fail tokens.expected("`date`, `deadline`, `follow`, `restart` or `}`")
@@ -162,6 +165,32 @@ fn Body.read_restart(edit self, edit tokens: Tokens) {
 
   reason: Text? = if tokens.eat("as") { tokens.quoted() } else { none }
   @steps[index].restarts.push(DeclaredRestart { on, reason })
+}
+
+// `met` and `waived` aren't reserved, so before a colon, each is the name of a court calendar.
+pub fn next_mark(tokens: Tokens) -> MarkKind? {
+  kind = try MarkKind.from_name(tokens.peek().text)
+  if tokens.is_followed_by(":") { none } else { kind }
+}
+
+pub fn Body.read_mark(edit self, edit tokens: Tokens, kind: MarkKind) {
+  tokens.need(kind.name)
+  start = tokens.position
+  index = read_known(edit tokens, "a deadline", name => @step_named(name))
+  if not @steps[index].is_deadline {
+    fail tokens.error_at(
+      start,
+      "`{@steps[index].name}` is a date, and only a deadline can be marked",
+    )
+  }
+
+  tokens.need("on")
+  if tokens.peek().kind is not :date(_) { fail tokens.expected("a date, written as YYYY-MM-DD") }
+  @steps[index].marks.push(Mark { kind, day: tokens.date() })
+}
+
+fn Body.step_named(self, name: Str) -> Size? {
+  if @dates.get(name) is some(:step(index)) { index } else { none }
 }
 
 fn Body.has_name(self, name: Str) -> Bool { @dates.has(name) or @numbers.has(name) }

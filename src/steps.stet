@@ -3,6 +3,7 @@
 import ./calendar { Calendar }
 import ./day { Day, Length }
 import ./extent { Extent }
+import ./marks { Mark }
 import ./stream { Direction }
 
 pub type Operand = date(Day) | step(Size) | parameter(Size)
@@ -36,6 +37,7 @@ pub data Step {
   start: Operand,
   operation: Operation,
   restarts: List<DeclaredRestart> = [],
+  marks: List<Mark> = [],  // Only a case's deadlines have these.
 } where restarts.is_empty() or operation.can_restart()
 
 // The step is done again, with this date as its start. That may be the date of a later step.

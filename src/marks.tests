@@ -1,0 +1,94 @@
+import ./helpers { book_with, refusal }
+import ./report { list_deadlines }
+
+// It's due on Monday, March 8, or after a restart on the 10th, on Wednesday the 17th.
+const appeal = "deadline appeal = 5 business days after 2027-03-01"
+
+// Returns the `due` column of the case's last deadline.
+fn shown(case_body: Str, definitions: Str = "") -> Text {
+  lines = list_deadlines(book_with(definitions, case_body), 30).text.lines()
+  column = lines[0].find_bytes("due") else panic("the table has that heading")
+  lines[lines.size - 1][column..]
+}
+
+test "the earliest filing is shown, and is late only after the due date" {
+  expect shown(appeal) == "2027-03-08 Mon"
+  expect shown("{appeal} met appeal on 2027-03-08") == "2027-03-08 Mon, met 2027-03-08"
+  expect shown("{appeal} met appeal on 2027-03-09") == "2027-03-08 Mon, met LATE 2027-03-09"
+  expect shown("{appeal} met appeal on 2027-03-09  met appeal on 0000-01-01")
+    == "2027-03-08 Mon, met 0000-01-01"
+}
+
+test "a waiver is shown only if there's no filing, and is never late" {
+  waivers = "{appeal} waived appeal on 9999-12-31  waived appeal on 2027-03-20"
+  expect shown(waivers) == "2027-03-08 Mon, waived 2027-03-20"
+  expect shown("{waivers} met appeal on 2027-03-21") == "2027-03-08 Mon, met LATE 2027-03-21"
+}
+
+test "the standing restart voids the marks before it, wherever it's written" {
+  kind = each("met", "waived")
+  restarts = "restart appeal on 2027-03-10  restart appeal on 2027-03-03"
+  void = "{kind} appeal on 2027-03-09"
+  body = each("{appeal} {restarts} {void}", "{appeal} {void} {restarts}")
+  expect shown(body) == "2027-03-17 Wed, reopened"
+  expect shown("{body} {kind} appeal on 2027-03-10") == "2027-03-17 Wed, {kind} 2027-03-10"
+}
+
+test "a void filing doesn't hide a later waiver" {
+  expect shown(
+    "{appeal} met appeal on 2027-03-08  restart appeal on 2027-03-10  waived appeal on 2027-03-11"
+  ) == "2027-03-17 Wed, waived 2027-03-11"
+}
+
+test "a chain's restart of a rule voids a mark too" {
+  chain = `
+    rule term(from) { date due = 5 business days after from }
+    chain judgment(notice, ruling) { deadline appeal = term(notice)  restart appeal on ruling }
+    `
+  expect shown("follow judgment(2027-03-01, 2027-03-10) as a  met a.appeal on 2027-03-08", chain)
+    == "2027-03-17 Wed, reopened"
+}
+
+test "a restart that does nothing, or is another step's, voids nothing" {
+  expect shown("{appeal} restart appeal on 2027-03-01  met appeal on 2027-02-26")
+    == "2027-03-08 Mon, met 2027-02-26"
+  expect shown(
+    "{appeal} restart appeal on 2027-03-10  deadline reply = appeal  met reply on 2027-03-08"
+  ) == "2027-03-17 Wed, met 2027-03-08"
+}
+
+test "a deadline with no date ignores its marks" {
+  stayed = "suspended: every day since 2027-03-04  {appeal} restart appeal on 2027-03-03"
+  expect shown("{stayed} met appeal on {each("2027-03-02", "2027-03-03")}")
+    == "ERROR: no suitable day within the horizon of 30 days from 2027-03-04"
+}
+
+test "met and waived can still name anything" {
+  word = each("met", "waived")
+  definitions = `
+    court calendar WORD
+    court WORD { WORD: monday }
+    rule WORD(WORD) { date due = first WORD day after WORD }
+    chain WORD(from) { deadline WORD = WORD(from) }
+    `.replace("WORD", word)
+  body = "WORD: friday  follow WORD(2027-03-01) as WORD  deadline WORD = WORD.WORD"
+  expect shown(body.replace("WORD", word), definitions) == "2027-03-05 Fri"
+  expect shown("{body} WORD WORD on 2027-03-02  WORD: thursday".replace("WORD", word), definitions)
+    == "2027-03-04 Thu, {word} 2027-03-02"
+}
+
+test "a mistake in a mark is refused" {
+  mark = "{each("met", "waived")} appeal on"
+  expect refusal("", "{mark} 2027-03-02  {appeal}")
+    == "`appeal` isn't a deadline that was defined before here"
+  expect refusal("", "date appeal = 2027-03-01  {mark} 2027-03-02")
+    == "`appeal` is a date, and only a deadline can be marked"
+  expect refusal("", "{appeal} {mark} appeal")
+    == "expected a date, written as YYYY-MM-DD, but found `appeal`"
+  expect refusal("", "{appeal} met appeal 2027-03-02") == "expected `on`, but found `2027-03-02`"
+  expect refusal("", "{appeal} met 2027-03-08 on 2027-03-02")
+    == "expected a deadline, but found `2027-03-08`"
+  expect refusal("chain c(x) \{ {appeal} {mark} 2027-03-02 }", "") == "only a case can have a mark"
+  expect refusal("rule r(x) \{ date appeal = x  {mark} 2027-03-02 }", "")
+    == "only a case can have a mark"
+}
