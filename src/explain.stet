@@ -5,6 +5,7 @@ import ./count { Count, Ending }
 import ./day { Day, Length, date_of, show_day }
 import ./evaluate { Abandoned, Derivation, Evaluation, Outcome, RuleUse, Working }
 import ./ledger { Entry, entries }
+import ./marks { Status }
 import ./reasons { show_reasons }
 import ./report { show_outcome }
 import ./restart { Restart }
@@ -29,7 +30,8 @@ pub fn explain_case(book: Book, number: Str, only: Text?, horizon: Length) -> Ex
   for index, step in case.steps {
     derivation = evaluation.derivations[index] else continue
     page.line("")
-    page.write_step(step, derivation, Names { steps: case.steps, parameters: [] })
+    names = Names { steps: case.steps, parameters: [] }
+    page.write_step(step, derivation, names, evaluation.status(index))
     if derivation.outcome is :error(_) { errors += 1 }
   }
 
@@ -83,7 +85,7 @@ fn Page.shows_in(self, count: Count, day: Day) -> Bool {
 
 fn Page.line(edit self, text: Str) { @text.add("{"  ".repeat(@depth)}{text}\n") }
 
-fn Page.write_step(edit self, step: Step, derivation: Derivation, names: Names) {
+fn Page.write_step(edit self, step: Step, derivation: Derivation, names: Names, status: Status) {
   formula = step.source.map(wording => names.show(wording)).join("")
   @line("{if step.is_deadline { "deadline" } else { "date" }} {step.name} = {formula}")
   @depth += 1
@@ -94,7 +96,7 @@ fn Page.write_step(edit self, step: Step, derivation: Derivation, names: Names) 
   for abandoned in derivation.abandoned { @write_abandoned(abandoned) }
   @write_working(derivation.working)
   if not @is_interrupted(derivation.outcome) {
-    @line("=> {show_outcome(step.name, derivation.outcome)}")
+    @line("=> {show_outcome(step.name, derivation.outcome, status)}")
   }
 
   @depth -= 1
@@ -138,7 +140,7 @@ fn Page.write_rule(edit self, used: RuleUse) {
   @line("where {values.join(", ")}")
   for index, step in used.rule.steps {
     derivation = used.derivations[index] else continue
-    if @has_begun(derivation) { @write_step(step, derivation, names) }
+    if @has_begun(derivation) { @write_step(step, derivation, names, :unmarked) }
   }
 }
 

@@ -220,3 +220,12 @@ test "a chain's step is shown with the case's names for its dates and numbers" {
     date again.final = later of again.filed and 2027-06-01
     `
 }
+
+test "a mark is shown only on its deadline's last line" {
+  rule = "rule term(notice) \{ date answer = 1 day after notice }"
+  body = "deadline answer = term(2027-03-01)  restart answer on 2027-03-04"
+  unmarked = explained(body, rule)
+  expect unmarked.count("=>") == 3 and unmarked.ends_with("\n  => 2027-03-05 Fri")
+  expect explained("{body} met answer on 2027-03-02", rule) == "{unmarked}, reopened"
+  expect explained("{body} met answer on 2027-03-06", rule) == "{unmarked}, met LATE 2027-03-06"
+}

@@ -3,9 +3,17 @@ import unicode
 import ./book { Book }
 import ./day { Day, Length }
 import ./evaluate { Outcome, deadlines_of }
+import ./marks { Status }
 import ./report { Report, describe_errors, show_outcome }
 
-pub data Comparison { case: Text, court: Text, deadline: Text, was: Outcome, now: Outcome }
+pub data Comparison {
+  case: Text,
+  court: Text,
+  deadline: Text,
+  was: Outcome,
+  now: Outcome,
+  status: Status,  // This is what its marks come to now.
+}
 
 // Losing or gaining a date is a move. Going from one error to another isn't.
 spec fn is_move(was: Outcome, now: Outcome) -> Bool {
@@ -39,6 +47,7 @@ fn compare(before: Book, after: Book, horizon: Length) -> List<Comparison> {
           deadline: was.name,
           was: was.outcome,
           now: now.outcome,
+          status: now.status,
         })
     }
   }
@@ -53,6 +62,7 @@ fn compare(before: Book, after: Book, horizon: Length) -> List<Comparison> {
           and deadlines_of(after, case, horizon).get(index) is some(now)
           and now.name == it.deadline
           and now.outcome == it.now
+          and now.status == it.status
       }
   }
 
@@ -67,6 +77,7 @@ fn compare(before: Book, after: Book, horizon: Length) -> List<Comparison> {
         deadline: was.name,
         was: was.outcome,
         now: now[index].outcome,
+        status: now[index].status,
       })
     }
   }
@@ -98,7 +109,7 @@ pub fn list_moved(before: Book, after: Book, horizon: Length) -> Report {
       move.deadline,
       describe_change(move),
       was,
-      show_outcome(move.deadline, move.now),
+      show_outcome(move.deadline, move.now, move.status),
     ])
   }
 

@@ -70,3 +70,28 @@ test "a deadline that never had a date is mentioned, but hasn't moved" {
     text: "0 of 4 deadlines moved.\n1 had no date before, and still can't be derived.\n",
   }
 }
+
+test "marks are shown as they stand now, and don't decide what has moved" {
+  before = book_with(
+    "",
+    steps + `
+      met done on 2027-03-03
+      met answer on 2027-03-09
+      waived reply on 2027-03-01
+      met witnesses on 2027-03-04
+      `,
+  )
+  var after = copy before
+  read_file(edit after, "announce in state \{ closed: 2027-03-05 }")
+  expect list_moved(before, after, 30) == Report {
+    text: """
+      case  court  deadline   change         was             now
+      A     state  answer     1 day later    2027-03-08 Mon  2027-03-09 Tue, met 2027-03-09
+      A     state  reply      3 days later   2027-03-12 Fri  2027-03-15 Mon, waived 2027-03-01
+      A     state  witnesses  1 day EARLIER  2027-03-04 Thu  2027-03-03 Wed, met LATE 2027-03-04
+
+      3 of 4 deadlines moved.
+
+      """,
+  }
+}
