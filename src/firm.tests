@@ -52,6 +52,9 @@ pub type Statement =
   | step(name: Text, is_deadline: Bool, Formula)
   | restart(step: Text, on: When)
   | follow(Call, prefix: Text?)
+  | mark(step: Text, Mark)
+
+pub data Mark { word: Text, day: Int }
 
 pub data Parameter { name: Text, is_number: Bool }
 
@@ -166,6 +169,7 @@ fn Statement.source(self) -> Text {
     :restart(step, on) => "restart {step} on {on.source()}"
     :follow(call, some(prefix)) => "follow {call.source()} as {prefix}"
     :follow(call, none) => "follow {call.source()}"
+    :mark(step, mark) => "{mark.word} {step} on {date(mark.day)}"
   }
 }
 

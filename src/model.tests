@@ -36,7 +36,8 @@ test "deadlines agree with the model" (seed: u64) {
   firm = dice.firm()
   report = list_deadlines(book_of(firm), firm.horizon)
   due = all_due(firm)
-  expect rows_of(report.text) == due.map(it => "{it.case} {it.court} {it.deadline} {shown(it.day)}")
+  expect rows_of(report.text)
+    == due.map(it => "{it.case} {it.court} {it.deadline} {shown(it.day)}{it.note}")
   expect (report.error is not none) == due.any(it => it.day is none)
 }
 
@@ -82,7 +83,8 @@ test "the day-by-day count agrees with the model" (seed: u64) {
     for index, name in sheet.lines.keys() {
       section = sections[index + 1].trim_end()
       answer = docket.answer(sheet, name)
-      expect section.lines().last()?.cut(':').0 == "  => {shown(answer?.day)}"
+      expect section.lines().last()?.cut(':').0
+        == "  => {shown(answer?.day)}{docket.note(sheet, name)}"
       rows = answer?.rows else continue
       lines = last_count(section)
       expect lines.size == rows.size
@@ -129,7 +131,7 @@ test "the moved deadlines are just those that differ in the model" (seed: u64) {
   for index, was in all_due(firm) {
     now = due[index].day
     if was.day != now {
-      moves.push("{was.case} {was.court} {was.deadline} {change(was.day, now)}")
+      moves.push("{was.case} {was.court} {was.deadline} {change(was.day, now)}{due[index].note}")
       if now is none { lost += 1 }
     } else if now is none {
       undated += 1

@@ -2,8 +2,8 @@
 // uses none of the program's code.
 import time
 import ./firm {
-  Argument, Call, Case, Days, Firm, Formula, HowMany, Listed, Listing, Routine, Statement, Term,
-  When, date,
+  Argument, Call, Case, Days, Firm, Formula, HowMany, Listed, Listing, Mark, Routine, Statement,
+  Term, When, date,
 }
 
 // Gauss's rule, which is right from 1982 to 2048.
@@ -136,7 +136,13 @@ fn Names.inside(self, routine: Routine, call: Call) -> Names {
   names
 }
 
-pub data Line { is_deadline: Bool, formula: Formula, names: Names, restarts: List<When> = [] }
+pub data Line {
+  is_deadline: Bool,
+  formula: Formula,
+  names: Names,
+  restarts: List<When> = [],
+  marks: List<Mark> = [],
+}
 
 fn Line.inputs(self) -> List<When> { @operands() + @restarts }
 
@@ -164,6 +170,7 @@ pub fn sheet_of(firm: Firm, body: [Statement], names: Names = Names {}) -> Sheet
         sheet.lines["{names.prefix}{name}"] = Line { is_deadline, formula, names }
       }
       :restart(step, on) => sheet.lines["{names.prefix}{step}"].restarts.push(names.date(on))
+      :mark(step, mark) => sheet.lines[step].marks.push(mark)
       :follow(call, added) => {
         chain = firm.chains[call.name]
         prefix = if added is some(word) { "{names.prefix}{word}." } else { names.prefix }
@@ -275,7 +282,31 @@ fn Docket.last_answer(self, sheet: Sheet) -> Answer? {
   Answer { day: try @answer(sheet, last)?.day, rows }
 }
 
-pub data Due { case: Text, court: Text, deadline: Text, day: Int? }
+fn Docket.is_void(self, sheet: Sheet, line: Line, mark: Mark) -> Bool {
+  start = @day(sheet, line.operands()[0])
+  line.restarts.any(
+    when => @day(sheet, when) is some(restart)
+      and start is some(first)
+      and restart > first
+      and restart > mark.day
+  )
+}
+
+// Returns what's written after a step's date.
+pub fn Docket.note(self, sheet: Sheet, name: Str) -> Text {
+  line = sheet.lines[name]
+  due = @answer(sheet, name)?.day else return ""
+  marks = line.marks.sorted_by(mark => (mark.word != "met", mark.day))
+  for mark in marks {
+    if @is_void(sheet, line, mark) { continue }
+    late = if mark.word == "met" and mark.day > due { " LATE" } else { "" }
+    return ", {mark.word}{late} {date(mark.day)}"
+  }
+
+  if marks.is_empty() { "" } else { ", reopened" }
+}
+
+pub data Due { case: Text, court: Text, deadline: Text, day: Int?, note: Text }
 
 pub fn all_due(firm: Firm) -> List<Due> {
   var all = List<Due>()
@@ -285,7 +316,8 @@ pub fn all_due(firm: Firm) -> List<Due> {
     for deadline, line in sheet.lines {
       if not line.is_deadline { continue }
       day = docket.answer(sheet, deadline)?.day
-      all.push(Due { case: case.number, court: case.court, deadline, day })
+      note = docket.note(sheet, deadline)
+      all.push(Due { case: case.number, court: case.court, deadline, day, note })
     }
   }
 

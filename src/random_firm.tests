@@ -2,7 +2,7 @@
 // them.
 import random
 import ./firm {
-  Announcement, Argument, Call, Case, Court, Days, Firm, Formula, HowMany, Listed, Listing,
+  Announcement, Argument, Call, Case, Court, Days, Firm, Formula, HowMany, Listed, Listing, Mark,
   Parameter, Routine, Statement, Term, When,
 }
 import ./helpers { on }
@@ -173,6 +173,18 @@ fn Dice.routine(edit self, firm: Firm, is_rule: Bool) -> Routine {
   Routine { parameters, body: @body(firm, parameters, is_rule) }
 }
 
+// A case's body, with marks for some of its deadlines.
+fn Dice.marked_body(edit self, firm: Firm) -> List<Statement> {
+  var body = @body(firm, [], false)
+  for name, line in sheet_of(firm, body).lines {
+    while line.is_deadline and @one_in(2) {
+      body.push(:mark(name, Mark { word: if @one_in(2) { "met" } else { "waived" }, day: @day() }))
+    }
+  }
+
+  body
+}
+
 pub fn Dice.firm(edit self) -> Firm {
   var firm = Firm { horizon: if @one_in(3) { @rng.between(1, 8) } else { @rng.between(9, 40) } }
   firm.calendars["holidays"] = :any_of([@pattern(), @pattern()])
@@ -190,7 +202,7 @@ pub fn Dice.firm(edit self) -> Firm {
   for _ in 0..@rng.between(1, 3) {
     court = @pick(firm.courts.keys())
     listings = @listings(@rng.below(3))
-    firm.cases.push(Case { number: @name("N"), court, listings, body: @body(firm, [], false) })
+    firm.cases.push(Case { number: @name("N"), court, listings, body: @marked_body(firm) })
   }
 
   firm
