@@ -109,6 +109,9 @@ pub fn Book.court_named(self, name: Str) -> CourtId? {
   CourtId.at(@courts, try @courts.find_where(court => court.name == name))
 }
 
+// Returns true if the court is `other`, or is under it.
+pub fn Book.is_within(self, court: CourtId, other: CourtId) -> Bool { @lineage(court).has(other) }
+
 // Returns the days of each court calendar: those of a court, those of the courts above it, and any
 // that a case adds.
 pub fn Book.listed_in(self, court: CourtId, added: [Listing] = []) -> Map<Text, Calendar> {

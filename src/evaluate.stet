@@ -2,7 +2,7 @@
 import ./book { Book, Case, suspended }
 import ./calendar { Calendar, includes_in }
 import ./count { Count, Ending }
-import ./day { Day, Length }
+import ./day { Day, Length, last_day }
 import ./marks { Status, status_of }
 import ./meaning { Scope, as_outcomes, is_sound_inside, stays_right }
 import ./restart { Restart, restarts_after }
@@ -266,16 +266,23 @@ fn Evaluation.count(self, name: Str, counting: Counting, start: Day) -> Derivati
 }
 
 // Says what the marks of a step come to, once it's been derived. With no date, it ignores them.
-pub fn Evaluation.status(self, index: Size) -> Status {
+pub fn Evaluation.status(self, index: Size, today: Day = last_day) -> Status {
   derivation = @derivations[index] else panic("the step was derived")
   :date(due) = derivation.outcome else return :unmarked
-  status_of(@steps[index].marks, due, derivation.standing_restart())
+  marks = @steps[index].marks.filter(mark => mark.day <= today)
+  status_of(marks, due, derivation.standing_restart())
 }
 
 pub data Deadline { name: Text, outcome: Outcome, status: Status }
 
-// Derives each of a case's deadlines, and returns them in the order they were written.
-pub fn deadlines_of(book: Book, case: Case, horizon: Length) -> List<Deadline> {
+// Derives each of a case's deadlines, and returns them in the order they were written. Marks
+// that are dated after `today` are ignored.
+pub fn deadlines_of(
+  book: Book,
+  case: Case,
+  horizon: Length,
+  today: Day = last_day,
+) -> List<Deadline> {
   claim result.map(deadline => deadline.name)
     == case.steps.filter(step => step.is_deadline).map(step => step.name)
   claim any scope: Scope {
@@ -291,7 +298,7 @@ pub fn deadlines_of(book: Book, case: Case, horizon: Length) -> List<Deadline> {
 
     if not step.is_deadline { continue }
     outcome = evaluation.derive(index)
-    deadlines.push(Deadline { name: step.name, outcome, status: evaluation.status(index) })
+    deadlines.push(Deadline { name: step.name, outcome, status: evaluation.status(index, today) })
   }
 
   prove evaluation.scope().is_sound(case.steps)

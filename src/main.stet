@@ -3,7 +3,8 @@ import cli
 import io
 import system
 import time
-import ./book { Book }
+import ./agenda { DaysAhead, Query, list_agenda }
+import ./book { Book, CourtId }
 import ./book_syntax { read_file, read_lone_calendar }
 import ./day { Length }
 import ./explain { explain_case }
@@ -19,11 +20,18 @@ data Options {
 
 type Command =
   | deadlines(files: Files)         // list every case's deadlines
+  | agenda(files: Files, Agenda)    // list the open deadlines that are overdue or coming up
   | explain(files: Files, Explain)  // print the day-by-day count
   | moved(Moved)                    // list the deadlines that an announcement moves
   | days(files: Files, Days)        // list the next days of a calendar
 
 type Files = List<cli.File> where it.size > 0, "name at least one file"
+
+data Agenda {
+  today: time.Date,     // the agenda's date
+  days: DaysAhead = 7,  // look N calendar days ahead
+  court: Text?,         // keep to this court and those under it
+}
 
 data Explain {
   case: Text?,  // explain only this case
@@ -45,6 +53,8 @@ data Days {
 }
 
 Options is cli.Cli { command as "COMMAND" }
+
+Agenda is cli.Cli { today as "--today DATE", court as "--court NAME" }
 
 Explain is cli.Cli { case as "--case NUMBER", step as "--step NAME" }
 
@@ -86,6 +96,16 @@ fn print(text: Str) {
 fn finish(report: Report) {
   print(report.text)
   if report.error is some(message) { fail Failure { trouble: :no_date, message } }
+}
+
+fn find_court(book: Book, name: Str) -> CourtId {
+  book.court_named(name) else fail bad_input("there's no court named `{name}`")
+}
+
+fn run_agenda(book: Book, options: Agenda, horizon: Length) {
+  court: CourtId? = if options.court is some(name) { find_court(book, name) } else { none }
+  query = Query { today: options.today.day_number(), days: options.days, court, horizon }
+  finish(list_agenda(book, query))
 }
 
 // Prints a case at a time, since the counts of thousands of cases are long.
@@ -160,8 +180,7 @@ fn run_days(book: Book, options: Days, horizon: Length) {
   }
 
   if options.court is some(name) {
-    court = book.court_named(name) else fail bad_input("there's no court named `{name}`")
-    calendar = calendar.fill(book.listed_in(court))
+    calendar = calendar.fill(book.listed_in(find_court(book, name)))
   } else if calendar.depends_on_court() {
     fail bad_input("that calendar depends on the court, so name one with --court")
   }
@@ -173,6 +192,7 @@ fn run_days(book: Book, options: Days, horizon: Length) {
 fn run(options: Options) {
   match options.command {
     :deadlines(files) => finish(list_deadlines(load(files), options.horizon))
+    :agenda(files, agenda) => run_agenda(load(files), agenda, options.horizon)
     :explain(files, explain) => run_explain(load(files), explain, options.horizon)
     :moved(moved) => run_moved(moved, options.horizon)
     :days(files, days) => run_days(load(files), days, options.horizon)

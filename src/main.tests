@@ -57,6 +57,46 @@ test "deadlines lists every case, and an error doesn't hide the other dates" wit
   })
 }
 
+test "agenda looks a week ahead, and fails only for a listed row with no date" with scenarios {
+  with_tool(() => {
+    expect run_command("agenda firm cases --today 2027-03-23") == CommandResult {
+      stdout: """
+        case  court  deadline  left            due
+        A-1   state  answer    4 working days  2027-03-30 Tue
+
+        1 open: 0 overdue, 0 with no date.
+
+        """,
+    }
+
+    nothing = CommandResult { stdout: "0 open: 0 overdue, 0 with no date.\n" }
+    expect run_command("agenda firm cases --today 2027-03-22") == nothing
+    write_file("city", `court city under state {}`)
+    expect run_command("agenda firm city stayed --today 2027-03-22 --court city") == nothing
+    stayed = run_command("agenda firm city stayed --today 2027-03-22 --court state")
+    expect stayed.exit_code == 1 and stayed.stderr == "prazo: 2 dates couldn't be derived\n"
+  })
+}
+
+test "agenda refuses a missing date, a bad value or an unknown court" with scenarios {
+  with_tool(() => {
+    expect run_command("agenda firm cases --today 2027-03-01 --days 3660").exit_code == 0
+    expect run_command("agenda firm cases --today 2027-03-01 --court city")
+      == refused("there's no court named `city`")
+    options = each(
+      "",
+      "--today 2027-02-29",
+      "--today 10000-01-01",
+      "--today 2027-03-01 --days -1",
+      "--today 2027-03-01 --days 3661",
+      "--today 2027-03-01 --days week",
+      "--today 2027-03-01 --horizon 0",
+    )
+    result = run_command("agenda firm cases {options}")
+    expect result.exit_code == 2 and result.stdout == ""
+  })
+}
+
 test "explain shows every case, or one case, or one step and those that it needs" with scenarios {
   with_tool(() => {
     all = run_command("explain firm cases stayed")
@@ -133,6 +173,9 @@ test "no option is dropped for a later one" with scenarios {
   with_tool(() => {
     (command, option) = each(
       ("deadlines firm cases", "--horizon 9"),
+      ("agenda firm cases", "--today 2027-03-30"),
+      ("agenda firm cases --today 2027-03-30", "--days 1"),
+      ("agenda firm cases --today 2027-03-30", "--court state"),
       ("explain firm cases", "--case A-1"),
       ("explain firm cases --case A-1", "--step reply"),
       ("days firm --from 2027-01-01", "--calendar monday"),
