@@ -319,3 +319,248 @@ test "a reader that goes away ends the tool with 141" with scenarios {
     expect process.wait_for_exit(1m) == 141
   })
 }
+
+const base = `
+  calendar weekend = saturday or sunday
+  calendar business = every day except closed
+  court state { closed: weekend }
+  court city under state { closed: 2027-03-09 as "Feast" }
+  court far { closed: weekend }
+  chain judgment(notice) {
+    deadline clarification = 2 business days after notice
+    deadline appeal = 5 business days after notice
+  }
+  `
+
+// Runs a command on the files `base` and `cases`, with `flood` to hand.
+fn run_on(command: Str, options: Str, source: Str) -> CommandResult {
+  write_file("base", base)
+  write_file("cases", source)
+  write_file("flood", `announce in state { closed: 2027-03-04 as "Flood" }`)
+  run_command("{command} base cases {options}")
+}
+
+test "agenda counts each case's own working days" with scenarios {
+  source = `
+    case "Z" in city {
+      deadline answer = 5 business days after 2027-03-04
+      deadline fees = 2027-03-13
+      deadline proof = 2027-03-05
+      date hearing = 2027-03-08
+    }
+    case "B" in state {
+      suspended: 2027-03-09 to 2027-03-10
+      deadline answer = 2027-03-12
+      deadline reply = first business day after 2027-03-05
+      deadline costs = 2 days after 2027-03-04
+      deadline old = 2025-11-28
+    }
+    `
+  with_tool(() => {
+    expect run_on("agenda", "--today 2027-03-05", source) == CommandResult {
+      stdout: """
+        case  court  deadline  left            due
+        B     state  old       OVERDUE         2025-11-28 Fri
+        Z     city   proof     TODAY           2027-03-05 Fri
+        B     state  costs     0 working days  2027-03-06 Sat
+        B     state  reply     1 working day   2027-03-08 Mon
+        Z     city   answer    4 working days  2027-03-12 Fri
+        B     state  answer    3 working days  2027-03-12 Fri
+
+        6 open: 1 overdue, 0 with no date.
+
+        """,
+    }
+  })
+}
+
+test "agenda leaves out what was met or waived by today" with scenarios {
+  source = `
+    case "A" in state {
+      follow judgment(2027-03-01)
+      follow judgment(2027-03-10) as again
+      waived clarification on 2027-03-02
+      met appeal on 2027-03-09
+      met again.clarification on 2027-03-10
+      met again.appeal on 2027-03-11
+    }
+    case "B" in city {
+      follow judgment(2027-03-01)
+      met appeal on 2027-03-02
+      restart appeal on 2027-03-04
+    }
+    case "C" in far {
+      follow judgment(2027-03-01)
+      met clarification on 2027-03-03
+      met appeal on 2027-03-02
+      restart appeal on 2027-03-04
+      met appeal on 2027-03-11
+    }
+    `
+  with_tool(() => {
+    expect run_on("agenda", "--today 2027-03-10 --days 10", source) == CommandResult {
+      stdout: """
+        case  court  deadline       left            due
+        B     city   clarification  OVERDUE         2027-03-03 Wed
+        C     far    appeal         1 working day   2027-03-11 Thu, reopened
+        B     city   appeal         2 working days  2027-03-12 Fri, reopened
+        A     state  again.appeal   5 working days  2027-03-17 Wed
+
+        4 open: 1 overdue, 0 with no date.
+
+        """,
+    }
+  })
+}
+
+test "deadlines shows what each deadline's marks come to" with scenarios {
+  source = `
+    case "A" in state {
+      follow judgment(2027-03-01)
+      waived clarification on 2027-03-02
+      met clarification on 2027-03-04
+      met appeal on 2027-03-09
+      met appeal on 2027-03-08
+    }
+    case "B" in state {
+      follow judgment(2027-03-01)
+      restart clarification on 2027-03-01
+      met clarification on 2027-02-26
+      restart appeal on 2027-03-10
+      restart appeal on 2027-03-03
+      met appeal on 2027-03-05
+      deadline reply = 2 business days after appeal
+      waived reply on 2027-03-05
+    }
+    case "C" in state {
+      follow judgment(2027-03-01)
+      waived clarification on 2027-03-31
+      met appeal on 2027-03-02
+      met appeal on 2027-03-03
+      restart appeal on 2027-03-03
+    }
+    `
+  with_tool(() => {
+    expect run_on("deadlines", "", source) == CommandResult {
+      stdout: """
+        case  court  deadline       due
+        A     state  clarification  2027-03-03 Wed, met LATE 2027-03-04
+        A     state  appeal         2027-03-08 Mon, met 2027-03-08
+        B     state  clarification  2027-03-03 Wed, met 2027-02-26
+        B     state  appeal         2027-03-17 Wed, reopened
+        B     state  reply          2027-03-19 Fri, waived 2027-03-05
+        C     state  clarification  2027-03-03 Wed, waived 2027-03-31
+        C     state  appeal         2027-03-10 Wed, met 2027-03-03
+
+        """,
+    }
+  })
+}
+
+test "agenda keeps to a court and the horizon" with scenarios {
+  source = `
+    case "A" in state { follow judgment(2027-03-01) }
+    case "B" in far { follow judgment(2027-02-01) }
+    case "C" in city {
+      suspended: every day since 2027-03-02 as "Stay"
+      follow judgment(2027-02-25)
+      met appeal on 2027-03-01
+    }
+    `
+  with_tool(() => {
+    expect run_on("agenda", "--today 2027-03-03 --days 0 --court state --horizon 30", source)
+      == CommandResult {
+        exit_code: 1,
+        stdout: """
+          case  court  deadline       left     due
+          C     city   appeal         NO DATE  ERROR: no suitable day within the horizon of 30 days from 2027-03-02
+          C     city   clarification  OVERDUE  2027-03-01 Mon
+          A     state  clarification  TODAY    2027-03-03 Wed
+
+          3 open: 1 overdue, 1 with no date.
+
+          """,
+        stderr: "prazo: 1 date couldn't be derived\n",
+      }
+  })
+}
+
+test "moved shows marks beside the new dates" with scenarios {
+  source = `
+    case "A" in state {
+      follow judgment(2027-03-01)
+      met clarification on 2027-03-03
+      met appeal on 2027-03-09
+      deadline witnesses = 3 business days before 2027-03-08
+      met witnesses on 2027-03-03
+    }
+    `
+  with_tool(() => {
+    expect run_on("moved", "--new flood", source) == CommandResult {
+      stdout: """
+        case  court  deadline   change         was             now
+        A     state  appeal     1 day later    2027-03-08 Mon  2027-03-09 Tue, met 2027-03-09
+        A     state  witnesses  1 day EARLIER  2027-03-03 Wed  2027-03-02 Tue, met LATE 2027-03-03
+
+        2 of 3 deadlines moved.
+
+        """,
+    }
+  })
+}
+
+test "explain shows a mark after a rule's result" with scenarios {
+  source = `
+    rule term(notice) { date due = 2 business days after notice }
+    case "A" in city {
+      deadline answer = term(2027-03-08)
+      met answer on 2027-03-12
+    }
+    `
+  with_tool(() => {
+    expect run_on("explain", "", source) == CommandResult {
+      stdout: """
+        Case A in city
+
+        deadline answer = term(2027-03-08)
+          where notice = 2027-03-08 Mon
+          date due = 2 business days after notice
+            2027-03-08 Mon  start, not counted
+            2027-03-09 Tue  skipped: Feast
+            2027-03-10 Wed  day 1 of 2
+            2027-03-11 Thu  day 2 of 2
+            => 2027-03-11 Thu
+          => 2027-03-11 Thu, met LATE 2027-03-12
+
+        """,
+    }
+  })
+}
+
+test "a step can be named met or waived" with scenarios {
+  source = `
+    case "A" in state {
+      date met = 2027-03-01
+      deadline waived = 2 business days after met
+      met waived on 2027-03-03
+      deadline fees = 2027-03-13
+    }
+    `
+  with_tool(() => {
+    expect run_on("agenda", "--today 2027-03-05", source)
+      == CommandResult { stdout: "0 open: 0 overdue, 0 with no date.\n" }
+  })
+}
+
+test "a mark on a plain date is refused" with scenarios {
+  source = `
+    case "A" in state {
+      date hearing = 2027-03-01
+      met hearing on 2027-03-01
+    }
+    `
+  with_tool(() => {
+    expect run_on("agenda", "--today 2027-03-05", source)
+      == refused("cases:3:7: `hearing` is a date, and only a deadline can be marked")
+  })
+}
