@@ -1,10 +1,11 @@
 // Writes random firms out as source text, and compares what the commands print with a plain model.
+import ./agenda { Query, list_agenda }
 import ./book { Book }
 import ./book_syntax { read_file }
 import ./explain { explain_case }
 import ./firm { Firm, date }
 import ./moved { list_moved }
-import ./plain { Docket, Row, all_due, docket_of, sheet_of }
+import ./plain { Docket, Row, agenda_of, all_due, docket_of, sheet_of, time_left }
 import ./random_firm { Dice }
 import ./report { list_deadlines }
 
@@ -39,6 +40,27 @@ test "deadlines agree with the model" (seed: u64) {
   expect rows_of(report.text)
     == due.map(it => "{it.case} {it.court} {it.deadline} {shown(it.day)}{it.note}")
   expect (report.error is not none) == due.any(it => it.day is none)
+}
+
+test "the agenda agrees with the model" (seed: u64) {
+  var dice = Dice(seed)
+  firm = dice.firm()
+  book = book_of(firm)
+  for _ in 0..4 {
+    (today, days, court) = dice.agenda(firm)
+    id = book.court_named(court else "")
+    report = list_agenda(book, Query { today, days, court: id, horizon: firm.horizon })
+    open = agenda_of(firm, today, days, court)
+    expect rows_of(report.text) == open.map(it => {
+      "{it.case} {it.court} {it.deadline} {time_left(firm, it, today)} {shown(it.day)}{it.note}"
+    })
+
+    overdue = open.count(it => it.day is some(day) and day < today)
+    undated = open.count(it => it.day is none)
+    expect report.text.lines().last()
+      == "{open.size} open: {overdue} overdue, {undated} with no date."
+    expect (report.error is not none) == (undated > 0)
+  }
 }
 
 // Returns the days in a step's explanation that come after its last restart.

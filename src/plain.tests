@@ -292,11 +292,12 @@ fn Docket.is_void(self, sheet: Sheet, line: Line, mark: Mark) -> Bool {
   )
 }
 
-// Returns what's written after a step's date.
-pub fn Docket.note(self, sheet: Sheet, name: Str) -> Text {
+// Returns what's written after a step's date. Only an agenda has a `today`.
+pub fn Docket.note(self, sheet: Sheet, name: Str, today: Int? = none) -> Text {
   line = sheet.lines[name]
   due = @answer(sheet, name)?.day else return ""
-  marks = line.marks.sorted_by(mark => (mark.word != "met", mark.day))
+  made = line.marks.filter(mark => mark.day <= (today else mark.day))
+  marks = made.sorted_by(mark => (mark.word != "met", mark.day))
   for mark in marks {
     if @is_void(sheet, line, mark) { continue }
     late = if mark.word == "met" and mark.day > due { " LATE" } else { "" }
@@ -308,7 +309,7 @@ pub fn Docket.note(self, sheet: Sheet, name: Str) -> Text {
 
 pub data Due { case: Text, court: Text, deadline: Text, day: Int?, note: Text }
 
-pub fn all_due(firm: Firm) -> List<Due> {
+pub fn all_due(firm: Firm, today: Int? = none) -> List<Due> {
   var all = List<Due>()
   for case in firm.cases {
     docket = docket_of(firm, case)
@@ -316,10 +317,42 @@ pub fn all_due(firm: Firm) -> List<Due> {
     for deadline, line in sheet.lines {
       if not line.is_deadline { continue }
       day = docket.answer(sheet, deadline)?.day
-      note = docket.note(sheet, deadline)
+      note = docket.note(sheet, deadline, today)
       all.push(Due { case: case.number, court: case.court, deadline, day, note })
     }
   }
 
   all
+}
+
+fn is_under(firm: Firm, court: Str, top: Str) -> Bool {
+  court == top or (firm.courts[court].parent is some(parent) and is_under(firm, parent, top))
+}
+
+// Returns the deadlines of an agenda, in order.
+pub fn agenda_of(firm: Firm, today: Int, days: Int, court: Text?) -> List<Due> {
+  all = all_due(firm, today).filter(it => is_under(firm, it.court, court else it.court))
+  var listed = all.filter(it => it.day is none)
+  first = all.filter_map(it => it.day).min() else return listed
+  for day in first..=today + days {
+    listed.append(all.filter(it => it.day == day and it.note is "" | ", reopened"))
+  }
+
+  listed
+}
+
+pub fn time_left(firm: Firm, due: Due, today: Int) -> Text {
+  last = due.day else return "NO DATE"
+  if last < today { return "OVERDUE" }
+  if last == today { return "TODAY" }
+  case = firm.cases.first_where(it => it.number == due.case) else panic("a deadline has a case")
+  docket = docket_of(firm, case)
+  var count = 0
+  for day in today + 1..=last {
+    if not docket.has(:listed(:closed), day) and not docket.has(:listed(:suspended), day) {
+      count += 1
+    }
+  }
+
+  if count == 1 { "1 working day" } else { "{count} working days" }
 }

@@ -185,6 +185,12 @@ fn Dice.marked_body(edit self, firm: Firm) -> List<Statement> {
   body
 }
 
+// Draws an agenda's date, its window and its court.
+pub fn Dice.agenda(edit self, firm: Firm) -> (Int, u8, Text?) {
+  court: Text? = if @one_in(2) { none } else { @pick(firm.courts.keys()) }
+  (@day() - @rng.below(15), u8(@rng.below(60)), court)
+}
+
 pub fn Dice.firm(edit self) -> Firm {
   var firm = Firm { horizon: if @one_in(3) { @rng.between(1, 8) } else { @rng.between(9, 40) } }
   firm.calendars["holidays"] = :any_of([@pattern(), @pattern()])
