@@ -4,7 +4,7 @@ import ./book { Book, CourtId }
 import ./day { Day, Length, first_day }
 import ./evaluate { Deadline, deadlines_of }
 import ./report { Report, describe_errors, show_outcome }
-import ./working_days { working_days }
+import ./working_days { WorkingDays }
 
 pub type DaysAhead = Int where 0 <= it <= 3660
 
@@ -40,6 +40,7 @@ pub fn list_agenda(book: Book, query: Query) -> Report {
   var items = find_open(book, query)
   items.sort_by_int(item => item.rank())
   var rows: List<List<Text>> = [["case", "court", "deadline", "left", "due"]]
+  var working_days = WorkingDays(book, query.today)
   for item in items {
     case = book.cases[item.case]
     Deadline { name, outcome, status } = item.deadline
@@ -47,7 +48,7 @@ pub fn list_agenda(book: Book, query: Query) -> Report {
       :error(_) => "NO DATE"
       :date(due) if due < query.today => "OVERDUE"
       :date(due) if due == query.today => "TODAY"
-      :date(due) => working_days(book, case, query.today, due).with_noun("working day")
+      :date(due) => working_days.until(case, due).with_noun("working day")
     }
 
     due = show_outcome(name, outcome, status)

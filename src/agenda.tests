@@ -1,3 +1,4 @@
+import ./book_syntax { read_file }
 import ./helpers { book_with, on }
 
 // Returns the agenda's rows without their case, court or padding, and then its totals.
@@ -57,4 +58,22 @@ test "the window can reach either end of time" {
   expect agenda(steps, "0000-01-01", 3660)[0] == "a 0 working days 0000-01-03 Mon"
   expect agenda(steps, "9999-12-16", 3660)[1] == "b 1 working day 9999-12-31 Fri"
   expect agenda(steps, "9999-12-31", 3660)[1] == "b TODAY 9999-12-31 Fri"
+}
+
+test "one case's days off don't reach another in its court" {
+  var book = book_with("", "suspended: 2027-03-02 to 2027-03-03  deadline a = 2027-03-05")
+  read_file(edit book, `
+    case "B" in state { deadline a = 2027-03-05 }
+    case "C" in state { closed: every day since 2027-03-05  deadline a = 2027-03-08 }
+    `)
+  query = Query { today: on("2027-03-01"), days: 7, court: none, horizon: 30 }
+  expect list_agenda(book, query).text == """
+    case  court  deadline  left            due
+    A     state  a         2 working days  2027-03-05 Fri
+    B     state  a         4 working days  2027-03-05 Fri
+    C     state  a         3 working days  2027-03-08 Mon
+
+    3 open: 0 overdue, 0 with no date.
+
+    """
 }

@@ -1,5 +1,5 @@
 // A calendar is an endless set of days. It's kept as a formula, and never as a list of dates.
-import ./day { Day }
+import ./day { Day, last_day }
 import ./pattern { Pattern }
 
 pub type Calendar =
@@ -53,6 +53,18 @@ pub fn Calendar.has(self, day: Day) -> Bool {
     :except(kept, removed) => not removed.has(day) and kept.has(day)
     :labeled(_, inner) => inner.has(day)
     :listed(_) | :empty => false
+  }
+}
+
+// Returns a day up to which `has` is sure to give the answer that it gives for `day`.
+pub fn Calendar.steady_until(self, day: Day) -> Day {
+  match self {
+    :pattern(pattern) => pattern.steady_until(day)
+    :either(left, right) | :both(left, right) | :except(left, right) => {
+      min(left.steady_until(day), right.steady_until(day))
+    }
+    :labeled(_, inner) => inner.steady_until(day)
+    :listed(_) | :empty => last_day
   }
 }
 

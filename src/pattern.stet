@@ -29,6 +29,15 @@ pub fn Pattern.has(self, day: Day) -> Bool {
   }
 }
 
+// Returns a day up to which `has` is sure to give the answer that it gives for `day`.
+pub fn Pattern.steady_until(self, day: Day) -> Day {
+  match self {
+    :every_day => last_day
+    :span(from, to) => if day < from { from - 1 } else if day <= to { to } else { last_day }
+    :weekly(_) | :monthly(_, _) | :yearly(_, _) | :easter(_) => day
+  }
+}
+
 fn is_in_week(date: time.Date, ordinal: Ordinal) -> Bool {
   if ordinal is :last {
     return date.day + 7 > time.days_in_month(date.year, date.month)

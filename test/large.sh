@@ -42,6 +42,26 @@ expect_equal "$(tail -n 1 out)" '20,000 of 20,000 deadlines moved.'
 "$PROGRAM" explain firm > out
 expect_equal "$(grep -c 'skipped: Easter - 2$' out)" 10000
 
+# 20,000 cases in the longest window. Each is stayed for one of four weeks, and has a deadline ten
+# years off, one that was missed or met, and one that has no date.
+awk 'BEGIN {
+  print "court state { closed: saturday or sunday }"
+  for (court = 0; court < 100; court++) {
+    print "court c" court " under state {"
+    for (i = 0; i < 200; i++) printf "  closed: %d-%02d-%02d\n", 2007 + i / 10, 1 + i % 10, 1 + court % 28
+    print "}"
+  }
+  for (i = 0; i < 20000; i++) {
+    printf "case \"%d\" in c%d { suspended: 2030-05-%02d to 2030-05-%02d\n", i, i % 100, 1 + i % 4 * 7, 7 + i % 4 * 7
+    print "  deadline far = 2037-02-16  deadline past = 2027-02-01  deadline lost = 1 day after 9999-12-31"
+    print (i % 2 ? "  met past on 2027-02-01 }" : "}")
+  }
+}' > docket
+code=0
+"$PROGRAM" agenda docket --today 2027-03-01 --days 3660 > out 2> err || code=$?
+expect_equal "$code $(tail -n 1 out)" '1 50,000 open: 10,000 overdue, 20,000 with no date.'
+expect_equal "$(grep -c 'far  *2,595 working days  2037-02-16 Mon$' out)" 20000  # 519 weeks of 5
+
 # A chain of 100,000 steps, of which only the last is asked for.
 awk 'BEGIN {
   print "court c {} case \"long\" in c { date d0 = 2000-01-01"
