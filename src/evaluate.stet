@@ -106,7 +106,9 @@ fn Evaluation.settle(edit self, index: Size) {
 
   // A step is derived only once, so nothing that the earlier ones read has changed.
   prove every i, derived in before.derivations {
-    if derived is some(it) { after.is_right(@steps[i], it) }
+    if derived is some(it) {
+      after.is_right(@steps[i], it) and after.knows_restart(@steps[i], it)
+    }
   }
 
   @derivations[index] = derivation
@@ -160,7 +162,9 @@ fn Evaluation.amount(self, amount: Amount) -> Length {
 
 fn Evaluation.work_out(self, step: Step) -> Derivation {
   claim if succeeds {
-    @scope().is_right(step, result) and is_sound_inside(result.working, @setting.value)
+    @scope().is_right(step, result)
+      and @scope().knows_restart(step, result)
+      and is_sound_inside(result.working, @setting.value)
   }
 
   claim if fails problem {
@@ -176,6 +180,7 @@ fn Evaluation.work_out(self, step: Step) -> Derivation {
   restarts = restarts_after(first_start, declared)
   for at, restart in restarts {
     invariant start == if at == 0 { first_start } else { restarts[at - 1].day }
+    invariant abandoned.last()?.restart.day == if at == 0 { none } else { some(start) }
 
     abandoned.push(Abandoned { attempt: @attempt(step, start), restart })
     start = restart.day
@@ -267,10 +272,11 @@ fn Evaluation.count(self, name: Str, counting: Counting, start: Day) -> Derivati
 
 // Says what the marks of a step come to, once it's been derived. With no date, it ignores them.
 pub fn Evaluation.status(self, index: Size, today: Day = last_day) -> Status {
+  claim @scope().has_status(@steps[index], index, today, result)
+
   derivation = @derivations[index] else panic("the step was derived")
   :date(due) = derivation.outcome else return :unmarked
-  marks = @steps[index].marks.filter(mark => mark.day <= today)
-  status_of(marks, due, derivation.standing_restart())
+  status_of(@steps[index].marks, due, derivation.standing_restart(), today)
 }
 
 pub data Deadline { name: Text, outcome: Outcome, status: Status }
@@ -288,13 +294,13 @@ pub fn deadlines_of(
   claim any scope: Scope {
     scope.is_for(book, case, horizon)
       and scope.is_sound(case.steps)
-      and scope.reports(case.steps, result)
+      and scope.reports(case.steps, today, result)
   }
 
   var evaluation = Evaluation(book, case, horizon), deadlines = List<Deadline>()
   for index, step in case.steps {
     invariant evaluation.steps == case.steps and evaluation.scope().is_for(book, case, horizon)
-    invariant evaluation.scope().reports(case.steps[..index], deadlines)
+    invariant evaluation.scope().reports(case.steps[..index], today, deadlines)
 
     if not step.is_deadline { continue }
     outcome = evaluation.derive(index)
@@ -302,6 +308,6 @@ pub fn deadlines_of(
   }
 
   prove evaluation.scope().is_sound(case.steps)
-    and evaluation.scope().reports(case.steps, deadlines)
+    and evaluation.scope().reports(case.steps, today, deadlines)
   deadlines
 }

@@ -11,15 +11,43 @@ pub type Status =
   | waived(Day)
   | reopened  // It has marks, but they're all void.
 
+// The mark has been made by today, and isn't void.
+spec fn stands(mark: Mark, restart: Day?, today: Day) -> Bool {
+  mark.day <= today and if restart is some(day) { day <= mark.day } else { true }
+}
+
+// The mark is the earliest of its kind that stands.
+spec fn is_earliest(first: Mark, marks: [Mark], restart: Day?, today: Day) -> Bool {
+  marks.has(first) and stands(first, restart, today) and every mark in marks {
+    if mark.kind == first.kind and stands(mark, restart, today) { first.day <= mark.day }
+  }
+}
+
+// What each status says of a deadline that has a date.
+pub spec fn is_status(status: Status, marks: [Mark], due: Day, restart: Day?, today: Day) -> Bool {
+  match status {
+    :met(day) => is_earliest(Mark { kind: :met, day }, marks, restart, today) and day <= due
+    :met_late(day) => is_earliest(Mark { kind: :met, day }, marks, restart, today) and day > due
+    :waived(day) => is_earliest(Mark { kind: :waived, day }, marks, restart, today)
+      and not any mark in marks { mark.kind is :met and stands(mark, restart, today) }
+    :reopened => (any mark in marks { mark.day <= today })
+      and not any mark in marks { stands(mark, restart, today) }
+    :unmarked => every mark in marks { mark.day > today }
+  }
+}
+
 // `restart` is the day of the deadline's standing restart, which voids the marks before it.
-pub fn status_of(marks: [Mark], due: Day, restart: Day?) -> Status {
-  standing = marks.filter(mark => not (restart is some(day) and mark.day < day))
+pub fn status_of(marks: [Mark], due: Day, restart: Day?, today: Day) -> Status {
+  claim is_status(result, marks, due, restart, today)
+
+  made = marks.filter(mark => mark.day <= today)
+  standing = made.filter(mark => not (restart is some(day) and mark.day < day))
   if earliest(standing, :met) is some(day) {
     return if day > due { :met_late(day) } else { :met(day) }
   }
 
   if earliest(standing, :waived) is some(day) { return :waived(day) }
-  if marks.is_empty() { :unmarked } else { :reopened }
+  if made.is_empty() { :unmarked } else { :reopened }
 }
 
 fn earliest(marks: [Mark], kind: MarkKind) -> Day? {

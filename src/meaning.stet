@@ -5,6 +5,7 @@ import ./calendar { Calendar, includes, includes_in, is_listed }
 import ./count { is_ending }
 import ./day { Day, Length }
 import ./evaluate { Deadline, Derivation, Outcome, RuleUse, Setting, Working }
+import ./marks { Status, is_status }
 import ./steps { Amount, Arguments, Counting, Operand, Rule, Step }
 
 // All that a step can refer to, in a case or in one use of a rule or a chain.
@@ -138,11 +139,29 @@ pub spec fn Scope.is_right(self, step: Step, derivation: Derivation) -> Bool {
     }
 }
 
+// A step that has a date records its latest restart, if that came after its start, and else none.
+pub spec fn Scope.knows_restart(self, step: Step, derivation: Derivation) -> Bool {
+  derivation.outcome is :error(_)
+    or (@day(step.start) is some(first) and match derivation.standing_restart() {
+      some(day) => day > first and @starts_on(step, day)
+      none => @starts_on(step, first)
+    })
+}
+
+// The status is what the step's marks come to today. With no date, they come to nothing.
+pub spec fn Scope.has_status(self, step: Step, index: Int, today: Day, status: Status) -> Bool {
+  some(some(derivation)) = @derivations.get(index) else return false
+  :date(due) = derivation.outcome else return status is :unmarked
+  is_status(status, step.marks, due, derivation.standing_restart(), today)
+}
+
 // Each step that has been derived is right, and so is each step of the rules that it uses.
 pub spec fn Scope.is_sound(self, steps: [Step]) -> Bool {
   @derivations.size == steps.size and every i, derived in @derivations {
     if derived is some(it) {
-      @is_right(steps[i], it) and is_sound_inside(it.working, @setting)
+      @is_right(steps[i], it)
+        and @knows_restart(steps[i], it)
+        and is_sound_inside(it.working, @setting)
     }
   }
 }
@@ -158,18 +177,21 @@ pub spec fn is_sound_inside(working: Working, setting: Setting) -> Bool {
 
   used.derivations.size == used.rule.steps.size and every i, derived in used.derivations {
     if derived is some(it) {
-      inner.is_right(used.rule.steps[i], it) and is_sound_inside(it.working, setting)
+      inner.is_right(used.rule.steps[i], it)
+        and inner.knows_restart(used.rule.steps[i], it)
+        and is_sound_inside(it.working, setting)
     }
   }
 }
 
-// The list has the name and the outcome of each step that's a deadline, in order.
-pub spec fn Scope.reports(self, steps: [Step], deadlines: [Deadline]) -> Bool {
+// The list has the name, the outcome and the status of each step that's a deadline, in order.
+pub spec fn Scope.reports(self, steps: [Step], today: Day, deadlines: [Deadline]) -> Bool {
   deadlines.size == steps.count(step => step.is_deadline) and every i, step in steps {
     if step.is_deadline {
       deadlines.get(steps[..i].count(earlier => earlier.is_deadline)) is some(deadline)
         and deadline.name == step.name
         and @outcome(:step(i)) == deadline.outcome
+        and @has_status(step, i, today, deadline.status)
     }
   }
 }

@@ -3,6 +3,7 @@ import ./book { suspended }
 import ./calendar { Calendar, includes_in, is_listed }
 import ./day { Day }
 import ./evaluate { Derivation, Setting, Working }
+import ./marks { Mark, Status }
 import ./meaning { Scope, as_outcomes, is_sound_inside }
 import ./steps { Operand, Rule, Step }
 
@@ -46,6 +47,37 @@ pub proof fn never_due_before_a_restart(scope: Scope, step: Step, derivation: De
   }
 
   rule_goes_onward(derivation.working, scope.setting)
+}
+
+// Whatever marks a step has, the same date is right for it.
+pub proof fn marks_change_no_date(
+  scope: Scope,
+  step: Step,
+  derivation: Derivation,
+  marks: List<Mark>,
+) {
+  claim scope.is_right(Step { ..step, marks }, derivation) == scope.is_right(step, derivation)
+}
+
+// A deadline is closed only by a mark of its own that's been made by today, and never by one from
+// before a restart that began its count again.
+pub proof fn never_closed_before_a_restart(
+  scope: Scope,
+  steps: [Step],
+  index: Size,
+  today: Day,
+  status: Status,
+) {
+  require index < steps.size, scope.is_sound(steps)
+  require scope.has_status(steps[index], index, today, status)
+  claim if status is :met(closed) | :met_late(closed) | :waived(closed) {
+    closed <= today
+      and (any mark in steps[index].marks { mark.day == closed })
+      and scope.day(steps[index].start) is some(start)
+      and every restart in steps[index].restarts {
+        scope.day(restart.on) is some(day) and (day <= start or day <= closed)
+      }
+  }
 }
 
 // If this is the use of a rule that can be restarted, its date isn't before its first argument.
