@@ -1,6 +1,6 @@
 // Lists the open deadlines that are overdue, are coming up or have no date.
 import unicode
-import ./book { Book, CourtId }
+import ./book { Book, Case, CourtId, is_under }
 import ./day { Day, Length, first_day }
 import ./evaluate { Deadline, deadlines_of }
 import ./report { Report, describe_errors, show_outcome }
@@ -13,13 +13,34 @@ pub data Query { today: Day, days: DaysAhead, court: CourtId?, horizon: Length }
 
 data Item { case: Text, deadline: Deadline }
 
+spec fn Query.covers(self, book: Book, case: Case) -> Bool {
+  if @court is some(court) { is_under(book.courts, Int(case.court), [court]) } else { true }
+}
+
+// A deadline is left off only if it has a date, and is either dealt with or beyond the window.
+spec fn Query.leaves_off(self, deadline: Deadline) -> Bool {
+  deadline.outcome is :date(due)
+    and (deadline.status is :met(_) | :met_late(_) | :waived(_) or due - @today > @days)
+}
+
 fn Query.wants(self, deadline: Deadline) -> Bool {
+  claim result == not @leaves_off(deadline)
+
   :date(due) = deadline.outcome else return true
   due <= @today + @days and deadline.status is :unmarked | :reopened
 }
 
 // Returns the agenda's deadlines, in the order that `deadlines` has them.
 fn find_open(book: Book, query: Query) -> List<Item> {
+  // Each case has just its deadlines that aren't left off, so none is missing or listed twice.
+  claim every number, case in book.cases {
+    result.filter(item => item.case == number).map(item => item.deadline)
+      == deadlines_of(book, case, query.horizon, query.today)
+        .filter(deadline => query.covers(book, case) and not query.leaves_off(deadline))
+  }
+
+  claim every item in result { book.cases.has(item.case) }
+
   var items = List<Item>()
   for number, case in book.cases {
     if query.court is some(court) and not book.is_within(case.court, court) { continue }
@@ -31,14 +52,23 @@ fn find_open(book: Book, query: Query) -> List<Item> {
   items
 }
 
-// A deadline with no date comes before any day.
-fn Item.rank(self) -> Int {
-  if @deadline.outcome is :date(due) { due } else { first_day - 1 }
+// Puts those with no date first, and the rest by date. Ties keep their order.
+fn sort_by_urgency(edit items: List<Item>) {
+  claim is_permutation(items, old items)
+  claim every at, item in items {
+    every earlier in items[..at] {
+      if earlier.deadline.outcome is :date(first) {
+        item.deadline.outcome is :date(due) and first <= due
+      }
+    }
+  }
+
+  items.sort_by_int(item => if item.deadline.outcome is :date(due) { due } else { first_day - 1 })
 }
 
 pub fn list_agenda(book: Book, query: Query) -> Report {
   var items = find_open(book, query)
-  items.sort_by_int(item => item.rank())
+  sort_by_urgency(edit items)
   var rows: List<List<Text>> = [["case", "court", "deadline", "left", "due"]]
   var working_days = WorkingDays(book, query.today)
   for item in items {

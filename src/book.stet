@@ -50,7 +50,7 @@ pub spec fn inherits(courts: [Court], court: Int, name: Text, day: Day) -> Bool 
 }
 
 // The court is one of those named, or is under one of them.
-spec fn is_under(courts: [Court], court: Int, named: [CourtId]) -> Bool {
+pub spec fn is_under(courts: [Court], court: Int, named: [CourtId]) -> Bool {
   decreases court
 
   if not 0 <= court < courts.size { return false }
@@ -110,7 +110,16 @@ pub fn Book.court_named(self, name: Str) -> CourtId? {
 }
 
 // Returns true if the court is `other`, or is under it.
-pub fn Book.is_within(self, court: CourtId, other: CourtId) -> Bool { @lineage(court).has(other) }
+pub fn Book.is_within(self, court: CourtId, other: CourtId) -> Bool {
+  claim result == is_under(@courts, Int(court), [other])
+
+  lineage = @lineage(court)
+  prove every at in reverse 0..lineage.size {
+    lineage[at..].has(other) == is_under(@courts, Int(lineage[at]), [other])
+  }
+
+  lineage.has(other)
+}
 
 // Returns the days of each court calendar: those of a court, those of the courts above it, and any
 // that a case adds.
