@@ -58,6 +58,11 @@ pub fn Calendar.has(self, day: Day) -> Bool {
 
 // Returns a day up to which `has` is sure to give the answer that it gives for `day`.
 pub fn Calendar.steady_until(self, day: Day) -> Day {
+  claim result >= day
+  claim every later: Day {
+    if day <= later <= result { includes(self, later) == includes(self, day) }
+  }
+
   match self {
     :pattern(pattern) => pattern.steady_until(day)
     :either(left, right) | :both(left, right) | :except(left, right) => {
