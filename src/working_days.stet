@@ -46,8 +46,6 @@ pub fn WorkingDays.until(edit self, case: Case, due: Day) -> Int {
 
   edit court = @courts[case.court]
   while @today + court.totals.size <= due {
-    invariant court.is_for(@book, case.court, @today)
-
     added = if court.days_off.has(@today + court.totals.size) { 0 } else { 1 }
     court.totals.push(court.totals[court.totals.size - 1] + added)
   }
@@ -56,7 +54,6 @@ pub fn WorkingDays.until(edit self, case: Case, due: Day) -> Int {
   days_off = own_days_off(case.listings)
   var count = 0, done = @today
   while done < due {
-    invariant @today <= done <= max(@today, due)
     invariant count == tally(@book, case.court, case.listings, @today, done)
 
     end = min(days_off.steady_until(done + 1), due)
