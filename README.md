@@ -2,7 +2,7 @@
 
 A small language for court deadlines. You combine endless calendars, write your own rules for notice
 and counting, and list your cases. `prazo` derives each case's chain of deadlines, explains every
-skipped day, and says which deadlines a new closure moves.
+skipped day, says which deadlines a new closure moves, and prints a daily agenda of those still open.
 
 Build it with `stet release -o out/prazo`. Each command reads its files in the order given.
 
@@ -11,9 +11,18 @@ $ FILES="examples/calendars.prazo examples/rules.prazo examples/cases.prazo"
 
 $ out/prazo deadlines $FILES | head -n 4
 case     court      deadline       due
-1001-27  sao_paulo  clarification  2027-01-22 Fri
-1001-27  sao_paulo  appeal         2027-02-11 Thu
+1001-27  sao_paulo  clarification  2027-01-22 Fri, waived 2027-01-21
+1001-27  sao_paulo  appeal         2027-02-11 Thu, met 2027-02-10
 1001-27  sao_paulo  reply          2027-03-05 Fri
+
+$ out/prazo agenda $FILES --today 2027-03-05 --days 21
+case     court      deadline   left             due
+1004-27  santos     witnesses  OVERDUE          2027-03-03 Wed
+1001-27  sao_paulo  reply      TODAY            2027-03-05 Fri
+1003-27  tjrj       answer     4 working days   2027-03-11 Thu
+1002-27  santos     appeal     12 working days  2027-03-23 Tue, reopened
+
+4 open: 1 overdue, 0 with no date.
 
 $ out/prazo explain $FILES --case 1004-27 --step fees
 Case 1004-27 in santos
@@ -27,11 +36,11 @@ deadline fees = 3 business days after 2027-02-04
   2027-02-09 Tue  skipped: Carnaval
   2027-02-10 Wed  day 2 of 3
   2027-02-11 Thu  day 3 of 3
-  => 2027-02-11 Thu
+  => 2027-02-11 Thu, met LATE 2027-02-12
 
 $ out/prazo moved $FILES --new examples/flood.prazo
 case     court   deadline   change          was             now
-1002-27  santos  appeal     6 days later    2027-03-23 Tue  2027-03-29 Mon
+1002-27  santos  appeal     6 days later    2027-03-23 Tue  2027-03-29 Mon, reopened
 1002-27  santos  reply      4 days later    2027-04-16 Fri  2027-04-20 Tue
 1004-27  santos  witnesses  2 days EARLIER  2027-03-03 Wed  2027-03-01 Mon
 
@@ -42,6 +51,12 @@ $ out/prazo days $FILES --calendar 'closed except weekend' --court santos --from
 2027-02-08 Mon
 2027-02-09 Tue
 ```
+
+`agenda` lists each open deadline that has no date, is overdue, or falls due within `--days` calendar
+days of `--today` (0 to 3660, by default 7). A deadline is open unless it has a date and a
+[mark](#marks) that isn't void. Marks dated after today are ignored. `--court` keeps to one court
+and those under it. The working days left are those after today, up to and including the due date,
+that are neither closed nor suspended for that case.
 
 Announcements are named last, each after a `--new` of its own. Once you've seen what one moves, add
 its file to the others. A search for the next suitable day looks at 3,660 days, or as many as
@@ -114,8 +129,8 @@ case "1001-27" in city {
 }
 ```
 
-A step is `date NAME = …`, or `deadline NAME = …` if `deadlines` and `moved` should list it. Below, X,
-Y and Z are dates or the names of earlier steps.
+A step is `date NAME = …`, or `deadline NAME = …` if `deadlines`, `agenda` and `moved` should list it.
+Below, X, Y and Z are dates or the names of earlier steps.
 
 | A step can be | Which is |
 |-|-|
@@ -138,6 +153,27 @@ Y and Z are dates or the names of earlier steps.
   such rules, one side of `later of`, or both sides of `earlier of` or `if`. For any other, write
   its steps in the case or in a chain, and restart the count itself.
 - A case can list days of its own, as a court does.
+
+### Marks
+
+```
+case "1002-27" in city {
+  follow judgment(2027-02-01)
+  met appeal on 2027-02-22
+  waived reply on 2027-03-01
+}
+```
+
+`met` records a filing, and `waived` a decision not to file. A mark goes in a case, below the
+deadline that it names, and its date is written out. A deadline may have several. A mark is void if
+it's dated before that deadline's own standing restart, and a deadline with no date ignores its
+marks. The due date is followed by the first of these that applies:
+
+| After the date | For |
+|-|-|
+| `, met DATE` | the earliest `met` that isn't void, or `, met LATE DATE` if that's after the due date |
+| `, waived DATE` | the earliest `waived` that isn't void |
+| `, reopened` | a deadline whose marks are all void |
 
 ## What's proved and what's tested
 
@@ -176,6 +212,14 @@ exact words):
 - When a court lists more days, a count from the same start never gets shorter, provided that its
   formula uses court calendars only to leave days out, as `business` does. A deadline can still come
   earlier: by a backward count, a count of closed days, or an `if` that goes the other way.
+- A deadline is met, met late, waived or reopened just as [Marks](#marks) says. It's never closed by a
+  mark from before a restart of its own that took effect, or on the agenda by one dated after today.
+- The rule for each date is the same whatever the marks are, and `moved` goes only by the dates.
+- The agenda finds each open deadline that's overdue, due within the window or without a date, in the
+  court that's asked for and those under it. It finds each once, and nothing else. Sorting loses
+  none, and puts those with no date first and the rest by date.
+- The count of working days left is the number of days after today, through the due date, that are
+  neither closed nor suspended for the case.
 
 The proofs begin after the files are read, and end before anything is printed. They're about runs
 that finish, and don't show that deriving a case always does, or that it never runs out of stack.
@@ -186,20 +230,23 @@ is refused, are only tested.
 Only tested:
 
 - Reading the language, including which courts, steps and arguments its names stand for, and where a
-  chain's steps are put.
+  chain's steps are put. That includes which deadline a mark is put on.
 - Which days each pattern has (Easter, in every year), and how a pattern is worded in a reason. The
   claims take both as given.
 - That labels keep their wording on the way from a file to a count. The claims about a case say
   which days its calendars have, and not what they're called.
 - That `moved` lists each deadline just once, and its totals.
+- Turning the agenda's deadlines into rows, the order of its ties, when it says OVERDUE or TODAY, and
+  its totals. How a mark is worded in each command, and which line of `explain` has it.
 - The command line, exit codes, the `days` command, the wording of errors, and laying out the tables
   and the day-by-day count, including the names in a formula and a count that a restart dropped.
 
 Checked at run time: a court's parent exists before it, and only a forward count or a rule
 that leads onward has restarts.
 
-The tests compare `deadlines`, `explain` and `moved` with a plain model on thousands of random
-firms, which have nested courts, every kind of pattern and step, rules, chains and restarts. They
-also run the built program on 10,000 cases, which takes about a second for each command.
+The tests compare `deadlines`, `agenda`, `explain` and `moved` with a plain model on thousands of
+random firms, which have nested courts, every kind of pattern and step, rules, chains, restarts and
+marks. They also run the built program on 10,000 cases, or 20,000 for `agenda`, which takes about a
+second for each command.
 
 [NOTES.md](NOTES.md) has the open questions and the smaller rules.

@@ -2,10 +2,14 @@
 
 case "1001-27" in sao_paulo {
   follow judgment(2026-12-14)
+  waived clarification on 2027-01-21
+  met appeal on 2027-02-10
 }
 
 case "1002-27" in santos {
   follow judgment(2027-02-01)
+  met clarification on 2027-02-11
+  waived appeal on 2027-02-15  # The restart below voids this.
   date ruling = gazette(2027-03-01)
   restart appeal on ruling as "Embargos de declaração (CPC art. 1.026)"
 }
@@ -18,6 +22,7 @@ case "1003-27" in tjrj {
 
 case "1004-27" in santos {
   deadline fees = 3 business days after 2027-02-04
+  met fees on 2027-02-12
   date hearing = 2027-03-10
   deadline witnesses = 5 business days before hearing
 }
