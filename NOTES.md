@@ -1,11 +1,12 @@
 # Notes
 
 ## Open questions
-- **Should a restart reopen the deadlines that are derived from the restarted step?** Here it doesn't,
-  since only a deadline's own restart voids its marks. So a reply that was waived stays off the
-  agenda when the appeal before it restarts, and so does `deadline appeal = ends` when `ends` does.
-- **Should a void mark ever stand again?** Here it can. If an announcement moves a deadline's start up
-  to or past its restart, that restart does nothing, so it no longer voids an earlier mark.
+- **Should archiving close a deadline that has no date, or one that restarts afterward?** Here it
+  doesn't, just as waiving doesn't, because of rules 7 and 8. So an archived case that's stayed with
+  no end is still on the agenda as NO DATE, and a later restart shows its deadline as reopened.
+- **Should a void mark stand again if an announcement moves the restart itself earlier?** Here it
+  does, once the restart is no longer after the mark. That takes a restart on a derived date that a
+  closure can bring forward, such as a backward count. One on a date that's written out never moves.
 
 ## Rules that must always hold
 1. A count of N days ends on exactly the Nth day that counts, and never on an excluded day.
@@ -20,9 +21,9 @@
 7. No open deadline that's overdue, due within the window or without a date is ever missing from its
    court's agenda. Each appears once, and nothing else does.
 8. A mark never changes a date or which deadlines `moved` lists, and never closes a deadline that
-   restarted after it.
-9. A file that worked before there were marks gives the same answers, even if it uses `met` or
-   `waived` as a name.
+   restarted after it. An `archived` line is a mark on each deadline above it, and on no other case's.
+9. A file that worked before there were marks gives the same answers, even if it uses `met`,
+   `waived` or `archived` as a name.
 
 ## Other rules
 - A restart revives a count that had already run out, and `explain` says that it had.
@@ -32,14 +33,16 @@
 - A suspension pauses a count of calendar days too, unless it's `ignoring suspensions`.
 - Staff may count closed days, as in `2 closed days after X`. A new closure can shorten such a
   count, and `moved` then lists it as EARLIER.
-- A restart dated on or before the day that its step starts from does nothing, and `explain` says so.
+- A restart dated on or before the day that its step starts from moves no date, and `explain` says
+  that it has no effect. It still voids earlier marks.
 - A restart changes only the step that it names, and the steps that are derived from that one.
-- A mark is void if it's dated before its deadline's own standing restart, whether that's written
-  above the mark or below it. A restart that does nothing voids nothing.
+- A mark is void if it's dated before any restart that's declared for its deadline, whether that's
+  written above the mark or below it, and whether or not it moves a date.
+- A restart doesn't reopen the deadlines that are derived from its step. Their marks still stand.
 - `agenda` ignores marks dated after today, but not restarts. So a restart that's still to come
   already voids the marks before it.
-- In a case, `met:` or `waived:` lists days, if a court calendar has that name. Without the colon,
-  the word begins a mark.
+- In a case, `met:`, `waived:` or `archived:` lists days, if a court calendar has that name. Without
+  the colon, the word begins a mark.
 - `days` and `if X is in` look at just the calendar that's named. Unlike a count, they don't leave
   out suspended days, unless it says `except suspended`.
 - An accented letter in a name has to be one character. A separate combining accent is refused.
