@@ -166,14 +166,18 @@ case "1002-27" in city {
 
 `met` records a filing, and `waived` a decision not to file. A mark goes in a case, below the
 deadline that it names, and its date is written out. A deadline may have several. A mark is void if
-it's dated before that deadline's own standing restart, and a deadline with no date ignores its
-marks. The due date is followed by the first of these that applies:
+it's dated before any restart of that deadline, even one that moves no date. A deadline with no date
+ignores its marks. The due date is followed by the first of these that applies:
 
 | After the date | For |
 |-|-|
 | `, met DATE` | the earliest `met` that isn't void, or `, met LATE DATE` if that's after the due date |
 | `, waived DATE` | the earliest `waived` that isn't void |
 | `, reopened` | a deadline whose marks are all void |
+
+**After a restart, check the deadlines that are derived from that step.** Their dates may move, but
+they aren't reopened. A reply that was waived stays off the agenda when the appeal before it
+restarts, and so does `deadline appeal = ends` when `ends` does.
 
 ## What's proved and what's tested
 

@@ -19,11 +19,13 @@ pub data Derivation {
   outcome: Outcome,
   working: Working = :direct,
   abandoned: List<Abandoned> = [],
-  early_restarts: List<Restart> = [],  // These came before the count began, so they did nothing.
+  early_restarts: List<Restart> = [],  // These came before the count began, so they moved no date.
 }
 
-// Returns the day of the restart that the step was last done from, if any took effect.
-pub fn Derivation.standing_restart(self) -> Day? { @abandoned.last()?.restart.day }
+// Returns the day of the step's latest restart, even if that moved no date.
+pub fn Derivation.latest_restart(self) -> Day? {
+  @abandoned.last()?.restart.day else @early_restarts.map(restart => restart.day).max()
+}
 
 // An attempt at a step that a restart set aside.
 pub data Abandoned { attempt: Derivation, restart: Restart }
@@ -276,7 +278,7 @@ pub fn Evaluation.status(self, index: Size, today: Day = last_day) -> Status {
 
   derivation = @derivations[index] else panic("the step was derived")
   :date(due) = derivation.outcome else return :unmarked
-  status_of(@steps[index].marks, due, derivation.standing_restart(), today)
+  status_of(@steps[index].marks, due, derivation.latest_restart(), today)
 }
 
 pub data Deadline { name: Text, outcome: Outcome, status: Status }

@@ -460,7 +460,7 @@ test "deadlines shows what each deadline's marks come to" with scenarios {
         case  court  deadline       due
         A     state  clarification  2027-03-03 Wed, met LATE 2027-03-04
         A     state  appeal         2027-03-08 Mon, met 2027-03-08
-        B     state  clarification  2027-03-03 Wed, met 2027-02-26
+        B     state  clarification  2027-03-03 Wed, reopened
         B     state  appeal         2027-03-17 Wed, reopened
         B     state  reply          2027-03-19 Fri, waived 2027-03-05
         C     state  clarification  2027-03-03 Wed, waived 2027-03-31
@@ -576,5 +576,30 @@ test "a mark on a plain date is refused" with scenarios {
   with_tool(() => {
     expect run_on("agenda", "--today 2027-03-05", source)
       == refused("cases:3:7: `hearing` is a date, and only a deadline can be marked")
+  })
+}
+
+test "a void mark stays void when a closure moves the start up to the restart" with scenarios {
+  source = `
+    case "A" in state {
+      date notice = first business day after 2027-03-01
+      deadline appeal = 5 business days after notice
+      deadline reply = 2 business days after appeal
+      met appeal on 2027-03-03
+      waived reply on 2027-03-03
+      restart appeal on 2027-03-04
+    }
+    `
+  flood = each("", `announce in state { closed: 2027-03-02 to 2027-03-03 as "Flood" }`)
+  with_tool(() => {
+    expect run_on("agenda", "--today 2027-03-08", "{source}{flood}") == CommandResult {
+      stdout: """
+        case  court  deadline  left            due
+        A     state  appeal    3 working days  2027-03-11 Thu, reopened
+
+        1 open: 0 overdue, 0 with no date.
+
+        """,
+    }
   })
 }

@@ -36,7 +36,7 @@ pub spec fn is_status(status: Status, marks: [Mark], due: Day, restart: Day?, to
   }
 }
 
-// `restart` is the day of the deadline's standing restart, which voids the marks before it.
+// `restart` is the day of the deadline's latest restart, which voids the marks before it.
 pub fn status_of(marks: [Mark], due: Day, restart: Day?, today: Day) -> Status {
   claim is_status(result, marks, due, restart, today)
 

@@ -49,9 +49,14 @@ test "a chain's restart of a rule voids a mark too" {
     == "2027-03-17 Wed, reopened"
 }
 
-test "a restart that does nothing, or is another step's, voids nothing" {
-  expect shown("{appeal} restart appeal on 2027-03-01  met appeal on 2027-02-26")
-    == "2027-03-08 Mon, met 2027-02-26"
+test "a restart that moves no date still voids the marks before it" {
+  (a, b) = each(("2027-03-01", "2027-02-01"), ("2027-02-01", "2027-03-01"))
+  body = "{appeal} restart appeal on {a}  restart appeal on {b}  met appeal on 2027-02-26"
+  expect shown(body) == "2027-03-08 Mon, reopened"
+  expect shown("{body} met appeal on 2027-03-01") == "2027-03-08 Mon, met 2027-03-01"
+}
+
+test "another step's restart voids nothing" {
   expect shown(
     "{appeal} restart appeal on 2027-03-10  deadline reply = appeal  met reply on 2027-03-08"
   ) == "2027-03-17 Wed, met 2027-03-08"

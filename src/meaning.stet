@@ -139,20 +139,20 @@ pub spec fn Scope.is_right(self, step: Step, derivation: Derivation) -> Bool {
     }
 }
 
-// A step that has a date records its latest restart, if that came after its start, and else none.
+// A step that has a date records the latest of the restarts that were declared for it.
 pub spec fn Scope.knows_restart(self, step: Step, derivation: Derivation) -> Bool {
-  derivation.outcome is :error(_)
-    or (@day(step.start) is some(first) and match derivation.standing_restart() {
-      some(day) => day > first and @starts_on(step, day)
-      none => @starts_on(step, first)
-    })
+  derivation.outcome is :error(_) or match derivation.latest_restart() {
+    some(latest) => (any restart in step.restarts { @day(restart.on) == latest })
+      and every restart in step.restarts { @day(restart.on) is some(day) and day <= latest }
+    none => step.restarts.is_empty()
+  }
 }
 
 // The status is what the step's marks come to today. With no date, they come to nothing.
 pub spec fn Scope.has_status(self, step: Step, index: Int, today: Day, status: Status) -> Bool {
   some(some(derivation)) = @derivations.get(index) else return false
   :date(due) = derivation.outcome else return status is :unmarked
-  is_status(status, step.marks, due, derivation.standing_restart(), today)
+  is_status(status, step.marks, due, derivation.latest_restart(), today)
 }
 
 // Each step that has been derived is right, and so is each step of the rules that it uses.

@@ -283,13 +283,7 @@ fn Docket.last_answer(self, sheet: Sheet) -> Answer? {
 }
 
 fn Docket.is_void(self, sheet: Sheet, line: Line, mark: Mark) -> Bool {
-  start = @day(sheet, line.operands()[0])
-  line.restarts.any(
-    when => @day(sheet, when) is some(restart)
-      and start is some(first)
-      and restart > first
-      and restart > mark.day
-  )
+  line.restarts.any(when => @day(sheet, when) is some(restart) and restart > mark.day)
 }
 
 // Returns what's written after a step's date. Only an agenda has a `today`.

@@ -60,7 +60,7 @@ pub proof fn marks_change_no_date(
 }
 
 // A deadline is closed only by a mark of its own that's been made by today, and never by one from
-// before a restart that began its count again.
+// before any restart that was declared for it.
 pub proof fn never_closed_before_a_restart(
   scope: Scope,
   steps: [Step],
@@ -73,9 +73,8 @@ pub proof fn never_closed_before_a_restart(
   claim if status is :met(closed) | :met_late(closed) | :waived(closed) {
     closed <= today
       and (any mark in steps[index].marks { mark.day == closed })
-      and scope.day(steps[index].start) is some(start)
       and every restart in steps[index].restarts {
-        scope.day(restart.on) is some(day) and (day <= start or day <= closed)
+        scope.day(restart.on) is some(day) and day <= closed
       }
   }
 }
