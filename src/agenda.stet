@@ -20,7 +20,8 @@ spec fn Query.covers(self, book: Book, case: Case) -> Bool {
 // A deadline is left off only if it has a date, and is either dealt with or beyond the window.
 spec fn Query.leaves_off(self, deadline: Deadline) -> Bool {
   deadline.outcome is :date(due)
-    and (deadline.status is :met(_) | :met_late(_) | :waived(_) or due - @today > @days)
+    and (deadline.status is :met(_) | :met_late(_) | :waived(_) | :archived(_)
+      or due - @today > @days)
 }
 
 fn Query.wants(self, deadline: Deadline) -> Bool {

@@ -34,12 +34,29 @@ test "rows with no date come first, then the rest by date, and ties keep their o
 }
 
 test "a mark counts from its own day, but a restart counts before it comes" {
-  marked = "deadline a = 1 day after 2027-03-01  {each("met", "waived")} a on 2027-03-04"
+  mark = each("met a", "waived a", "archived")
+  marked = "deadline a = 1 day after 2027-03-01  {mark} on 2027-03-04"
   expect agenda(marked, "2027-03-03")[0] == "a OVERDUE 2027-03-02 Tue"
   expect agenda(marked, "2027-03-04") == ["0 open: 0 overdue, 0 with no date."]
   restarted = "{marked} restart a on 2027-03-08"
   expect agenda(restarted, "2027-03-03")[0] == "a 4 working days 2027-03-09 Tue"
   expect agenda(restarted, "2027-03-04")[0] == "a 3 working days 2027-03-09 Tue, reopened"
+}
+
+test "archiving leaves only the deadlines below it, and those with no date" {
+  steps = `
+    deadline overdue = 2027-03-01
+    deadline coming = 2027-03-08
+    met coming on 2027-03-08
+    deadline lost = first 2000-01-01 after 2027-03-01
+    archived on 2027-03-02
+    deadline below = 2027-03-01
+    `
+  expect agenda(steps, "2027-03-05") == [
+    "lost NO DATE ERROR: no suitable day within the horizon of 30 days from 2027-03-02",
+    "below OVERDUE 2027-03-01 Mon",
+    "2 open: 1 overdue, 1 with no date.",
+  ]
 }
 
 test "working days leave out the court's days off and the case's, each just once" {

@@ -3,6 +3,7 @@ import ./calendar { Calendar, includes, is_listed, union }
 import ./calendar_syntax { Calendars }
 import ./chain { Chain }
 import ./day { Day }
+import ./marks { Mark }
 import ./steps { Rule, Step }
 
 // Every court has these two calendars, and staff can declare more.
@@ -17,8 +18,23 @@ pub type CourtId = index of Book.courts
 // A court also has all the listings of its parent, which was defined before it.
 pub data Court { name: Text, parent: CourtId?, listings: List<Listing> }
 
+// An `archived` line. It's kept once, and not on each of the deadlines that it covers.
+pub data Archiving { day: Day, steps_above: Size }
+
 // A case's listings, such as a stay, apply to it alone.
-pub data Case { court: CourtId, listings: List<Listing>, steps: List<Step> }
+pub data Case {
+  court: CourtId,
+  listings: List<Listing>,
+  steps: List<Step>,
+  archivings: List<Archiving>,
+}
+
+// Returns a step's own marks and, if it's a deadline, one for each `archived` line below it.
+pub fn Case.marks_of(self, index: Size) -> List<Mark> {
+  step = @steps[index]
+  below = @archivings.filter(line => step.is_deadline and index < line.steps_above)
+  step.marks + below.map(line => Mark { kind: :archived, day: line.day })
+}
 
 pub type Book {
   pub calendars: Calendars = Map(),

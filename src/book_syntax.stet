@@ -9,10 +9,10 @@
 //   "case" TEXT "in" NAME "{" {step | mark | listing} "}"
 //
 //   listing = NAME ":" calendar
-import ./book { Book, Case, Court, CourtId, Listing }
+import ./book { Archiving, Book, Case, Court, CourtId, Listing }
 import ./calendar { Calendar }
 import ./calendar_syntax { read_calendar }
-import ./step_syntax { Body, next_mark, read_chain, read_rule }
+import ./step_syntax { Body, next_mark, read_chain, read_mark_day, read_rule }
 import ./tokens { Tokens }
 import ./words { read_known, read_new_name }
 
@@ -92,9 +92,12 @@ fn define_case(edit tokens: Tokens, edit book: Book) {
   tokens.need("in")
   court = read_court(edit tokens, book)
   tokens.need("\{")
-  var body = Body(), listings = List<Listing>()
+  var body = Body(), listings = List<Listing>(), archivings = List<Archiving>()
   while not tokens.eat("}") {
-    if next_mark(tokens) is some(kind) {
+    if next_mark(tokens) is some(:archived) {
+      tokens.advance()
+      archivings.push(Archiving { day: read_mark_day(edit tokens), steps_above: body.steps.size })
+    } else if next_mark(tokens) is some(kind) {
       body.read_mark(edit tokens, kind)
     } else if book.court_calendars.has(tokens.peek().text) {
       listings.push(read_listing(edit tokens, book))
@@ -103,7 +106,7 @@ fn define_case(edit tokens: Tokens, edit book: Book) {
     }
   }
 
-  book.cases[number] = Case { court, listings, steps: body.steps }
+  book.cases[number] = Case { court, listings, steps: body.steps, archivings }
 }
 
 fn read_court(edit tokens: Tokens, book: Book) -> CourtId {

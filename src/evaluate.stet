@@ -272,13 +272,13 @@ fn Evaluation.count(self, name: Str, counting: Counting, start: Day) -> Derivati
   Derivation { outcome, working: :counted(count, pauses, ending) }
 }
 
-// Says what the marks of a step come to, once it's been derived. With no date, it ignores them.
-pub fn Evaluation.status(self, index: Size, today: Day = last_day) -> Status {
-  claim @scope().has_status(@steps[index], index, today, result)
+// Says what the marks of a case's step come to, once it's derived. With no date, it ignores them.
+pub fn Evaluation.status(self, case: Case, index: Size, today: Day = last_day) -> Status {
+  claim @scope().has_status(case, index, today, result)
 
   derivation = @derivations[index] else panic("the step was derived")
   :date(due) = derivation.outcome else return :unmarked
-  status_of(@steps[index].marks, due, derivation.latest_restart(), today)
+  status_of(case.marks_of(index), due, derivation.latest_restart(), today)
 }
 
 pub data Deadline { name: Text, outcome: Outcome, status: Status }
@@ -296,20 +296,21 @@ pub fn deadlines_of(
   claim any scope: Scope {
     scope.is_for(book, case, horizon)
       and scope.is_sound(case.steps)
-      and scope.reports(case.steps, today, result)
+      and scope.reports(case, case.steps, today, result)
   }
 
   var evaluation = Evaluation(book, case, horizon), deadlines = List<Deadline>()
   for index, step in case.steps {
     invariant evaluation.steps == case.steps and evaluation.scope().is_for(book, case, horizon)
-    invariant evaluation.scope().reports(case.steps[..index], today, deadlines)
+    invariant evaluation.scope().reports(case, case.steps[..index], today, deadlines)
 
     if not step.is_deadline { continue }
     outcome = evaluation.derive(index)
-    deadlines.push(Deadline { name: step.name, outcome, status: evaluation.status(index, today) })
+    status = evaluation.status(case, index, today)
+    deadlines.push(Deadline { name: step.name, outcome, status })
   }
 
   prove evaluation.scope().is_sound(case.steps)
-    and evaluation.scope().reports(case.steps, today, deadlines)
+    and evaluation.scope().reports(case, case.steps, today, deadlines)
   deadlines
 }

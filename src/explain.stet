@@ -31,7 +31,7 @@ pub fn explain_case(book: Book, number: Str, only: Text?, horizon: Length) -> Ex
     derivation = evaluation.derivations[index] else continue
     page.line("")
     names = Names { steps: case.steps, parameters: [] }
-    page.write_step(step, derivation, names, evaluation.status(index))
+    page.write_step(step, derivation, names, evaluation.status(case, index))
     if derivation.outcome is :error(_) { errors += 1 }
   }
 

@@ -1,7 +1,7 @@
 // Staff mark a deadline once they've dealt with it. This decides what its marks come to.
 import ./day { Day }
 
-pub type MarkKind = met | waived
+pub type MarkKind = met | waived | archived
 pub data Mark { kind: MarkKind, day: Day }
 
 pub type Status =
@@ -9,6 +9,7 @@ pub type Status =
   | met(Day)
   | met_late(Day)
   | waived(Day)
+  | archived(Day)
   | reopened  // It has marks, but they're all void.
 
 // The mark has been made by today, and isn't void.
@@ -30,6 +31,8 @@ pub spec fn is_status(status: Status, marks: [Mark], due: Day, restart: Day?, to
     :met_late(day) => is_earliest(Mark { kind: :met, day }, marks, restart, today) and day > due
     :waived(day) => is_earliest(Mark { kind: :waived, day }, marks, restart, today)
       and not any mark in marks { mark.kind is :met and stands(mark, restart, today) }
+    :archived(day) => is_earliest(Mark { kind: :archived, day }, marks, restart, today)
+      and not any mark in marks { mark.kind is :met | :waived and stands(mark, restart, today) }
     :reopened => (any mark in marks { mark.day <= today })
       and not any mark in marks { stands(mark, restart, today) }
     :unmarked => every mark in marks { mark.day > today }
@@ -47,6 +50,7 @@ pub fn status_of(marks: [Mark], due: Day, restart: Day?, today: Day) -> Status {
   }
 
   if earliest(standing, :waived) is some(day) { return :waived(day) }
+  if earliest(standing, :archived) is some(day) { return :archived(day) }
   if made.is_empty() { :unmarked } else { :reopened }
 }
 

@@ -62,9 +62,68 @@ test "another step's restart voids nothing" {
   ) == "2027-03-17 Wed, met 2027-03-08"
 }
 
+test "archiving deals with a deadline whether it's overdue or not yet due" {
+  day = each("0000-01-01", "2027-03-08", "9999-12-31")
+  expect shown("{appeal} archived on {day}") == "2027-03-08 Mon, archived {day}"
+}
+
+test "the earliest archiving that's written below a deadline is shown" {
+  expect shown("archived on 2027-03-02  {appeal}") == "2027-03-08 Mon"
+  expect shown("archived on 2027-03-02  {appeal} archived on 2027-03-20  archived on 2027-03-15")
+    == "2027-03-08 Mon, archived 2027-03-15"
+}
+
+test "a filing or a waiver is shown in place of an archiving, unless it's void" {
+  kind = each("met", "waived")
+  body = "{appeal} archived on 2027-03-04  {kind} appeal on 2027-03-05"
+  expect shown(body) == "2027-03-08 Mon, {kind} 2027-03-05"
+  expect shown("{body} restart appeal on 2027-03-10  archived on 2027-03-12")
+    == "2027-03-17 Wed, archived 2027-03-12"
+}
+
+test "a later restart reopens an archived deadline, but not those derived from it" {
+  (archive, restart) = ("archived on 2027-03-09", "restart appeal on 2027-03-10")
+  body = each("{appeal} {archive} {restart}", "{appeal} {restart} {archive}")
+  expect shown(body) == "2027-03-17 Wed, reopened"
+  expect shown("{body} archived on 2027-03-10") == "2027-03-17 Wed, archived 2027-03-10"
+  expect shown("{appeal} deadline reply = appeal  {archive} {restart}")
+    == "2027-03-17 Wed, archived 2027-03-09"
+  expect shown("{appeal} archived on 2027-02-26  restart appeal on 2027-03-01")
+    == "2027-03-08 Mon, reopened"
+}
+
+test "archived can still name anything" {
+  definitions = `
+    court calendar archived
+    court archived { archived: monday }
+    rule archived(archived) { date due = first archived on or after archived }
+    chain archived(from) { deadline archived = archived(from) }
+    `
+  body = `
+    archived: friday
+    follow archived(2027-03-01) as archived
+    restart archived.archived on 2027-03-02
+    deadline archived = archived.archived
+    `
+  expect shown(body, definitions) == "2027-03-05 Fri"
+  expect shown("{body} archived on 2027-03-02  archived: thursday", definitions)
+    == "2027-03-04 Thu, archived 2027-03-02"
+}
+
+test "a mistake in an archiving is refused" {
+  not_a_date = each("appeal", "march", "5")
+  expect refusal("", "{appeal} archived on {not_a_date}")
+    == "expected a date, written as YYYY-MM-DD, but found `{not_a_date}`"
+  expect refusal("", "{appeal} archived appeal on 2027-03-02")
+    == "expected `on`, but found `appeal`"
+  expect refusal("{each("chain", "rule")} c(x) \{ date y = x  archived on 2027-03-02 }", "")
+    == "only a case can be archived"
+}
+
 test "a deadline with no date ignores its marks" {
   stayed = "suspended: every day since 2027-03-04  {appeal} restart appeal on 2027-03-03"
-  expect shown("{stayed} met appeal on {each("2027-03-02", "2027-03-03")}")
+  mark = each("met appeal", "archived")
+  expect shown("{stayed} {mark} on {each("2027-03-02", "2027-03-03")}")
     == "ERROR: no suitable day within the horizon of 30 days from 2027-03-04"
 }
 

@@ -149,10 +149,11 @@ pub spec fn Scope.knows_restart(self, step: Step, derivation: Derivation) -> Boo
 }
 
 // The status is what the step's marks come to today. With no date, they come to nothing.
-pub spec fn Scope.has_status(self, step: Step, index: Int, today: Day, status: Status) -> Bool {
+pub spec fn Scope.has_status(self, case: Case, index: Int, today: Day, status: Status) -> Bool {
   some(some(derivation)) = @derivations.get(index) else return false
   :date(due) = derivation.outcome else return status is :unmarked
-  is_status(status, step.marks, due, derivation.latest_restart(), today)
+  index < case.steps.size
+    and is_status(status, case.marks_of(index), due, derivation.latest_restart(), today)
 }
 
 // Each step that has been derived is right, and so is each step of the rules that it uses.
@@ -185,13 +186,19 @@ pub spec fn is_sound_inside(working: Working, setting: Setting) -> Bool {
 }
 
 // The list has the name, the outcome and the status of each step that's a deadline, in order.
-pub spec fn Scope.reports(self, steps: [Step], today: Day, deadlines: [Deadline]) -> Bool {
+pub spec fn Scope.reports(
+  self,
+  case: Case,
+  steps: [Step],
+  today: Day,
+  deadlines: [Deadline],
+) -> Bool {
   deadlines.size == steps.count(step => step.is_deadline) and every i, step in steps {
     if step.is_deadline {
       deadlines.get(steps[..i].count(earlier => earlier.is_deadline)) is some(deadline)
         and deadline.name == step.name
         and @outcome(:step(i)) == deadline.outcome
-        and @has_status(step, i, today, deadline.status)
+        and @has_status(case, i, today, deadline.status)
     }
   }
 }

@@ -51,6 +51,7 @@ fn show_status(status: Status) -> Text {
     :met(day) => ", met {date_of(day)}"
     :met_late(day) => ", met LATE {date_of(day)}"
     :waived(day) => ", waived {date_of(day)}"
+    :archived(day) => ", archived {date_of(day)}"
     :reopened => ", reopened"
   }
 }

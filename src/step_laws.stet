@@ -1,5 +1,5 @@
 // What can never happen to a step that's right, as meaning.stet defines that. Nothing here runs.
-import ./book { suspended }
+import ./book { Case, suspended }
 import ./calendar { Calendar, includes_in, is_listed }
 import ./day { Day }
 import ./evaluate { Derivation, Setting, Working }
@@ -63,17 +63,17 @@ pub proof fn marks_change_no_date(
 // before any restart that was declared for it.
 pub proof fn never_closed_before_a_restart(
   scope: Scope,
-  steps: [Step],
+  case: Case,
   index: Size,
   today: Day,
   status: Status,
 ) {
-  require index < steps.size, scope.is_sound(steps)
-  require scope.has_status(steps[index], index, today, status)
+  require index < case.steps.size, scope.is_sound(case.steps)
+  require scope.has_status(case, index, today, status)
   claim if status is :met(closed) | :met_late(closed) | :waived(closed) {
     closed <= today
-      and (any mark in steps[index].marks { mark.day == closed })
-      and every restart in steps[index].restarts {
+      and (any mark in case.steps[index].marks { mark.day == closed })
+      and every restart in case.steps[index].restarts {
         scope.day(restart.on) is some(day) and day <= closed
       }
   }

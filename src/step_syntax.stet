@@ -4,6 +4,7 @@
 //           | "restart" NAME "on" operand ["as" TEXT]
 //           | "follow" NAME arguments ["as" NAME]
 //   mark    = ("met" | "waived") NAME "on" DATE
+//           | "archived" "on" DATE
 //   formula = operand
 //           | NAME arguments
 //           | ("earlier" | "later") "of" operand "and" operand
@@ -19,6 +20,7 @@ import ./book { Book }
 import ./calendar { Calendar }
 import ./calendar_syntax { read_calendar, read_simple_calendar }
 import ./chain { Chain, Placement }
+import ./day { Day }
 import ./extent { Extent }
 import ./marks { Mark, MarkKind }
 import ./steps {
@@ -92,6 +94,7 @@ fn Body.read_parameters(edit self, edit tokens: Tokens) -> List<Parameter> {
 pub fn Body.read_statement(edit self, edit tokens: Tokens, book: Book) {
   if tokens.eat("restart") { return @read_restart(edit tokens) }
   if tokens.eat("follow") { return @read_follow(edit tokens, book) }
+  if next_mark(tokens) is some(:archived) { fail tokens.error("only a case can be archived") }
   if next_mark(tokens) is not none { fail tokens.error("only a case can have a mark") }
   is_deadline = tokens.eat("deadline")
   if not is_deadline and not tokens.eat("date") {
@@ -167,7 +170,7 @@ fn Body.read_restart(edit self, edit tokens: Tokens) {
   @steps[index].restarts.push(DeclaredRestart { on, reason })
 }
 
-// `met` and `waived` aren't reserved, so before a colon, each is the name of a court calendar.
+// The words for marks aren't reserved, so before a colon, each is the name of a court calendar.
 pub fn next_mark(tokens: Tokens) -> MarkKind? {
   kind = try MarkKind.from_name(tokens.peek().text)
   if tokens.is_followed_by(":") { none } else { kind }
@@ -184,9 +187,13 @@ pub fn Body.read_mark(edit self, edit tokens: Tokens, kind: MarkKind) {
     )
   }
 
+  @steps[index].marks.push(Mark { kind, day: read_mark_day(edit tokens) })
+}
+
+pub fn read_mark_day(edit tokens: Tokens) -> Day {
   tokens.need("on")
   if tokens.peek().kind is not :date(_) { fail tokens.expected("a date, written as YYYY-MM-DD") }
-  @steps[index].marks.push(Mark { kind, day: tokens.date() })
+  tokens.date()
 }
 
 fn Body.step_named(self, name: Str) -> Size? {

@@ -37,7 +37,7 @@ pub data Step {
   start: Operand,
   operation: Operation,
   restarts: List<DeclaredRestart> = [],
-  marks: List<Mark> = [],  // Only a case's deadlines have these.
+  marks: List<Mark> = [],  // Those that name it. Only a case's deadlines have these.
 } where restarts.is_empty() or operation.can_restart()
 
 // The step is done again, with this date as its start. That may be the date of a later step.
