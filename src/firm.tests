@@ -53,6 +53,7 @@ pub type Statement =
   | restart(step: Text, on: When)
   | follow(Call, prefix: Text?)
   | mark(step: Text, Mark)
+  | archive(day: Int)
 
 pub data Mark { word: Text, day: Int }
 
@@ -170,6 +171,7 @@ fn Statement.source(self) -> Text {
     :follow(call, some(prefix)) => "follow {call.source()} as {prefix}"
     :follow(call, none) => "follow {call.source()}"
     :mark(step, mark) => "{mark.word} {step} on {date(mark.day)}"
+    :archive(day) => "archived on {date(day)}"
   }
 }
 

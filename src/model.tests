@@ -188,3 +188,23 @@ test "a restart is refused just when it might make a circle, or its rule might g
     expect complaint == if sheet.leads_to(on, step) { circular } else { "" }
   }
 }
+
+// Returns the rows of `deadlines` and then of `moved`.
+fn dates_and_moves(firm: Firm, news: Str) -> List<Text> {
+  before = book_of(firm)
+  var after = copy before
+  read(edit after, news)
+  rows_of(list_deadlines(before, firm.horizon).text + list_moved(before, after, firm.horizon).text)
+}
+
+test "archiving changes no date, no other case, and nothing that's moved" (seed: u64) {
+  var dice = Dice(seed), firm = dice.firm()
+  news = dice.announcement(firm).source()
+  was = dates_and_moves(firm, news)
+  firm.cases[0].body.push(:archive(dice.agenda(firm).0))
+  now = dates_and_moves(firm, news)
+  expect now.map(row => row.cut(',').0) == was.map(row => row.cut(',').0)
+  archived = "{firm.cases[0].number} "
+  expect now.filter(row => not row.starts_with(archived))
+    == was.filter(row => not row.starts_with(archived))
+}

@@ -142,6 +142,7 @@ pub data Line {
   names: Names,
   restarts: List<When> = [],
   marks: List<Mark> = [],
+  archived: List<Int> = [],
 }
 
 fn Line.inputs(self) -> List<When> { @operands() + @restarts }
@@ -171,6 +172,9 @@ pub fn sheet_of(firm: Firm, body: [Statement], names: Names = Names {}) -> Sheet
       }
       :restart(step, on) => sheet.lines["{names.prefix}{step}"].restarts.push(names.date(on))
       :mark(step, mark) => sheet.lines[step].marks.push(mark)
+      :archive(day) => for name in sheet.lines.keys() {
+        if sheet.lines[name].is_deadline { sheet.lines[name].archived.push(day) }
+      }
       :follow(call, added) => {
         chain = firm.chains[call.name]
         prefix = if added is some(word) { "{names.prefix}{word}." } else { names.prefix }
@@ -290,8 +294,9 @@ fn Docket.is_void(self, sheet: Sheet, line: Line, mark: Mark) -> Bool {
 pub fn Docket.note(self, sheet: Sheet, name: Str, today: Int? = none) -> Text {
   line = sheet.lines[name]
   due = @answer(sheet, name)?.day else return ""
-  made = line.marks.filter(mark => mark.day <= (today else mark.day))
-  marks = made.sorted_by(mark => (mark.word != "met", mark.day))
+  all = line.marks + line.archived.map(day => Mark { word: "archived", day })
+  made = all.filter(mark => mark.day <= (today else mark.day))
+  marks = made.sorted_by(mark => (mark.word != "met", mark.word != "waived", mark.day))
   for mark in marks {
     if @is_void(sheet, line, mark) { continue }
     late = if mark.word == "met" and mark.day > due { " LATE" } else { "" }

@@ -173,7 +173,7 @@ fn Dice.routine(edit self, firm: Firm, is_rule: Bool) -> Routine {
   Routine { parameters, body: @body(firm, parameters, is_rule) }
 }
 
-// A case's body, with marks for some of its deadlines.
+// A case's body, with marks for some of its deadlines. It may be archived at any point.
 fn Dice.marked_body(edit self, firm: Firm) -> List<Statement> {
   var body = @body(firm, [], false)
   for name, line in sheet_of(firm, body).lines {
@@ -181,6 +181,8 @@ fn Dice.marked_body(edit self, firm: Firm) -> List<Statement> {
       body.push(:mark(name, Mark { word: if @one_in(2) { "met" } else { "waived" }, day: @day() }))
     }
   }
+
+  while @one_in(2) { body.insert(@rng.below(body.size + 1), :archive(@day())) }
 
   body
 }
