@@ -603,3 +603,171 @@ test "a void mark stays void when a closure moves the start up to the restart" w
     }
   })
 }
+
+test "agenda leaves out what was archived by today" with scenarios {
+  source = `
+    case "A" in state {
+      follow judgment(2027-03-01)
+      archived on 2027-03-05
+    }
+    case "B" in state {
+      follow judgment(2027-03-01)
+      archived on 2027-03-06
+    }
+    case "C" in city {
+      follow judgment(2027-02-01)
+      archived on 2027-02-26
+      deadline costs = 3 business days after 2027-03-04
+    }
+    `
+  with_tool(() => {
+    expect run_on("agenda", "--today 2027-03-05", source) == CommandResult {
+      stdout: """
+        case  court  deadline       left            due
+        B     state  clarification  OVERDUE         2027-03-03 Wed
+        B     state  appeal         1 working day   2027-03-08 Mon
+        C     city   costs          2 working days  2027-03-10 Wed
+
+        3 open: 1 overdue, 0 with no date.
+
+        """,
+    }
+  })
+}
+
+test "deadlines shows the earliest archiving below each deadline, unless it's marked"
+    with scenarios {
+  source = `
+    case "A" in state {
+      follow judgment(2027-03-01)
+      waived clarification on 2027-03-20
+      archived on 2027-03-04
+      met appeal on 2027-03-09
+    }
+    case "B" in state {
+      follow judgment(2027-03-01)
+      archived on 2027-03-10
+      deadline costs = 2027-04-05
+      archived on 2027-04-01
+      deadline fees = 2027-04-06
+    }
+    case "C" in far {
+      archived on 2027-01-04
+      deadline answer = 2027-03-01
+      archived on 2027-03-20
+      archived on 2027-03-15
+    }
+    `
+  with_tool(() => {
+    expect run_on("deadlines", "", source) == CommandResult {
+      stdout: """
+        case  court  deadline       due
+        A     state  clarification  2027-03-03 Wed, waived 2027-03-20
+        A     state  appeal         2027-03-08 Mon, met LATE 2027-03-09
+        B     state  clarification  2027-03-03 Wed, archived 2027-03-10
+        B     state  appeal         2027-03-08 Mon, archived 2027-03-10
+        B     state  costs          2027-04-05 Mon, archived 2027-04-01
+        B     state  fees           2027-04-06 Tue
+        C     far    answer         2027-03-01 Mon, archived 2027-03-15
+
+        """,
+    }
+  })
+}
+
+test "moved still lists an archived deadline" with scenarios {
+  source = `
+    case "A" in state {
+      follow judgment(2027-03-01)
+      archived on 2027-03-02
+    }
+    `
+  with_tool(() => {
+    expect run_on("moved", "--new flood", source) == CommandResult {
+      stdout: """
+        case  court  deadline  change       was             now
+        A     state  appeal    1 day later  2027-03-08 Mon  2027-03-09 Tue, archived 2027-03-02
+
+        1 of 2 deadlines moved.
+
+        """,
+    }
+  })
+}
+
+test "explain shows a deadline as archived, but not a plain date" with scenarios {
+  source = `
+    case "A" in city {
+      date notice = 2027-03-08
+      deadline answer = 2 business days after notice
+      archived on 2027-03-12
+    }
+    `
+  with_tool(() => {
+    expect run_on("explain", "", source) == CommandResult {
+      stdout: """
+        Case A in city
+
+        date notice = 2027-03-08
+          => 2027-03-08 Mon
+
+        deadline answer = 2 business days after notice
+          2027-03-08 Mon  start, not counted
+          2027-03-09 Tue  skipped: Feast
+          2027-03-10 Wed  day 1 of 2
+          2027-03-11 Thu  day 2 of 2
+          => 2027-03-11 Thu, archived 2027-03-12
+
+        """,
+    }
+  })
+}
+
+test "a step can be named archived" with scenarios {
+  source = `
+    case "A" in state {
+      date archived = 2027-03-01
+      deadline fees = 2 business days after archived
+      archived on 2027-03-02
+    }
+    case "B" in state {
+      deadline archived = 2027-03-05
+      met archived on 2027-03-04
+    }
+    `
+  with_tool(() => {
+    expect run_on("deadlines", "", source) == CommandResult {
+      stdout: """
+        case  court  deadline  due
+        A     state  fees      2027-03-03 Wed, archived 2027-03-02
+        B     state  archived  2027-03-05 Fri, met 2027-03-04
+
+        """,
+    }
+  })
+}
+
+test "a chain can't be archived" with scenarios {
+  source = `
+    chain ending(notice) {
+      deadline costs = 2 business days after notice
+      archived on 2027-03-10
+    }
+    `
+  with_tool(() => {
+    expect run_on("deadlines", "", source) == refused("cases:3:3: only a case can be archived")
+  })
+}
+
+test "an archiving's date has to be written out" with scenarios {
+  source = `
+    case "A" in state {
+      follow judgment(2027-03-01)
+      archived on appeal
+    }
+    `
+  with_tool(() => {
+    expect run_on("deadlines", "", source)
+      == refused("cases:3:15: expected a date, written as YYYY-MM-DD, but found `appeal`")
+  })
+}

@@ -62,6 +62,24 @@ code=0
 expect_equal "$code $(tail -n 1 out)" '1 50,000 open: 10,000 overdue, 20,000 with no date.'
 expect_equal "$(grep -c 'far  *2,595 working days  2037-02-16 Mon$' out)" 20000  # 519 weeks of 5
 
+# The same cases, all archived. Only the deadlines with no date are left.
+sed 's/deadline lost.*/& archived on 2027-02-15/' docket > finished
+code=0
+"$PROGRAM" agenda finished --today 2027-03-01 --days 3660 > out 2> err || code=$?
+expect_equal "$code $(tail -n 1 out)" '1 20,000 open: 0 overdue, 20,000 with no date.'
+
+# One case with 100,000 deadlines, which is archived again after each hundred.
+awk 'BEGIN {
+  print "court c {} case \"wide\" in c {"
+  for (i = 1; i <= 100000; i++) {
+    print "deadline d" i " = 2027-03-01"
+    if (i % 100 == 0) print "archived on " (2027 + i / 100) "-01-01"
+  }
+  print "}"
+}' > wide
+"$PROGRAM" agenda wide --today 3025-12-31 > out
+expect_equal "$(tail -n 1 out)" '200 open: 200 overdue, 0 with no date.'
+
 # A chain of 100,000 steps, of which only the last is asked for.
 awk 'BEGIN {
   print "court c {} case \"long\" in c { date d0 = 2000-01-01"
