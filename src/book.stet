@@ -29,8 +29,32 @@ pub data Case {
   archivings: List<Archiving>,
 }
 
+// The step is a deadline, and there's an `archived` line with that date below it.
+pub spec fn Case.archives(self, index: Size, day: Day) -> Bool {
+  @steps.get(index) is some(step)
+    and step.is_deadline
+    and any line in @archivings { line.day == day and line.steps_above > index }
+}
+
+// A step has its own marks, one for each `archived` line that covers it, and no others.
+pub spec fn Case.all_marks(self, index: Size) -> [Mark] {
+  claim every mark: Mark {
+    result.has(mark)
+      == ((@steps.get(index) is some(step) and step.marks.has(mark))
+        or (mark.kind is :archived and @archives(index, mark.day)))
+  }
+
+  step = @steps.get(index) else return []
+  step.marks
+    + @archivings
+      .filter(line => step.is_deadline and line.steps_above > index)
+      .map(line => Mark { kind: :archived, day: line.day })
+}
+
 // Returns a step's own marks and, if it's a deadline, one for each `archived` line below it.
 pub fn Case.marks_of(self, index: Size) -> List<Mark> {
+  claim result == @all_marks(index)
+
   step = @steps[index]
   below = @archivings.filter(line => step.is_deadline and index < line.steps_above)
   step.marks + below.map(line => Mark { kind: :archived, day: line.day })

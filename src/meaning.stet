@@ -152,8 +152,7 @@ pub spec fn Scope.knows_restart(self, step: Step, derivation: Derivation) -> Boo
 pub spec fn Scope.has_status(self, case: Case, index: Int, today: Day, status: Status) -> Bool {
   some(some(derivation)) = @derivations.get(index) else return false
   :date(due) = derivation.outcome else return status is :unmarked
-  index < case.steps.size
-    and is_status(status, case.marks_of(index), due, derivation.latest_restart(), today)
+  is_status(status, case.all_marks(index), due, derivation.latest_restart(), today)
 }
 
 // Each step that has been derived is right, and so is each step of the rules that it uses.

@@ -1,7 +1,7 @@
 // What can never happen to a step that's right, as meaning.stet defines that. Nothing here runs.
-import ./book { Case, suspended }
+import ./book { Archiving, Book, Case, suspended }
 import ./calendar { Calendar, includes_in, is_listed }
-import ./day { Day }
+import ./day { Day, Length }
 import ./evaluate { Derivation, Setting, Working }
 import ./marks { Mark, Status }
 import ./meaning { Scope, as_outcomes, is_sound_inside }
@@ -59,8 +59,20 @@ pub proof fn marks_change_no_date(
   claim scope.is_right(Step { ..step, marks }, derivation) == scope.is_right(step, derivation)
 }
 
-// A deadline is closed only by a mark of its own that's been made by today, and never by one from
-// before any restart that was declared for it.
+// However a case is archived, its dates are derived from the same steps and the same days.
+pub proof fn archiving_changes_no_date(
+  scope: Scope,
+  book: Book,
+  case: Case,
+  horizon: Length,
+  archivings: List<Archiving>,
+) {
+  claim scope.is_for(book, Case { ..case, archivings }, horizon)
+    == scope.is_for(book, case, horizon)
+}
+
+// A deadline is closed only if it has a date, and by a mark of its own or an `archived` line below
+// it. That's been made by today, and never before any restart that was declared for the deadline.
 pub proof fn never_closed_before_a_restart(
   scope: Scope,
   case: Case,
@@ -70,13 +82,34 @@ pub proof fn never_closed_before_a_restart(
 ) {
   require index < case.steps.size, scope.is_sound(case.steps)
   require scope.has_status(case, index, today, status)
-  claim if status is :met(closed) | :met_late(closed) | :waived(closed) {
+  claim if status is :met(closed) | :met_late(closed) | :waived(closed) | :archived(closed) {
     closed <= today
-      and (any mark in case.steps[index].marks { mark.day == closed })
+      and scope.day(:step(index)) is not none
+      and (case.archives(index, closed)
+        or any mark in case.steps[index].marks { mark.day == closed })
       and every restart in case.steps[index].restarts {
         scope.day(restart.on) is some(day) and day <= closed
       }
   }
+}
+
+// An archived deadline that has a date is never left open, unless it restarts afterward.
+pub proof fn archiving_leaves_nothing_open(
+  scope: Scope,
+  case: Case,
+  index: Size,
+  archived: Day,
+  today: Day,
+  status: Status,
+) {
+  require scope.is_sound(case.steps), scope.has_status(case, index, today, status)
+  require case.archives(index, archived), archived <= today, scope.day(:step(index)) is not none
+  require every restart in case.steps[index].restarts {
+    scope.day(restart.on) is some(day) and day <= archived
+  }
+
+  claim status is :met(_) | :met_late(_) | :waived(_)
+    or (status is :archived(day) and day <= archived)
 }
 
 // If this is the use of a rule that can be restarted, its date isn't before its first argument.
