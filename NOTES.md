@@ -21,7 +21,7 @@
 7. No open deadline that's overdue, due within the window or without a date is ever missing from its
    court's agenda. Each appears once, and nothing else does.
 8. A mark never changes a date or which deadlines `moved` lists, and never closes a deadline that
-   restarted after it. An `archived` line is a mark on each deadline above it, and on no other case's.
+   restarted after it. An `archived` line is a mark too, and never changes another case.
 9. A file that worked before there were marks gives the same answers, even if it uses `met`,
    `waived` or `archived` as a name.
 

@@ -44,7 +44,7 @@ case     court   deadline   change          was             now
 1002-27  santos  reply      4 days later    2027-04-16 Fri  2027-04-20 Tue
 1004-27  santos  witnesses  2 days EARLIER  2027-03-03 Wed  2027-03-01 Mon
 
-3 of 9 deadlines moved.
+3 of 12 deadlines moved.
 
 $ out/prazo days $FILES --calendar 'closed except weekend' --court santos --from 2027-01-07 -n 3
 2027-01-26 Tue
@@ -54,9 +54,9 @@ $ out/prazo days $FILES --calendar 'closed except weekend' --court santos --from
 
 `agenda` lists each open deadline that has no date, is overdue, or falls due within `--days` calendar
 days of `--today` (0 to 3660, by default 7). A deadline is open unless it has a date and a
-[mark](#marks) that isn't void. Marks dated after today are ignored. `--court` keeps to one court
-and those under it. The working days left are those after today, up to and including the due date,
-that are neither closed nor suspended for that case.
+[mark](#marks) that isn't void, such as an [`archived` line](#archiving-a-case). Marks dated after
+today are ignored. `--court` keeps to one court and those under it. The working days left are those
+after today, up to and including the due date, that are neither closed nor suspended for that case.
 
 Announcements are named last, each after a `--new` of its own. Once you've seen what one moves, add
 its file to the others. A search for the next suitable day looks at 3,660 days, or as many as
@@ -173,11 +173,26 @@ ignores its marks. The due date is followed by the first of these that applies:
 |-|-|
 | `, met DATE` | the earliest `met` that isn't void, or `, met LATE DATE` if that's after the due date |
 | `, waived DATE` | the earliest `waived` that isn't void |
+| `, archived DATE` | the earliest `archived` line below the deadline that isn't void |
 | `, reopened` | a deadline whose marks are all void |
 
 **After a restart, check the deadlines that are derived from that step.** Their dates may move, but
-they aren't reopened. A reply that was waived stays off the agenda when the appeal before it
-restarts, and so does `deadline appeal = ends` when `ends` does.
+they aren't reopened. A reply that was waived or archived stays off the agenda when the appeal before
+it restarts, and so does `deadline appeal = ends` when `ends` does.
+
+### Archiving a case
+
+```
+case "0907-26" in city {
+  follow judgment(2026-08-03)
+  archived on 2026-09-01
+}
+```
+
+`archived` says that the firm finished with a case that day. It's a mark on every deadline that's
+written above it, followed ones included, so they leave the agenda whether they're overdue or not yet
+due. It goes only in a case, which may have several, and its date is written out. A deadline stays
+open if it's written below the line, if it restarts after that date, or if it has no date.
 
 ## What's proved and what's tested
 
@@ -216,9 +231,12 @@ exact words):
 - When a court lists more days, a count from the same start never gets shorter, provided that its
   formula uses court calendars only to leave days out, as `business` does. A deadline can still come
   earlier: by a backward count, a count of closed days, or an `if` that goes the other way.
-- A deadline is met, met late, waived or reopened just as [Marks](#marks) says. It's never closed by a
-  mark from before a restart of its own that took effect, or on the agenda by one dated after today.
-- The rule for each date is the same whatever the marks are, and `moved` goes only by the dates.
+- A deadline is met, met late, waived, archived or reopened just as [Marks](#marks) says. It's never
+  closed by a mark from before any restart of its own, or on the agenda by one dated after today.
+- An `archived` line marks the deadlines above it in its own case, and no other step. Once its day
+  has come, it leaves none of them open, except one that has no date or restarts after that day.
+- The rule for each date is the same whatever the marks and `archived` lines are, and `moved` goes
+  only by the dates.
 - The agenda finds each open deadline that's overdue, due within the window or without a date, in the
   court that's asked for and those under it. It finds each once, and nothing else. Sorting loses
   none, and puts those with no date first and the rest by date.
@@ -234,7 +252,8 @@ is refused, are only tested.
 Only tested:
 
 - Reading the language, including which courts, steps and arguments its names stand for, and where a
-  chain's steps are put. That includes which deadline a mark is put on.
+  chain's steps are put. That includes which deadline a mark is put on, and which steps are above an
+  `archived` line.
 - Which days each pattern has (Easter, in every year), and how a pattern is worded in a reason. The
   claims take both as given.
 - That labels keep their wording on the way from a file to a count. The claims about a case say
@@ -249,8 +268,8 @@ Checked at run time: a court's parent exists before it, and only a forward count
 that leads onward has restarts.
 
 The tests compare `deadlines`, `agenda`, `explain` and `moved` with a plain model on thousands of
-random firms, which have nested courts, every kind of pattern and step, rules, chains, restarts and
-marks. They also run the built program on 10,000 cases, or 20,000 for `agenda`, which takes about a
-second for each command.
+random firms, which have nested courts, every kind of pattern and step, rules, chains, restarts, marks
+and `archived` lines. They also run the built program on 10,000 cases, or 20,000 for `agenda`, which
+takes about a second for each command.
 
 [NOTES.md](NOTES.md) has the open questions and the smaller rules.

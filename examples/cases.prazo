@@ -26,3 +26,9 @@ case "1004-27" in santos {
   date hearing = 2027-03-10
   deadline witnesses = 5 business days before hearing
 }
+
+case "0907-26" in sao_paulo {
+  follow judgment(2026-08-03)
+  met clarification on 2026-08-07
+  archived on 2026-09-01  # This deals with the appeal and the reply.
+}

@@ -239,6 +239,9 @@ test "the examples give the dates that were counted by hand" with scenarios {
         1003-27  tjrj       answer         2027-03-11 Thu
         1004-27  santos     fees           2027-02-11 Thu, met LATE 2027-02-12
         1004-27  santos     witnesses      2027-03-03 Wed
+        0907-26  sao_paulo  clarification  2026-08-11 Tue, met 2026-08-07
+        0907-26  sao_paulo  appeal         2026-08-25 Tue, archived 2026-09-01
+        0907-26  sao_paulo  reply          2026-09-17 Thu, archived 2026-09-01
 
         """,
     }
@@ -264,7 +267,7 @@ test "the examples give the dates that were counted by hand" with scenarios {
         1002-27  santos  reply      4 days later    2027-04-16 Fri  2027-04-20 Tue
         1004-27  santos  witnesses  2 days EARLIER  2027-03-03 Wed  2027-03-01 Mon
 
-        3 of 9 deadlines moved.
+        3 of 12 deadlines moved.
 
         """,
     }
