@@ -196,69 +196,72 @@ open if it's written below the line, if it restarts after that date, or if it ha
 
 ## What's proved and what's tested
 
+The proofs begin after the files are read, and end before anything is printed. They're about runs
+that finish. They don't show that a run always does, how long it takes, or that it never runs out of
+stack.
+
 Proved, for any one count through any calendar:
 
-- It ends on exactly the Nth day that its calendar has.
+- A count of N days ends on exactly the Nth day that its calendar has.
 - It gives an error if, and only if, it meets a whole horizon with no suitable day before it's done.
   (There are no suitable days outside the years 0000 to 9999.)
 - Excluding a day that was already excluded, or one after the count's end, changes nothing.
   Excluding more days never makes it end in fewer days.
-- It comes out of a suspension with just the days that it had going in.
-- Its ledger has each day once and in order, and numbers the counted days correctly. Each other day
-  has a reason. The reasons name all the parts of the calendar that keep that day out, and no
-  others, and each is true of that day. A part that's under a label goes by that label, except
-  that a day which is missing from a labeled calendar with an `except` in it gets the reasons inside.
+- A suspension pauses it, and loses none of the days already counted.
+- The day-by-day count has each day once and in order, and numbers the counted days correctly. That
+  it stops on the right day is only tested.
+- Each skipped day has a reason, and each reason is true of that day. The reasons name the parts of
+  the calendar that keep the day out, or their labels, and no other parts. They can be incomplete: a
+  day that's closed by `A except B` is put down to A alone, even if A is just `every day`.
 
-Proved, for any case once its files have been read ([src/meaning.stet](src/meaning.stet) has the
-exact words):
+Proved, for any case ([src/meaning.stet](src/meaning.stet) has the exact words):
 
 - Its court calendars have the days that are listed by the case, its court and the courts above it,
   and no others. An announcement adds its days to the courts that it names and those under them, and
   to no others.
-- Each date, in the case or inside a rule, is what its step gives from the dates that it needs. A
-  count goes through its own formula, with the case's days filled in, and leaves out the suspended
-  days unless it's `ignoring suspensions`.
-- A restarted step gives what a new one would, starting from the latest of its start and its
-  restarts. So a restarted count has its whole length still to run, and no step, whether it's a
-  count or a rule, falls due before its restart.
+- Each date, in the case or inside a rule, is what its step says. A count uses that case's court
+  calendars, and leaves out the suspended days unless it's `ignoring suspensions`.
+- A restarted step is done afresh from its latest restart, or from its own start if that's later. So
+  a restarted count has its whole length still to run, and nothing falls due before its restart.
 - A date that depends on an error is an error. The only other cause of one is a search that finds
   nothing.
 - A step that's copied from a chain means what it does in the chain, with each parameter standing
   for its argument.
-- The deadlines that are derived are just the case's `deadline` steps, in order.
+- Each of the case's deadlines gets a date or an error, in the order that they're written.
 - `moved` finds every deadline whose date changed, was lost or was gained, and no other, with its
   old and new dates. It calls a move EARLIER just when it is.
-- When a court lists more days, a count from the same start never gets shorter, provided that its
-  formula uses court calendars only to leave days out, as `business` does. A deadline can still come
+- When a court lists more days, a count from the same start never gets shorter, provided that it
+  uses court calendars only to leave days out, as `business` does. A deadline can still come
   earlier: by a backward count, a count of closed days, or an `if` that goes the other way.
-- A deadline is met, met late, waived, archived or reopened just as [Marks](#marks) says. It's never
-  closed by a mark from before any restart of its own, or on the agenda by one dated after today.
+
+Proved, for marks and the agenda:
+
+- A deadline is met, met late, waived, archived or reopened just as [Marks](#marks) says. The agenda
+  ignores marks that are dated after today.
+- A mark never closes a deadline that restarts after it. But if the restart is on a derived date, a
+  closure can move it across the mark, and so close or reopen the deadline. `moved` won't list that
+  unless the due date changes too.
 - An `archived` line marks the deadlines above it in its own case, and no other step. Once its day
   has come, it leaves none of them open, except one that has no date or restarts after that day.
-- The rule for each date is the same whatever the marks and `archived` lines are, and `moved` goes
-  only by the dates.
+- Marks and `archived` lines play no part in deriving a date, or in which deadlines `moved` finds.
 - The agenda finds each open deadline that's overdue, due within the window or without a date, in the
   court that's asked for and those under it. It finds each once, and nothing else. Sorting loses
   none, and puts those with no date first and the rest by date.
 - The count of working days left is the number of days after today, through the due date, that are
   neither closed nor suspended for the case.
 
-The proofs begin after the files are read, and end before anything is printed. They're about runs
-that finish, and don't show that deriving a case always does, or that it never runs out of stack.
-The limits on a definition's size that keep it within the stack are only tested. The search for a
-circle of steps is proved to miss none. That every restart goes through it, and that no good restart
-is refused, are only tested.
-
 Only tested:
 
 - Reading the language, including which courts, steps and arguments its names stand for, and where a
   chain's steps are put. That includes which deadline a mark is put on, and which steps are above an
   `archived` line.
-- Which days each pattern has (Easter, in every year), and how a pattern is worded in a reason. The
-  claims take both as given.
-- That labels keep their wording on the way from a file to a count. The claims about a case say
-  which days its calendars have, and not what they're called.
-- That `moved` lists each deadline just once, and its totals.
+- That a step can't be restarted on a date that depends on it, and that no good restart is refused.
+  The search for such a circle is proved to miss none, but its use is only tested.
+- The limits on a definition's size, which keep a run within the stack.
+- Which days each pattern has, such as `last friday` or `easter` (tested in every year), and how a
+  pattern is worded in a reason. The proofs take both as given.
+- That labels keep their wording on the way from a file to a count.
+- That `moved` lists each deadline just once, how many days it says that one moved, and its totals.
 - Turning the agenda's deadlines into rows, the order of its ties, when it says OVERDUE or TODAY, and
   its totals. How a mark is worded in each command, and which line of `explain` has it.
 - The command line, exit codes, the `days` command, the wording of errors, and laying out the tables
