@@ -774,3 +774,32 @@ test "an archiving's date has to be written out" with scenarios {
       == refused("cases:3:15: expected a date, written as YYYY-MM-DD, but found `appeal`")
   })
 }
+
+test "a misworded closure is refused, so that it can't close too few days" with scenarios {
+  (days, complaint) = each(
+    (
+      `2027-03-04 and 2027-03-05 as "Flood"`,
+      "`and` keeps only the days that are in both, so to list fixed dates, use `or`",
+    ),
+    ("2027-03-04 until 2027-03-05", "`until` doesn't make a range of dates, so use `to`"),
+  )
+  source = `case "A" in state { deadline witnesses = 5 business days before 2027-03-10 }`
+  with_tool(() => {
+    write_file("news", "announce in state \{\n  closed: {days}\n}\n")
+    expect run_on("moved", "--new news", source) == refused("news:2:22: {complaint}")
+  })
+}
+
+test "labeled holidays can't be joined by `and`" with scenarios {
+  source = `
+    case "A" in state {
+      deadline witnesses = 5 business days before 2027-03-10
+    }
+    calendar holidays = april 21 as "Tiradentes" and may 1 as "Labor Day"
+    `
+  with_tool(() => {
+    expect run_on("deadlines", "", source) == refused(
+      "cases:4:46: `and` keeps only the days that are in both, so to list days of the year, use `or`"
+    )
+  })
+}
