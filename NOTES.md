@@ -46,6 +46,8 @@
 - `days` and `if X is in` look at just the calendar that's named. Unlike a count, they don't leave
   out suspended days, unless it says `except suspended`.
 - An accented letter in a name has to be one character. A separate combining accent is refused.
+- In `A and B and C`, any two of one kind are refused, even if they aren't neighbors. A lone item in
+  parentheses is still that item. An `and` inside parentheses is checked like any other.
 - Listings only add days. To reopen a day, use `except` where it was closed.
 - An announcement applies to every case in its courts, whether the case is written before or after it.
 - A step that fails is an error even under `earlier of`, or as an argument that its rule doesn't use.

@@ -85,11 +85,22 @@ calendar business = every day except closed
 | `july 9`, `july`, `december 20 to january 20` | days that recur each year |
 | `easter`, `easter - 47`, `easter + 60` | movable feasts |
 | `2027-03-04`, `2027-03-04 to 2027-03-08` | fixed dates, with both ends included |
-| `A or B`, `A and B`, `A except B` | combinations. Mixing them needs parentheses |
+| `A or B` | the days that are in either. This is how to list days |
+| `A and B` | only the days that are in both, as in `friday and march` |
+| `A except B` | the days of A that aren't in B |
 | `A since DATE`, `A until DATE` | A, only while it's in force |
 | `A as "text"` | the reason to print for those days |
 
-`since`, `until` and `as` go in that order, and apply to just the item before them.
+Mixing `or`, `and` and `except` needs parentheses. `since`, `until` and `as` go in that order, and
+apply to just the item before them.
+
+Two slips would close fewer days than were meant, so they're refused:
+
+- An `and` that joins two items of one kind: fixed dates, plain weekdays, yearly days or months, or
+  Easter days. Ranges count, even if they overlap, as do items with `since`, `until` or `as`. Write
+  `or`. **Names and parenthesized combinations aren't looked into,** so `carnaval and semana_santa`
+  is accepted, and has no days.
+- `until` straight after a single fixed date. Write `2027-03-04 to 2027-03-05`.
 
 ### Courts
 
@@ -252,6 +263,7 @@ Proved, for marks and the agenda:
 
 Only tested:
 
+- Refusing a misworded `and` or `until`.
 - Reading the language, including which courts, steps and arguments its names stand for, and where a
   chain's steps are put. That includes which deadline a mark is put on, and which steps are above an
   `archived` line.

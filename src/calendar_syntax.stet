@@ -17,9 +17,30 @@ pub type Calendars = Map<Text, Calendar>
 
 type Operator = either | both | except
 
+// A reader takes two items of one kind that are joined by `and` for a list, and not an overlap.
+table Kind | plural: Str {
+  fixed    | "fixed dates"
+  weekly   | "weekdays"
+  yearly   | "days of the year"
+  easter   | "Easter days"
+}
+
+// A name or a combination has no kind, whatever is in it.
+data Term { days: Calendar, kind: Kind? = none }
+
+fn kind_of(pattern: Pattern) -> Kind? {
+  match pattern {
+    :span(_, _) => :fixed
+    :weekly(_) => :weekly
+    :yearly(_, _) => :yearly
+    :easter(_) => :easter
+    :every_day | :monthly(_, _) => none
+  }
+}
+
 pub fn read_calendar(edit tokens: Tokens, known: Calendars) -> Calendar {
   start = tokens.position
-  calendar = read_formula(edit tokens, known) catch TooDeep(_) { fail too_deep(tokens) }
+  calendar = read_formula(edit tokens, known).days catch TooDeep(_) { fail too_deep(tokens) }
   extent_of(calendar).check(tokens, start)
   calendar
 }
@@ -27,7 +48,7 @@ pub fn read_calendar(edit tokens: Tokens, known: Calendars) -> Calendar {
 // Reads a calendar that's a single pattern or name, or is in parentheses.
 pub fn read_simple_calendar(edit tokens: Tokens, known: Calendars) -> Calendar {
   start = tokens.position
-  calendar = read_atom(edit tokens, known) catch TooDeep(_) { fail too_deep(tokens) }
+  calendar = read_atom(edit tokens, known).days catch TooDeep(_) { fail too_deep(tokens) }
   extent_of(calendar).check(tokens, start)
   calendar
 }
@@ -35,25 +56,38 @@ pub fn read_simple_calendar(edit tokens: Tokens, known: Calendars) -> Calendar {
 fn too_deep(tokens: Tokens) -> ParseError { tokens.error("parentheses are nested too deeply") }
 
 // Operators have no precedence, since a reader could take `a except b or c` either way.
-fn read_formula(edit tokens: Tokens, known: Calendars) -> Calendar {
+fn read_formula(edit tokens: Tokens, known: Calendars) -> Term {
   max_depth 1000  // This is only here to protect the stack.
 
-  var terms: List<Calendar> = [read_term(edit tokens, known)]
-  operator = next_operator(tokens) else return terms[0]
+  first = read_term(edit tokens, known)
+  operator = next_operator(tokens) else return first
+  var terms: List<Term> = [first]
   while next_operator(tokens) is some(next) {
     if next != operator {
       fail tokens.error("use parentheses to mix `or`, `and` and `except`")
     }
 
+    at = tokens.position
     tokens.advance()
-    terms.push(read_term(edit tokens, known))
+    term = read_term(edit tokens, known)
+    if operator is :both and term.kind is some(kind) and terms.any(other => other.kind == kind) {
+      fail tokens.error_at(
+        at,
+        "`and` keeps only the days that are in both, so to list {kind.plural}, use `or`",
+      )
+    }
+
+    terms.push(term)
   }
 
-  match operator {
-    :either => union(terms)
-    :both => intersection(terms)
-    :except => terms[0].without(union(terms[1..]))
+  parts = terms.map(term => term.days)
+  days = match operator {
+    :either => union(parts)
+    :both => intersection(parts)
+    :except => parts[0].without(union(parts[1..]))
   }
+
+  Term { days }
 }
 
 fn next_operator(tokens: Tokens) -> Operator? {
@@ -65,7 +99,7 @@ fn next_operator(tokens: Tokens) -> Operator? {
   }
 }
 
-fn read_term(edit tokens: Tokens, known: Calendars) -> Calendar {
+fn read_term(edit tokens: Tokens, known: Calendars) -> Term {
   var term = read_atom(edit tokens, known)
   start = tokens.position
   from = if tokens.eat("since") { tokens.date() } else { first_day }
@@ -74,19 +108,23 @@ fn read_term(edit tokens: Tokens, known: Calendars) -> Calendar {
     fail tokens.error_at(start, "this period ends before it begins")
   }
 
-  if tokens.position > start { term = term.within(:pattern(:span(from, to))) }
-  if tokens.eat("as") { term.with_label(tokens.quoted()) } else { term }
+  if tokens.position > start { term.days = term.days.within(:pattern(:span(from, to))) }
+  if tokens.eat("as") { term.days = term.days.with_label(tokens.quoted()) }
+  term
 }
 
-fn read_atom(edit tokens: Tokens, known: Calendars) -> Calendar {
+fn read_atom(edit tokens: Tokens, known: Calendars) -> Term {
   if tokens.eat("(") {
     inner = read_formula(edit tokens, known)
     tokens.need(")")
     return inner
   }
 
-  if read_pattern(edit tokens) is some(pattern) { return :pattern(pattern) }
-  read_known(edit tokens, "a calendar", name => known.get(name))
+  if read_pattern(edit tokens) is some(pattern) {
+    return Term { days: :pattern(pattern), kind: kind_of(pattern) }
+  }
+
+  Term { days: read_known(edit tokens, "a calendar", name => known.get(name)) }
 }
 
 // Returns none, and consumes nothing, if no pattern begins here.
@@ -118,6 +156,10 @@ fn read_weekday(edit tokens: Tokens) -> Weekday {
 fn read_span(edit tokens: Tokens) -> Pattern {
   start = tokens.position
   from = tokens.date()
+  if tokens.is_at("until") {
+    fail tokens.error("`until` doesn't make a range of dates, so use `to`")
+  }
+
   to = if tokens.eat("to") { tokens.date() } else { from }
   if to < from {
     fail tokens.error_at(start, "this period ends before it begins")

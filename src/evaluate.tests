@@ -29,7 +29,7 @@ test "a case's own suspension adds to the court's, wherever it's written" {
 
 test "an error reaches every date that depends on it, and no other" {
   expect due(`
-    date never = first (monday and tuesday) after 2027-03-01
+    date never = first (monday except monday) after 2027-03-01
     deadline a = 1 day after never
     deadline b = a
     deadline c = 2027-03-01

@@ -99,13 +99,37 @@ fn Days.source(self) -> Text {
     :period(from, to) if from == to => "{date(from)}"
     :period(from, to) => "{date(from)} to {date(to)}"
     :since(days, from) => "({days.source()} since {date(from)})"
+    :until(:period(from, last), to) => "({date(from)} to {date(last)} until {date(to)})"
     :until(days, to) => "({days.source()} until {date(to)})"
     :listed(calendar) => calendar.name
     :named(name) => name
     :any_of(parts) => "({parts.map(part => part.source()).join(" or ")})"
-    :all_of(parts) => "({parts.map(part => part.source()).join(" and ")})"
+    :all_of(parts) => "({overlap_source(parts)})"
     :except(parts) => "({parts.map(part => part.source()).join(" except ")})"
   }
+}
+
+// Items that `and` can't join have the same number. The others have none.
+fn Days.kind(self) -> Int? {
+  match self {
+    :period(_, _) => 0
+    :weekly(_) => 1
+    :season(_, _) => 2
+    :easter(_) => 3
+    :since(days, _) | :until(days, _) => days.kind()
+    else => none
+  }
+}
+
+// A second item of one kind is written as a combination, which has the same days.
+fn overlap_source(parts: [Days]) -> Text {
+  var written = List<Text>()
+  for at, part in parts {
+    is_second = part.kind() is some(kind) and parts[..at].any(other => other.kind() == kind)
+    written.push(if is_second { "(every day and {part.source()})" } else { part.source() })
+  }
+
+  written.join(" and ")
 }
 
 fn listings_source(listings: [Listing]) -> Text {
