@@ -803,3 +803,56 @@ test "labeled holidays can't be joined by `and`" with scenarios {
     )
   })
 }
+
+const answer_rule = `
+  rule answer(served, hearing) {
+    date ends = 15 business days after hearing
+    date due = later of served and ends
+  }
+  `
+
+test "a restart is refused if a count in its rule wouldn't begin again" with scenarios {
+  source = `
+    case "A" in state {
+      deadline a = answer(2027-03-01, 2027-03-02)
+      restart a on 2027-03-15
+    }
+    `
+  with_tool(() => {
+    expect run_on("deadlines", "", "{answer_rule}\n{source}") == refused(
+      "cases:7:11: a count in this rule can start before its first argument, so restart that count as a step of its own"
+    )
+  })
+}
+
+test "files that are close to the refused ones still give their dates" with scenarios {
+  source = `
+    rule joint(served, other) {
+      date begins = later of served and other
+      date due = 3 business days after begins
+    }
+    calendar talks = 2027-03-10 to 2027-03-20
+    case "A" in state { deadline a = answer(2027-03-01, 2027-03-02) }
+    case "B" in state {
+      deadline a = joint(2027-03-01, 2027-03-02)
+      restart a on 2027-03-15
+    }
+    case "C" in state {
+      closed: friday and march
+      closed: monday until 2027-03-08
+      suspended: talks and 2027-03-01 to 2027-03-10
+      deadline a = 3 business days after 2027-03-04
+    }
+    `
+  with_tool(() => {
+    expect run_on("deadlines", "", "{answer_rule}\n{source}") == CommandResult {
+      stdout: """
+        case  court  deadline  due
+        A     state  a         2027-03-23 Tue
+        B     state  a         2027-03-18 Thu
+        C     state  a         2027-03-15 Mon
+
+        """,
+    }
+  })
+}
