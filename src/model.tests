@@ -208,3 +208,33 @@ test "archiving changes no date, no other case, and nothing that's moved" (seed:
   expect now.filter(row => not row.starts_with(archived))
     == was.filter(row => not row.starts_with(archived))
 }
+
+// Returns the date of the latest restart in a step's explanation, and the starts of the counts that
+// are shown after it. A count's first line is its start.
+fn starts_after_restart(section: Str) -> (Text, List<Text>) {
+  var restart = "", starts = List<Text>(), is_first_line = false
+  for line in section.lines().map(line => line.trim()).filter(line => not line.is_empty()) {
+    if line.contains("RESTART") {
+      restart = max(restart, line.first_bytes(10))
+      starts.clear()
+    } else if is_first_line and line[0].is_digit() {
+      starts.push(line.first_bytes(10))
+    }
+
+    is_first_line = not line[0].is_digit() or line.contains("RESTART")
+  }
+
+  (restart, starts)
+}
+
+test "whatever restart is accepted, no count behind its date starts before it" (seed: u64) {
+  var dice = Dice(seed), firm = dice.firm_of_rules()
+  for step in sheet_of(firm, firm.cases[0].body).restartable() {
+    var restarted = copy firm
+    restarted.cases[0].body.push(:restart(step, :fixed(dice.agenda(firm).0 + 30)))
+    book = book_of(restarted) catch _ { continue }
+    text = explain_case(book, firm.cases[0].number, step, firm.horizon).text
+    (restart, starts) = starts_after_restart(text)
+    expect starts.all(start => start >= restart)
+  }
+}

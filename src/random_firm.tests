@@ -215,3 +215,25 @@ pub fn Dice.firm(edit self) -> Firm {
 
   firm
 }
+
+// A firm with many rules, and one case that uses them on dates that are written out.
+pub fn Dice.firm_of_rules(edit self) -> Firm {
+  var firm = Firm { ..@firm(), horizon: 400 }, body = List<Statement>()
+  for _ in 0..8 {
+    name = @name("rule")
+    var rule = @routine(firm, true)
+
+    // Many of them end in `later of`, which is what can hide a count from a restart.
+    if @one_in(2) and rule.body.last() is some(:step(last, _, _)) {
+      ending = Formula.later(:named(rule.parameters[0].name), :named(last))
+      rule.body.push(:step(@name("step"), false, ending))
+    }
+
+    firm.rules[name] = rule
+    call = @call(Map.of_pairs([(name, rule)]), Known { dates: [] })
+    body.push(:step(@name("step"), true, :use(call)))
+  }
+
+  firm.cases = [Case { number: @name("N"), court: "state", listings: [], body }]
+  firm
+}

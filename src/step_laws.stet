@@ -2,7 +2,7 @@
 import ./book { Archiving, Book, Case, suspended }
 import ./calendar { Calendar, includes_in, is_listed }
 import ./day { Day, Length }
-import ./evaluate { Derivation, Setting, Working }
+import ./evaluate { Derivation, RuleUse, Setting, Working }
 import ./marks { Mark, Status }
 import ./meaning { Scope, as_outcomes, is_sound_inside }
 import ./steps { Operand, Rule, Step }
@@ -47,6 +47,47 @@ pub proof fn never_due_before_a_restart(scope: Scope, step: Step, derivation: De
   }
 
   rule_goes_onward(derivation.working, scope.setting)
+}
+
+// No count that a step's date depends on starts before `day`, however deep in rules it is.
+spec fn counts_from(working: Working, setting: Setting, day: Day) -> Bool {
+  match working {
+    :direct => true
+    :counted(count, _, _) => day <= count.walk.origin
+    :applied(used) => every i, derived in used.derivations {
+      if derived is some(it) and feeds_result(scope_inside(used, setting), used.rule.steps, i) {
+        counts_from(it.working, setting, day)
+      }
+    }
+  }
+}
+
+spec fn scope_inside(used: RuleUse, setting: Setting) -> Scope {
+  Scope {
+    setting,
+    dates: as_outcomes(used.dates),
+    numbers: used.numbers,
+    derivations: used.derivations,
+  }
+}
+
+// The step is a rule's last, or is needed by a later one that feeds the result.
+spec fn feeds_result(scope: Scope, steps: [Step], index: Int) -> Bool {
+  decreases steps.size - index
+
+  0 <= index < steps.size and (index == steps.size - 1 or any later in index + 1..steps.size {
+    scope.needs(steps[later], :step(index)) and feeds_result(scope, steps, later)
+  })
+}
+
+// A restart begins every count again: none that the date depends on starts before it.
+pub proof fn restart_keeps_no_count(scope: Scope, step: Step, derivation: Derivation) {
+  require scope.is_right(step, derivation), is_sound_inside(derivation.working, scope.setting)
+  claim if derivation.outcome is :date(_) {
+    every restart in step.restarts {
+      scope.day(restart.on) is some(day) and counts_from(derivation.working, scope.setting, day)
+    }
+  }
 }
 
 // Whatever marks a step has, the same date is right for it.
