@@ -12,7 +12,8 @@
 1. A count of N days ends on exactly the Nth day that counts, and never on an excluded day.
 2. A day that's excluded for several reasons is skipped only once.
 3. A suspension pauses a count and loses none of the days already counted. A restart begins the
-   count again from nothing, so nothing falls due before its restart.
+   count again from nothing, so nothing falls due before its restart. Every count that a restarted
+   rule depends on starts on or after its restart.
 4. No date is ever guessed. With no suitable day within the horizon the answer is an error, and so
    is the answer for every date that depends on it.
 5. The day-by-day count shows each day once, and gives a reason for each day that it skips.
@@ -29,6 +30,8 @@
 - A restart revives a count that had already run out, and `explain` says that it had.
 - A rule that doesn't lead onward from its first argument can't be restarted. That includes one that
   counts backward, is capped by `earlier of`, or rolls back to a business day.
+- For a restart, a rule's date depends on an `if`'s date and both its branches, and on every argument
+  that it passes to another rule, used or not. A count that it doesn't depend on may start anywhere.
 - The horizon bounds each search for the next suitable day, and not the length of a whole count.
 - A suspension pauses a count of calendar days too, unless it's `ignoring suspensions`.
 - Staff may count closed days, as in `2 closed days after X`. A new closure can shorten such a

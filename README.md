@@ -161,8 +161,10 @@ Below, X, Y and Z are dates or the names of earlier steps.
 - `restart STEP on X` does a forward count or a rule again, with X as the count's start or the rule's
   first argument. The latest restart stands, even if the earlier count had run out.
 - A rule can be restarted only if it leads onward from its first argument: by forward counts, other
-  such rules, one side of `later of`, or both sides of `earlier of` or `if`. For any other, write
-  its steps in the case or in a chain, and restart the count itself.
+  such rules, one side of `later of`, or both sides of `earlier of` or `if`. Every count that its
+  date depends on, even in a rule that it uses, has to start from a date that leads onward too. So a
+  count may start from the later of two arguments, but not from just the second. For any other rule,
+  write its steps in the case or in a chain, and restart the count itself.
 - A case can list days of its own, as a court does.
 
 ### Marks
@@ -234,6 +236,7 @@ Proved, for any case ([src/meaning.stet](src/meaning.stet) has the exact words):
   calendars, and leaves out the suspended days unless it's `ignoring suspensions`.
 - A restarted step is done afresh from its latest restart, or from its own start if that's later. So
   a restarted count has its whole length still to run, and nothing falls due before its restart.
+  Every count that a restarted rule's date depends on starts on or after the restart.
 - A date that depends on an error is an error. The only other cause of one is a search that finds
   nothing.
 - A step that's copied from a chain means what it does in the chain, with each parameter standing
@@ -279,8 +282,8 @@ Only tested:
 - The command line, exit codes, the `days` command, the wording of errors, and laying out the tables
   and the day-by-day count, including the names in a formula and a count that a restart dropped.
 
-Checked at run time: a court's parent exists before it, and only a forward count or a rule
-that leads onward has restarts.
+Checked at run time: a court's parent exists before it, and only a forward count, or a rule that
+leads onward and keeps no count, has restarts.
 
 The tests compare `deadlines`, `agenda`, `explain` and `moved` with a plain model on thousands of
 random firms, which have nested courts, every kind of pattern and step, rules, chains, restarts, marks

@@ -206,3 +206,34 @@ test "a rule can be restarted just when its date can't come before its first arg
     refusal(definitions, "deadline a = r(2027-03-01, 2027-03-02)  restart a on 2027-03-15")
   expect complaint.starts_with(if can_restart { "accepted" } else { "this rule's date" })
 }
+
+test "a rule can be restarted just when each count behind its date starts from an onward date" {
+  (formula, can_restart) = each(
+    ("y", true),
+    ("2 days after both", true),
+    ("2 days before both", true),
+    ("2 days after y", false),
+    ("2 days after 2027-03-01", false),
+    ("2 days after back", false),
+    ("earlier of x and kept", false),
+    ("if kept is in monday then x else x", false),
+    ("if y is in monday then x else kept", false),
+    ("if y is in monday then x else back", true),
+    ("from_second(x, y)", false),
+    ("from_second(y, x)", true),
+    ("from_second(kept, x)", false),
+    ("wrapped(y, both)", true),
+    ("wrapped(x, back)", false),
+  )
+  definitions = """
+    rule from_second(x, y) \{ date z = 1 day after y }
+    rule wrapped(x, y) \{ date z = from_second(x, y) }
+    rule r(x, y) \{
+      date both = later of x and y  date back = 1 day before x  date kept = 1 day after y
+      date z = {formula}  date due = later of x and z
+    }
+    """
+  complaint =
+    refusal(definitions, "deadline a = r(2027-03-01, 2027-03-02)  restart a on 2027-03-15")
+  expect complaint.starts_with(if can_restart { "accepted" } else { "a count in this rule" })
+}

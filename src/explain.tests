@@ -181,7 +181,10 @@ test "a dropped rule shows each of its counts as far as it had got" {
   other = each("3 days {way} y", "inner(y)")
   rules = """
     rule inner(y) \{ date b = 3 days {way} y }
-    rule r(x, y) \{ date a = 3 days after x  date b = {other}  date c = later of a and b }
+    rule r(x, given) \{
+      date y = later of x and given
+      date a = 3 days after x  date b = {other}  date c = later of a and b
+    }
     """
   y = each(7..15)
   restart = each(11..17)
@@ -189,7 +192,8 @@ test "a dropped rule shows each of its counts as far as it had got" {
     "date d = r(2027-03-10, 2027-03-{y.zero_pad(2)})  restart d on 2027-03-{restart}",
     rules,
   )
-  expect dropped_days(text) == dropped_count(10, 3, 1, restart) + dropped_count(y, 3, step, restart)
+  expect dropped_days(text)
+    == dropped_count(10, 3, 1, restart) + dropped_count(max(10, y), 3, step, restart)
 }
 
 test "a dropped count has an ellipsis just when days before the restart are left out" {

@@ -117,7 +117,7 @@ pub spec fn Scope.is_use(
 
 // This is what the step gives when it's done from `start`, whatever came before.
 pub spec fn Scope.gives(self, step: Step, start: Day, outcome: Outcome, working: Working) -> Bool {
-  match step.operation {
+  (step.operation is :count(_) | :apply(_, _) or working is :direct) and match step.operation {
     :given => outcome == :date(start)
     :earlier(other) => @day(other) is some(day) and outcome == :date(min(start, day))
     :later(other) => @day(other) is some(day) and outcome == :date(max(start, day))
@@ -182,6 +182,50 @@ pub spec fn is_sound_inside(working: Working, setting: Setting) -> Bool {
         and is_sound_inside(it.working, setting)
     }
   }
+}
+
+// No count that a step's date depends on starts before `day`, however deep in rules it is. A
+// step with no date is left out, since no date can depend on it.
+pub spec fn counts_from(working: Working, setting: Setting, day: Day) -> Bool {
+  match working {
+    :direct => true
+    :counted(count, _, _) => day <= count.walk.origin
+    :applied(used) => every i, derived in used.derivations {
+      if derived is some(it)
+          and it.outcome is :date(_)
+          and feeds_result(scope_inside(used, setting), used.rule.steps, i) {
+        counts_from(it.working, setting, day)
+      }
+    }
+  }
+}
+
+pub spec fn scope_inside(used: RuleUse, setting: Setting) -> Scope {
+  Scope {
+    setting,
+    dates: as_outcomes(used.dates),
+    numbers: used.numbers,
+    derivations: used.derivations,
+  }
+}
+
+// The step is a rule's last, or is needed by a later one that feeds the result.
+pub spec fn feeds_result(scope: Scope, steps: [Step], index: Int) -> Bool {
+  decreases steps.size - index
+
+  0 <= index < steps.size
+    and (index == steps.size - 1 or any later in index + 1..steps.size {
+      scope.needs(steps[later], :step(index)) and feeds_result(scope, steps, later)
+    })
+}
+
+// The rule was used rightly, and none of the arguments that are marked is before `day`.
+pub spec fn is_use_from(used: RuleUse, setting: Setting, marks: [Bool], day: Day) -> Bool {
+  is_sound_inside(:applied(used), setting)
+    and marks.size <= used.dates.size
+    and every i, is_marked in marks {
+      if is_marked { day <= used.dates[i] }
+    }
 }
 
 // The list has the name, the outcome and the status of each step that's a deadline, in order.

@@ -168,10 +168,10 @@ test "the moved deadlines are just those that differ in the model" (seed: u64) {
 }
 
 // A circle of steps would never be derived.
-test "a restart is refused just when it might make a circle, or its rule might go back" (
+test "a restart is refused just when it might make a circle, or its rule might lose it" (
   seed: u64,
 ) {
-  var dice = Dice(seed), firm = dice.firm()
+  var dice = Dice(seed), firm = if each(false, true) { dice.firm_of_rules() } else { dice.firm() }
   sheet = sheet_of(firm, firm.cases[0].body)
   (step, on) = dice.restart(sheet) else return
   firm.cases[0].body.push(:restart(step, on))
@@ -184,6 +184,8 @@ test "a restart is refused just when it might make a circle, or its rule might g
   circular = "a step can't be restarted on a date that depends on it"
   if sheet.may_go_back(firm, step) {
     expect complaint.starts_with("this rule's date can come before its first argument")
+  } else if sheet.may_keep_a_count(firm, step) {
+    expect complaint.starts_with("a count in this rule can start before its first argument")
   } else {
     expect complaint == if sheet.leads_to(on, step) { circular } else { "" }
   }

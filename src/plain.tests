@@ -190,7 +190,8 @@ pub fn sheet_of(firm: Firm, body: [Statement], names: Names = Names {}) -> Sheet
 // Returns true if the date is that step's, or might be derived from it by any branch of a choice.
 pub fn Sheet.leads_to(self, when: When, step: Str) -> Bool {
   :named(name) = when else return false
-  name == step or @lines[name].inputs().any(input => @leads_to(input, step))
+  line = @lines.get(name) else return false  // It's a rule's parameter.
+  name == step or line.inputs().any(input => @leads_to(input, step))
 }
 
 // The forward counts and the uses of rules.
@@ -210,13 +211,43 @@ pub fn Sheet.may_go_back(self, firm: Firm, step: Str) -> Bool {
 fn may_go_back(firm: Firm, rule: Routine) -> Bool {
   sheet = sheet_of(firm, rule.body)
   last = sheet.lines.keys()[sheet.lines.size - 1]
-  sheet.may_precede(firm, :named(last), rule.parameters[0].name)
+  sheet.may_precede(firm, :named(last), [rule.parameters[0].name])
 }
 
-fn Sheet.may_precede(self, firm: Firm, when: When, first: Str) -> Bool {
+// Returns true if the step uses a rule whose date depends on a count that a restart might not move.
+pub fn Sheet.may_keep_a_count(self, firm: Firm, step: Str) -> Bool {
+  :use(call) = @lines[step].formula else return false
+  rule = firm.rules[call.name]
+  may_keep_a_count(firm, rule, [rule.parameters[0].name])
+}
+
+// `moved` names the parameters that are sure to be on or after the restart.
+fn may_keep_a_count(firm: Firm, rule: Routine, moved: [Text]) -> Bool {
+  sheet = sheet_of(firm, rule.body)
+  last = When.named(sheet.lines.keys()[sheet.lines.size - 1])
+  sheet.lines.any(
+    (name, line) => sheet.leads_to(last, name) and match line.formula {
+      :count(term) => sheet.may_precede(firm, term.start, moved)
+      :use(call) => {
+        inner = firm.rules[call.name]
+        var passed = List<Text>()
+        for at, argument in [Argument.date(call.start)] + call.others {
+          if argument is :date(when) and not sheet.may_precede(firm, when, moved) {
+            passed.push(inner.parameters[at].name)
+          }
+        }
+
+        may_keep_a_count(firm, inner, passed)
+      }
+      else => false
+    }
+  )
+}
+
+fn Sheet.may_precede(self, firm: Firm, when: When, moved: [Text]) -> Bool {
   :named(name) = when else return true
-  line = @lines.get(name) else return name != first
-  early = line.inputs().map(input => @may_precede(firm, input, first))
+  line = @lines.get(name) else return not moved.has(name)
+  early = line.inputs().map(input => @may_precede(firm, input, moved))
   match line.formula {
     :given(_) => early[0]
     :count(term) => early[0] or term.is_backward

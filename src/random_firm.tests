@@ -157,6 +157,7 @@ fn Dice.body(edit self, firm: Firm, parameters: [Parameter], is_rule: Bool) -> L
       sheet = sheet_of(firm, body, names)
       (step, when) = @restart(sheet, names.dates.keys()) else break
       if sheet.leads_to(names.date(when), step) or sheet.may_go_back(firm, step) { continue }
+      if sheet.may_keep_a_count(firm, step) { continue }
       body.push(:restart(step, when))
     }
   }

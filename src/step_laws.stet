@@ -4,8 +4,10 @@ import ./calendar { Calendar, includes_in, is_listed }
 import ./day { Day, Length }
 import ./evaluate { Derivation, RuleUse, Setting, Working }
 import ./marks { Mark, Status }
-import ./meaning { Scope, as_outcomes, is_sound_inside }
-import ./steps { Operand, Rule, Step }
+import ./meaning { Scope, counts_from, feeds_result, is_sound_inside, is_use_from, scope_inside }
+import ./steps {
+  Operand, Rule, Step, has_onward_counts, has_onward_starts, marks_onward, only_first, passes,
+}
 
 // No date is ever derived from an error.
 pub proof fn error_spreads(scope: Scope, step: Step, derivation: Derivation, input: Operand) {
@@ -49,43 +51,24 @@ pub proof fn never_due_before_a_restart(scope: Scope, step: Step, derivation: De
   rule_goes_onward(derivation.working, scope.setting)
 }
 
-// No count that a step's date depends on starts before `day`, however deep in rules it is.
-spec fn counts_from(working: Working, setting: Setting, day: Day) -> Bool {
-  match working {
-    :direct => true
-    :counted(count, _, _) => day <= count.walk.origin
-    :applied(used) => every i, derived in used.derivations {
-      if derived is some(it) and feeds_result(scope_inside(used, setting), used.rule.steps, i) {
-        counts_from(it.working, setting, day)
-      }
-    }
-  }
-}
-
-spec fn scope_inside(used: RuleUse, setting: Setting) -> Scope {
-  Scope {
-    setting,
-    dates: as_outcomes(used.dates),
-    numbers: used.numbers,
-    derivations: used.derivations,
-  }
-}
-
-// The step is a rule's last, or is needed by a later one that feeds the result.
-spec fn feeds_result(scope: Scope, steps: [Step], index: Int) -> Bool {
-  decreases steps.size - index
-
-  0 <= index < steps.size and (index == steps.size - 1 or any later in index + 1..steps.size {
-    scope.needs(steps[later], :step(index)) and feeds_result(scope, steps, later)
-  })
-}
-
 // A restart begins every count again: none that the date depends on starts before it.
 pub proof fn restart_keeps_no_count(scope: Scope, step: Step, derivation: Derivation) {
   require scope.is_right(step, derivation), is_sound_inside(derivation.working, scope.setting)
   claim if derivation.outcome is :date(_) {
     every restart in step.restarts {
       scope.day(restart.on) is some(day) and counts_from(derivation.working, scope.setting, day)
+    }
+  }
+
+  if derivation.outcome is :date(_)
+      and step.operation is :apply(_, _)
+      and derivation.working is :applied(used) {
+    prove every restart in step.restarts {
+      scope.day(restart.on) is some(day) and counts_from(derivation.working, scope.setting, day)
+    } by {
+      if scope.day(restart.on) is some(day) {
+        use_keeps_no_count(derivation.working, scope.setting, only_first, day)
+      }
     }
   }
 }
@@ -173,17 +156,29 @@ spec fn are_onward(scope: Scope, marks: [Bool], start: Day) -> Bool {
   }
 }
 
-proof fn steps_go_onward(scope: Scope, rule: Rule, first: Day, count: Int) {
-  require 0 <= count <= rule.steps.size, scope.is_sound(rule.steps)
-  require scope.day(:parameter(0)) == first
+proof fn steps_go_onward(
+  scope: Scope,
+  steps: [Step],
+  parameters: [Bool],
+  onward: [Bool],
+  first: Day,
+  count: Int,
+) {
+  require 0 <= count <= steps.size, scope.is_sound(steps), marks_onward(onward, steps, parameters)
+  require every i, is_marked in parameters {
+    if is_marked and scope.day(:parameter(i)) is some(day) { first <= day }
+  }
+
   require every derived in scope.derivations {
     if derived is some(it) { ends_onward(it.working) }
   }
 
   decreases count
-  claim are_onward(scope, rule.onward[..count], first)
+  claim are_onward(scope, onward[..count], first)
 
-  if count > 0 { steps_go_onward(scope, rule, first, count - 1) }
+  if count > 0 {
+    steps_go_onward(scope, steps, parameters, onward, first, count - 1)
+  }
 }
 
 proof fn rule_goes_onward(working: Working, setting: Setting) {
@@ -197,14 +192,89 @@ proof fn rule_goes_onward(working: Working, setting: Setting) {
       if derived is some(it) { rule_goes_onward(it.working, setting) }
     }
 
-    inside = Scope {
-      setting,
-      dates: as_outcomes(used.dates),
-      numbers: used.numbers,
-      derivations: used.derivations,
-    }
+    rule = used.rule.value
+    steps_go_onward(
+      scope_inside(used, setting),
+      rule.steps,
+      only_first,
+      rule.onward,
+      first,
+      rule.steps.size,
+    )
+  }
+}
 
-    steps_go_onward(inside, used.rule.value, first, used.rule.steps.size)
+proof fn use_goes_onward(
+  used: RuleUse,
+  setting: Setting,
+  parameters: [Bool],
+  onward: [Bool],
+  day: Day,
+) {
+  require is_use_from(used, setting, parameters, day)
+  require marks_onward(onward, used.rule.steps, parameters)
+  claim are_onward(scope_inside(used, setting), onward, day)
+
+  prove every derived in used.derivations {
+    if derived is some(it) { ends_onward(it.working) }
+  } by {
+    if derived is some(it) { rule_goes_onward(it.working, setting) }
+  }
+
+  steps_go_onward(
+    scope_inside(used, setting),
+    used.rule.steps,
+    parameters,
+    onward,
+    day,
+    onward.size,
+  )
+}
+
+proof fn feeding_is_needed(scope: Scope, rule: Rule, index: Size) {
+  decreases rule.steps.size - index
+  claim if feeds_result(scope, rule.steps, index) { rule.needed[index] }
+
+  prove every later in index + 1..rule.steps.size {
+    if feeds_result(scope, rule.steps, later) { rule.needed[later] }
+  } by {
+    feeding_is_needed(scope, rule, later)
+  }
+}
+
+proof fn use_keeps_no_count(working: Working, setting: Setting, parameters: [Bool], day: Day) {
+  require working is :applied(used)
+    and is_use_from(used, setting, parameters, day)
+    and has_onward_counts(used.rule.value, parameters)
+  claim counts_from(working, setting, day)
+
+  if working is :applied(used) {
+    steps = used.rule.steps
+    inside = scope_inside(used, setting)
+    prove every onward: List<Bool> {
+      if has_onward_starts(used.rule.value, parameters, onward) {
+        counts_from(working, setting, day)
+      }
+    } by {
+      use_goes_onward(used, setting, parameters, onward, day)
+      prove every i, derived in used.derivations {
+        if derived is some(it) and it.outcome is :date(_) and feeds_result(inside, steps, i) {
+          counts_from(it.working, setting, day)
+        }
+      } by {
+        feeding_is_needed(inside, used.rule.value, i)
+        if derived is some(it) and steps[i].operation is :apply(rule, arguments) {
+          prove every passed: List<Bool> {
+            if passes(steps[i].start, arguments, parameters, onward, passed)
+                and has_onward_counts(rule.value, passed) {
+              counts_from(it.working, setting, day)
+            }
+          } by {
+            use_keeps_no_count(it.working, setting, passed, day)
+          }
+        }
+      }
+    }
   }
 }
 

@@ -149,15 +149,8 @@ fn Body.read_restart(edit self, edit tokens: Tokens) {
   start = tokens.position
   target = @read_operand(edit tokens)
   :step(index) = target else fail tokens.error_at(start, "expected the name of a step")
-  if @steps[index].operation is :apply(rule, _) and not rule.goes_onward() {
-    fail tokens.error_at(
-      start,
-      "this rule's date can come before its first argument, so restart its count as a step of its own",
-    )
-  }
-
   if not @steps[index].operation.can_restart() {
-    fail tokens.error_at(start, "only a forward count or the use of a rule can be restarted")
+    fail tokens.error_at(start, why_no_restart(@steps[index].operation))
   }
 
   tokens.need("on")
@@ -168,6 +161,16 @@ fn Body.read_restart(edit self, edit tokens: Tokens) {
 
   reason: Text? = if tokens.eat("as") { tokens.quoted() } else { none }
   @steps[index].restarts.push(DeclaredRestart { on, reason })
+}
+
+fn why_no_restart(operation: Operation) -> Text {
+  :apply(rule, _) =
+    operation else return "only a forward count or the use of a rule can be restarted"
+  if rule.goes_onward() {
+    "a count in this rule can start before its first argument, so restart that count as a step of its own"
+  } else {
+    "this rule's date can come before its first argument, so restart its count as a step of its own"
+  }
 }
 
 // The words for marks aren't reserved, so before a colon, each is the name of a court calendar.
