@@ -856,3 +856,35 @@ test "files that are close to the refused ones still give their dates" with scen
     }
   })
 }
+
+test "a court that sits only on some days says so of the others" with scenarios {
+  source = `
+    calendar sittings = monday or wednesday
+    court circuit { closed: every day except sittings }
+    court island { closed: (every day except sittings) as "No ferry" }
+    case "A" in circuit { deadline a = 1 business day after 2027-03-01 }
+    case "B" in island { deadline a = 1 business day after 2027-03-01 }
+    `
+  with_tool(() => {
+    expect run_on("explain", "", source) == CommandResult {
+      stdout: """
+        Case A in circuit
+
+        deadline a = 1 business day after 2027-03-01
+          2027-03-01 Mon  start, not counted
+          2027-03-02 Tue  skipped: not sittings
+          2027-03-03 Wed  day 1 of 1
+          => 2027-03-03 Wed
+
+        Case B in island
+
+        deadline a = 1 business day after 2027-03-01
+          2027-03-01 Mon  start, not counted
+          2027-03-02 Tue  skipped: No ferry
+          2027-03-03 Wed  day 1 of 1
+          => 2027-03-03 Wed
+
+        """,
+    }
+  })
+}
