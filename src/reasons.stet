@@ -11,14 +11,30 @@ pub spec fn mentions(reasons: [Reason], fact: Text) -> Bool {
   any reason in reasons { reason.has(fact) }
 }
 
+// The calendar is `every day`, perhaps with `since` or `until`, and no name or label stands for it.
+spec fn is_every_day(calendar: Calendar) -> Bool {
+  calendar is :pattern(:every_day)
+    or (calendar is :both(days, :pattern(:span(_, _))) and is_every_day(days))
+}
+
+// The fact names one of the periods of such a calendar.
+spec fn is_period(calendar: Calendar, fact: Text) -> Bool {
+  calendar is :both(days, :pattern(period)) and (fact == period.describe() or is_period(days, fact))
+}
+
 // The fact names a part that puts the day in the calendar. A label stands for all that's under it.
+// What puts a day in `every day except B` is whatever keeps it out of B.
 spec fn puts_in(calendar: Calendar, day: Day, fact: Text) -> Bool {
   includes(calendar, day) and match calendar {
     :pattern(pattern) => fact == pattern.describe()
     :labeled(label, _) => fact == label
     :either(left, right) | :both(left, right) =>
       puts_in(left, day, fact) or puts_in(right, day, fact)
-    :except(kept, _) => puts_in(kept, day, fact)
+    :except(kept, removed) => if is_every_day(kept) {
+      keeps_out(removed, day, fact) or is_period(kept, fact)
+    } else {
+      puts_in(kept, day, fact)
+    }
     :listed(_) | :empty => false
   }
 }

@@ -52,3 +52,44 @@ test "a pattern with no label describes itself" {
 }
 
 expect reasons("easter or easter + 60", "2027-03-26") == "not Easter; not Easter + 60"
+
+// Returns the facts that are given for a day being left out of a count, in one case.
+fn facts(listing: Str, counted: Str, day: Day) -> Set<Text> {
+  definitions = "court calendar off  calendar sittings = monday or wednesday"
+  book = book_with(definitions, "off: {listing}")
+  case = book.cases["A"]
+  calendar = read_lone_calendar(book, counted).fill(book.listed_in(case.court, case.listings))
+  Set.of(why_out(calendar, day).flat_map(reason => reason))
+}
+
+test "a day that `every day except B` leaves out has the reasons of a count through B" {
+  b = each(
+    "sittings",
+    "friday",
+    "(monday or easter - 2)",
+    "(sittings and march 1 to march 24)",
+    "(sittings since 2027-03-24)",
+    "(march except friday as \"Training\")",
+    "(march except (every day except sittings))",
+    "(tuesday as \"Hearings\")",
+  )
+  (listing, periods): (Text, List<Text>) = each(
+    ("every day except {b}", []),
+    ("(every day except {b}) since 2027-01-01", ["since 2027-01-01"]),
+    ("every day since 2027-01-01 except {b}", ["since 2027-01-01"]),
+    ("every day until 2028-01-01 except {b}", ["until 2028-01-01"]),
+    ("every day since 2027-01-01 until 2028-01-01 except {b}", ["2027-01-01 to 2028-01-01"]),
+    (
+      "(every day since 2027-01-01) until 2028-01-01 except {b}",
+      ["since 2027-01-01", "until 2028-01-01"],
+    ),
+    ("every day except 2020-01-01 except {b}", ["not 2020-01-01"]),
+    ("2020-01-01 or (every day except {b})", []),
+  )
+  for day in on("2027-03-22")..=on("2027-03-28") {
+    through = facts(listing, b, day)
+    expect not through.has("every day")
+    expect facts(listing, "every day except off", day)
+      == if through.is_empty() { through } else { through.union(Set.of(periods)) }
+  }
+}
