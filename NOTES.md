@@ -60,6 +60,8 @@
 - `explain` shows a chain's steps with the case's names, and with arguments in place of parameters.
 - `explain` shows a dropped count up to the day before its restart. A backward count inside a dropped
   rule is shown whole, if it reaches a day before the restart.
+- `explain` says why a day isn't in B wherever `every day except B` leaves it out of a count, and not
+  only under `closed` or `suspended`. A period follows, as in `not sittings and since 2027-01-01`.
 - `explain` shows only the first week of a search that found nothing.
 - Dates run from 0000-01-01 to 9999-12-31 in the Gregorian calendar, with no time of day.
 - Counts are in days. There are no terms in months or years.

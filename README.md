@@ -224,8 +224,9 @@ Proved, for any one count through any calendar:
 - The day-by-day count has each day once and in order, and numbers the counted days correctly. That
   it stops on the right day is only tested.
 - Each skipped day has a reason, and each reason is true of that day. The reasons name the parts of
-  the calendar that keep the day out, or their labels, and no other parts. They can be incomplete: a
-  day that's closed by `A except B` is put down to A alone, even if A is just `every day`.
+  the calendar that keep the day out, or their labels, and no other parts. A day that's closed by
+  `every day except B`, with or without `since` or `until`, gets the reasons that it isn't in B,
+  unless a label or a name stands for it. For any other A, `A except B` is put down to A alone.
 
 Proved, for any case ([src/meaning.stet](src/meaning.stet) has the exact words):
 

@@ -77,9 +77,29 @@ pub fn why_in(calendar: Calendar, day: Day) -> List<Reason> {
     :pattern(pattern) => [[pattern.describe()]]
     :either(left, right) => why_in(left, day) + why_in(right, day)
     :both(left, right) => [(why_in(left, day) + why_in(right, day)).flat_map(reason => reason)]
-    :except(kept, _) => why_in(kept, day)
+    :except(kept, removed) => match periods_of_every_day(kept) {
+      none => why_in(kept, day)
+      some([]) => why_out(removed, day)
+      some(periods) => [why_out(removed, day).flat_map(reason => reason) + periods]
+    }
     :labeled(label, _) => [[label]]
     :listed(_) | :empty => []
+  }
+}
+
+// "Every day" explains nothing, but the periods that it's limited to do. Returns none for any other
+// calendar.
+fn periods_of_every_day(calendar: Calendar) -> List<Text>? {
+  claim (result is not none) == is_every_day(calendar)
+  claim if result is some(periods) {
+    every fact: Text { periods.has(fact) == is_period(calendar, fact) }
+  }
+
+  match calendar {
+    :pattern(:every_day) => some([])
+    :both(days, :pattern(period)) if period is :span(_, _) =>
+      (try periods_of_every_day(days)) + [period.describe()]
+    else => none
   }
 }
 
@@ -105,6 +125,24 @@ pub fn why_out(calendar: Calendar, day: Day) -> List<Reason> {
 pub proof fn no_reason_is_false(calendar: Calendar, day: Day, fact: Text) {
   require keeps_out(calendar, day, fact) or puts_in(calendar, day, fact)
   claim any part in parts_of(calendar) { is_true_of(part, day, fact) }
+
+  match calendar {
+    :either(left, right) | :both(left, right) | :except(left, right) => {
+      if keeps_out(left, day, fact) or puts_in(left, day, fact) {
+        no_reason_is_false(left, day, fact)
+      } else if keeps_out(right, day, fact) or puts_in(right, day, fact) {
+        no_reason_is_false(right, day, fact)
+      } else {
+        period_puts_in(left, day, fact)
+      }
+    }
+    :labeled(_, inner) => if keeps_out(inner, day, fact) { no_reason_is_false(inner, day, fact) }
+    :pattern(_) | :listed(_) | :empty => {}
+  }
+}
+
+proof fn period_puts_in(calendar: Calendar, day: Day, fact: Text) {
+  claim if includes(calendar, day) and is_period(calendar, fact) { puts_in(calendar, day, fact) }
 }
 
 // Writes each reason once.

@@ -2,8 +2,11 @@ import ./book_syntax { read_lone_calendar }
 import ./helpers { book_with, on }
 
 fn reasons(formula: Str, date: Str) -> Text {
-  book =
-    book_with("calendar carnival = easter - 48 or easter - 47  calendar off = closed or friday", "")
+  definitions = `
+    calendar carnival = easter - 48 or easter - 47  calendar off = closed or friday
+    calendar always = every day  calendar shut = every day except monday
+    `
+  book = book_with(definitions, "")
   calendar = read_lone_calendar(book, formula).fill(book.listed_in(book.cases["A"].court))
   show_reasons(why_out(calendar, on(date)))
 }
@@ -92,4 +95,20 @@ test "a day that `every day except B` leaves out has the reasons of a count thro
     expect facts(listing, "every day except off", day)
       == if through.is_empty() { through } else { through.union(Set.of(periods)) }
   }
+}
+
+test "only a bare `every day` gives way to the reasons of what it excepts" {
+  (formula, described) = each(
+    ("(every day except monday)", "not Monday"),
+    ("(every day except (monday or tuesday))", "not Monday; not Tuesday"),
+    ("(every day since 2027-01-01 except monday)", "not Monday and since 2027-01-01"),
+    ("((every day except monday) since 2027-01-01)", "not Monday and since 2027-01-01"),
+    ("(every day except monday) as \"Closed\"", "Closed"),
+    ("(every day as \"Strike\" except monday)", "Strike"),
+    ("(always except monday)", "always"),
+    ("shut", "shut"),
+    ("(march except monday)", "March 1 to March 31"),
+    ("every day since 2027-01-01", "every day and since 2027-01-01"),
+  )
+  expect reasons("every day except {formula}", "2027-03-26") == described
 }
