@@ -888,3 +888,36 @@ test "a court that sits only on some days says so of the others" with scenarios 
     }
   })
 }
+
+test "an early restart that reopens a deadline isn't said to have no effect" with scenarios {
+  source = `
+    case "A" in state {
+      deadline a = 1 business day after 2027-04-01
+      met a on 2027-03-01
+      restart a on 2027-03-20
+      deadline b = 1 business day after 2027-04-01
+      met b on 2027-03-20
+      restart b on 2027-03-20
+    }
+    `
+  with_tool(() => {
+    expect run_on("explain", "", source) == CommandResult {
+      stdout: """
+        Case A in state
+
+        deadline a = 1 business day after 2027-04-01
+          2027-03-20 Sat  RESTART (moves no date, but voids earlier marks)
+          2027-04-01 Thu  start, not counted
+          2027-04-02 Fri  day 1 of 1
+          => 2027-04-02 Fri, reopened
+
+        deadline b = 1 business day after 2027-04-01
+          2027-03-20 Sat  RESTART (no effect, since the count hadn't begun)
+          2027-04-01 Thu  start, not counted
+          2027-04-02 Fri  day 1 of 1
+          => 2027-04-02 Fri, met 2027-03-20
+
+        """,
+    }
+  })
+}
