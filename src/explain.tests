@@ -233,3 +233,19 @@ test "a mark is shown only on its deadline's last line" {
   expect explained("{body} met answer on 2027-03-02", rule) == "{unmarked}, reopened"
   expect explained("{body} met answer on 2027-03-06", rule) == "{unmarked}, met LATE 2027-03-06"
 }
+
+test "a restart that's said to have no effect can be left out, and nothing changes" {
+  length = each("1", "3652425")  // The second has no date.
+  mark = each("met a", "waived a", "archived")
+  marks = each("{mark} on 2027-03-19", "{mark} on 2027-03-20", "{mark} on 2027-03-21")
+  body = "deadline a = {length} mondays after 9999-01-01  {marks}"
+  mondays = "calendar mondays = monday"
+  restarted = explained("{body} restart a on 2027-03-20 as \"Motion\"", mondays)
+  is_same = restarted.lines().last() == explained(body, mondays).lines().last()
+  expect restarted.lines()[1]
+    == if is_same {
+      "  2027-03-20 Sat  RESTART: Motion (no effect, since the count hadn't begun)"
+    } else {
+      "  2027-03-20 Sat  RESTART: Motion (moves no date, but voids earlier marks)"
+    }
+}

@@ -115,6 +115,29 @@ test "the day-by-day count agrees with the model" (seed: u64) {
   }
 }
 
+test "an early restart is said to void marks just when it does in the model" (seed: u64) {
+  var dice = Dice(seed)
+  firm = dice.firm()
+  book = book_of(firm)
+  for case in firm.cases {
+    sections = explain_case(book, case.number, none, firm.horizon).text.split_text("\n\n").list()
+    docket = docket_of(firm, case)
+    sheet = sheet_of(firm, case.body)
+    for index, name in sheet.lines.keys() {
+      section = sections[index + 1]
+      if section.contains("\n  => ERROR: depends on") { continue }
+      lines =
+        section.lines().filter(line => line.contains("RESTART") and not line.contains("above"))
+      expect lines.map(line => copy line)
+        == docket.early_restarts(sheet, name).map(((day, voids)) => if voids {
+          "  {shown(day)}  RESTART (moves no date, but voids earlier marks)"
+        } else {
+          "  {shown(day)}  RESTART (no effect, since the count hadn't begun)"
+        })
+    }
+  }
+}
+
 // Each name that's drawn for a step, a parameter or a prefix begins with one of these.
 fn is_name(word: Str) -> Bool { ["step", "given", "as"].any(kind => word.starts_with(kind)) }
 

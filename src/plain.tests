@@ -321,6 +321,16 @@ fn Docket.is_void(self, sheet: Sheet, line: Line, mark: Mark) -> Bool {
   line.restarts.any(when => @day(sheet, when) is some(restart) and restart > mark.day)
 }
 
+// Returns the day of each restart that moves no date, and whether it voids one of the step's marks.
+pub fn Docket.early_restarts(self, sheet: Sheet, name: Str) -> List<(Int, Bool)> {
+  line = sheet.lines[name]
+  has_date = @answer(sheet, name) is not none
+  marked = line.marks.map(mark => mark.day) + line.archived
+  days = line.restarts.filter_map(when => @day(sheet, when))
+  start = @day(sheet, line.operands()[0]) else return []
+  days.filter(day => day <= start).map(day => (day, has_date and marked.any(mark => mark < day)))
+}
+
 // Returns what's written after a step's date. Only an agenda has a `today`.
 pub fn Docket.note(self, sheet: Sheet, name: Str, today: Int? = none) -> Text {
   line = sheet.lines[name]
