@@ -36,8 +36,9 @@
 - A suspension pauses a count of calendar days too, unless it's `ignoring suspensions`.
 - Staff may count closed days, as in `2 closed days after X`. A new closure can shorten such a
   count, and `moved` then lists it as EARLIER.
-- A restart dated on or before the day that its step starts from moves no date, and `explain` says
-  that it has no effect. It still voids earlier marks.
+- A restart dated on or before the day that its step starts from moves no date, but still voids
+  earlier marks. `explain` says so if the deadline has a date, and a mark or an `archived` line from
+  before that restart. Otherwise it says that the restart has no effect.
 - A restart changes only the step that it names, and the steps that are derived from that one.
 - A mark is void if it's dated before any restart that's declared for its deadline, whether that's
   written above the mark or below it, and whether or not it moves a date.

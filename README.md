@@ -279,7 +279,8 @@ Only tested:
 - That labels keep their wording on the way from a file to a count.
 - That `moved` lists each deadline just once, how many days it says that one moved, and its totals.
 - Turning the agenda's deadlines into rows, the order of its ties, when it says OVERDUE or TODAY, and
-  its totals. How a mark is worded in each command, and which line of `explain` has it.
+  its totals. How a mark is worded in each command, and which line of `explain` has it. What
+  `explain` says of a restart that moves no date.
 - The command line, exit codes, the `days` command, the wording of errors, and laying out the tables
   and the day-by-day count, including the names in a formula and a count that a restart dropped.
 

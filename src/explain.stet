@@ -5,7 +5,7 @@ import ./count { Count, Ending }
 import ./day { Day, Length, date_of, show_day }
 import ./evaluate { Abandoned, Derivation, Evaluation, Outcome, RuleUse, Working }
 import ./ledger { Entry, entries }
-import ./marks { Status }
+import ./marks { Mark, Status }
 import ./reasons { show_reasons }
 import ./report { show_outcome }
 import ./restart { Restart }
@@ -31,7 +31,7 @@ pub fn explain_case(book: Book, number: Str, only: Text?, horizon: Length) -> Ex
     derivation = evaluation.derivations[index] else continue
     page.line("")
     names = Names { steps: case.steps, parameters: [] }
-    page.write_step(step, derivation, names, evaluation.status(case, index))
+    page.write_step(step, derivation, names, case.marks_of(index), evaluation.status(case, index))
     if derivation.outcome is :error(_) { errors += 1 }
   }
 
@@ -85,12 +85,25 @@ fn Page.shows_in(self, count: Count, day: Day) -> Bool {
 
 fn Page.line(edit self, text: Str) { @text.add("{"  ".repeat(@depth)}{text}\n") }
 
-fn Page.write_step(edit self, step: Step, derivation: Derivation, names: Names, status: Status) {
+fn Page.write_step(
+  edit self,
+  step: Step,
+  derivation: Derivation,
+  names: Names,
+  marks: [Mark],
+  status: Status,
+) {
   formula = step.source.map(wording => names.show(wording)).join("")
   @line("{if step.is_deadline { "deadline" } else { "date" }} {step.name} = {formula}")
   @depth += 1
   for restart in derivation.early_restarts {
-    @line("{show_restart(restart)} (no effect, since the count hadn't begun)")
+    note = if derivation.outcome is :date(_) and marks.any(mark => mark.is_voided_by(restart.day)) {
+      "moves no date, but voids earlier marks"
+    } else {
+      "no effect, since the count hadn't begun"
+    }
+
+    @line("{show_restart(restart)} ({note})")
   }
 
   for abandoned in derivation.abandoned { @write_abandoned(abandoned) }
@@ -140,7 +153,7 @@ fn Page.write_rule(edit self, used: RuleUse) {
   @line("where {values.join(", ")}")
   for index, step in used.rule.steps {
     derivation = used.derivations[index] else continue
-    if @has_begun(derivation) { @write_step(step, derivation, names, :unmarked) }
+    if @has_begun(derivation) { @write_step(step, derivation, names, [], :unmarked) }
   }
 }
 

@@ -4,6 +4,8 @@ import ./day { Day }
 pub type MarkKind = met | waived | archived
 pub data Mark { kind: MarkKind, day: Day }
 
+pub fn Mark.is_voided_by(self, restart: Day) -> Bool { @day < restart }
+
 pub type Status =
   | unmarked
   | met(Day)
@@ -44,7 +46,7 @@ pub fn status_of(marks: [Mark], due: Day, restart: Day?, today: Day) -> Status {
   claim is_status(result, marks, due, restart, today)
 
   made = marks.filter(mark => mark.day <= today)
-  standing = made.filter(mark => not (restart is some(day) and mark.day < day))
+  standing = made.filter(mark => not (restart is some(day) and mark.is_voided_by(day)))
   if earliest(standing, :met) is some(day) {
     return if day > due { :met_late(day) } else { :met(day) }
   }
