@@ -1,12 +1,7 @@
 # Notes
 
 ## Open questions
-- **Should archiving close a deadline that has no date, or one that restarts afterward?** Here it
-  doesn't, just as waiving doesn't, because of rules 7 and 8. So an archived case that's stayed with
-  no end is still on the agenda as NO DATE, and a later restart shows its deadline as reopened.
-- **Should a void mark stand again if an announcement moves the restart itself earlier?** Here it
-  does, once the restart is no longer after the mark. That takes a restart on a derived date that a
-  closure can bring forward, such as a backward count. One on a date that's written out never moves.
+None.
 
 ## Rules that must always hold
 1. A count of N days ends on exactly the Nth day that counts, and never on an excluded day.
@@ -42,6 +37,10 @@
 - A restart changes only the step that it names, and the steps that are derived from that one.
 - A mark is void if it's dated before any restart that's declared for its deadline, whether that's
   written above the mark or below it, and whether or not it moves a date.
+- A mark is judged against the restart's date as it now stands. So a void mark stands again if an
+  announcement brings a derived restart forward, until it's no longer after the mark.
+- Archiving doesn't close a deadline that has no date, or one that restarts afterward. An archived
+  case that's stayed with no end stays on the agenda as NO DATE.
 - A restart doesn't reopen the deadlines that are derived from its step. Their marks still stand.
 - `agenda` ignores marks dated after today, but not restarts. So a restart that's still to come
   already voids the marks before it.
