@@ -1,0 +1,58 @@
+#!/bin/sh
+# Times the built program, $PROGRAM, on firms of 20,000 cases in the sample courts.
+set -eu
+
+samples=$(dirname "$0")/../examples
+cat "$samples/calendars.prazo" "$samples/rules.prazo" > base
+
+# The limit is on processor time, so that a busy machine doesn't count. A run takes about a second.
+timed() {
+  code=0
+  (ulimit -t 10; exec "$PROGRAM" "$@") > out 2> err || code=$?
+  [ "$code" -le 1 ] || { echo "$*: too slow, or refused: exit code $code $(cat err)"; exit 1; }
+}
+
+expect_lines() {
+  found=$(grep -c -- "$2" out) || true
+  [ "$found" = "$1" ] || { echo "expected $1 lines with '$2', but got $found"; exit 1; }
+}
+
+# Runs the three commands on some files, of which the last is the announcement.
+run_all() {
+  timed moved base "$1" "$2" --new "$3"
+  timed agenda base "$@" --today 2027-03-05
+  timed deadlines base "$@"
+}
+
+# Prints a line for each of the weeks that end on 2026-12-01, with the date in place of DAY.
+weekly() {
+  echo 'calendar unused = monday' > none
+  "$PROGRAM" days none --calendar 'tuesday until 2026-12-01' --from 1980-01-01 -n 9999 2> err |
+    tail -n "$1" | awk -v line="$2" '{ text = line; sub("DAY", $1, text); print text }'
+}
+
+cases() {
+  awk -v body="$1" 'BEGIN { for (i = 0; i < 20000; i++) print "case \"" i "\" in santos { " body " }" }'
+}
+
+weekly 200 'announce in tjsp { suspended: DAY }' > suspensions
+weekly 2000 'announce in tjsp { closed: DAY }' > closures
+cases 'follow judgment(2027-03-01)' > judgments
+cases 'follow judgment(2027-03-01) suspended: 2027-03-04 to 2032-03-04' > stayed
+cases 'deadline limitation = 1825 days after 2027-03-01' > limitations
+echo 'announce in santos { closed: 2027-03-04 }' > flood
+
+for calendar in suspended closed; do
+  echo "announce in santos { $calendar: every day since 2027-03-04 }" > endless
+  run_all suspensions judgments endless
+  expect_lines 60000 'ERROR: .*no suitable day within the horizon of 3660 days from 2027-03-04$'
+done
+
+run_all suspensions stayed flood
+expect_lines 20000 'clarification  2032-03-10 Wed$'
+
+run_all suspensions limitations flood
+expect_lines 20000 'limitation  2032-08-06 Fri$'
+
+run_all closures judgments flood
+expect_lines 20000 'clarification  2027-03-10 Wed$'
