@@ -56,3 +56,41 @@ expect_lines 20000 'limitation  2032-08-06 Fri$'
 
 run_all closures judgments flood
 expect_lines 20000 'clarification  2027-03-10 Wed$'
+
+# The time mustn't grow with the dates on file, however they're written, or with the days that a
+# search passes over. Each history here is tried with each kind of case, and every case has its own
+# dates. The histories' days are Sundays, which are closed already, or are long past, so none of
+# them may change an answer.
+"$PROGRAM" days base --calendar sunday --from 2005-01-01 -n 2000 | cut -d ' ' -f 1 |
+  awk '{ print NR * 7919 % 2003, $1 }' | sort -n | cut -d ' ' -f 2 > sundays
+plain='calendar open = business'
+{ echo "$plain"; cat suspensions; sed 's/.*/announce in tjsp { closed: & }/' sundays; } > shuffled
+{ echo "$plain"; sed 's/.*/announce in santos { closed: (sunday since & until &) as "x" }/' sundays; } > periods
+{ echo "$plain announce in brasil { closed: sunday"; sed 's/^/or /' sundays; echo '}'; } > one_list
+{ echo 'calendar old = sunday'; sed 's/^/or /' sundays; echo 'calendar open = business except old'; } > named
+{ echo "$plain"; sed 's/^/except /' sundays; } > exceptions
+echo "$plain" > no_history
+
+"$PROGRAM" days base --calendar 'every day' --from 2027-01-01 -n 3000 | cut -d ' ' -f 1 > dates
+while read -r body; do
+  awk -v body="$body" '{ day[NR] = $1 } END {
+    for (i = 0; i < 20000; i++) {
+      text = body
+      gsub("NOW", day[1 + i % 997], text)
+      gsub("LATER", day[2000 + i % 991], text)
+      print "case \"" i "\" in santos { " text " }"
+    }
+  }' dates > firm
+  timed deadlines base no_history firm
+  mv out expected
+  for history in shuffled periods one_list named exceptions; do
+    timed deadlines base "$history" firm
+    cmp -s out expected || { echo "$history changes the dates of: $body"; exit 1; }
+  done
+done <<'END'
+follow judgment(NOW) deadline a = 30 open days after NOW
+deadline a = 1825 days after NOW  deadline b = 1825 days before LATER ignoring suspensions
+suspended: NOW to LATER  deadline a = 15 open days after NOW  deadline b = 15 open days before LATER
+closed: every day since NOW  deadline a = 15 open days after NOW
+suspended: every day until LATER  deadline a = 15 open days before LATER
+END
