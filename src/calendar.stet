@@ -1,5 +1,5 @@
 // A calendar is an endless set of days. It's kept as a formula, and never as a list of dates.
-import ./day { Day, last_day }
+import ./day { Day, Period, all_time }
 import ./pattern { Pattern }
 
 pub type Calendar =
@@ -56,21 +56,40 @@ pub fn Calendar.has(self, day: Day) -> Bool {
   }
 }
 
-// Returns a day up to which `has` is sure to give the answer that it gives for `day`.
-pub fn Calendar.steady_until(self, day: Day) -> Day {
-  claim result >= day
-  claim every later: Day {
-    if day <= later <= result { includes(self, later) == includes(self, day) }
+// Days in a row that are all in a calendar, or all outside it.
+pub data Stretch { is_in: Bool, days: Period }
+
+// Returns a stretch that has the day. A part that settles the answer sets the length by itself, so
+// a long suspension is one stretch, whatever else is going on.
+pub fn Calendar.stretch_at(self, day: Day) -> Stretch {
+  claim result.days.has(day)
+  claim every other: Day {
+    if result.days.has(other) { includes(self, other) == result.is_in }
   }
 
   match self {
-    :pattern(pattern) => pattern.steady_until(day)
-    :either(left, right) | :both(left, right) | :except(left, right) => {
-      min(left.steady_until(day), right.steady_until(day))
+    :pattern(pattern) => Stretch { is_in: pattern.has(day), days: pattern.steady_around(day) }
+    :either(left, right) => {
+      first = left.stretch_at(day)
+      if first.is_in { first } else { right.stretch_at(day).relying_on(first, when: false) }
     }
-    :labeled(_, inner) => inner.steady_until(day)
-    :listed(_) | :empty => last_day
+    :both(left, right) => {
+      first = left.stretch_at(day)
+      if first.is_in { right.stretch_at(day).relying_on(first, when: true) } else { first }
+    }
+    :except(kept, removed) => {
+      first = removed.stretch_at(day)
+      if first.is_in { return Stretch { ..first, is_in: false } }
+      kept.stretch_at(day).relying_on(first, when: true)
+    }
+    :labeled(_, inner) => inner.stretch_at(day)
+    :listed(_) | :empty => Stretch { is_in: false, days: all_time }
   }
+}
+
+// If the answer is `when`, it takes both parts, and so lasts only while the other's does too.
+fn Stretch.relying_on(self, other: Stretch, when: Bool) -> Stretch {
+  if @is_in == when { Stretch { ..self, days: @days.overlap(other.days) } } else { self }
 }
 
 pub fn Calendar.without(take self, take removed: Calendar) -> Calendar {

@@ -10,6 +10,19 @@ pub const last_day = 2_932_896
 // A number of days. The largest is all the days that there are.
 pub type Length = Int where 1 <= it <= last_day - first_day + 1
 
+// Both ends are included. It has no days if `to` is before `from`.
+pub data Period { from: Day, to: Day }
+
+pub const all_time = Period { from: first_day, to: last_day }
+
+pub fn only(day: Day) -> Period { Period { from: day, to: day } }
+
+pub fn Period.has(self, day: Day) -> Bool { @from <= day <= @to }
+
+pub fn Period.overlap(self, other: Period) -> Period {
+  Period { from: max(@from, other.from), to: min(@to, other.to) }
+}
+
 pub table Weekday | title: Str {
   monday          | "Monday"
   tuesday         | "Tuesday"
@@ -21,6 +34,19 @@ pub table Weekday | title: Str {
 }
 
 pub fn date_of(day: Day) -> time.Date { time.Date.from_day_number(day) }
+
+pub fn month_around(day: Day) -> Period {
+  claim result.has(day)
+  claim every other: Day {
+    if result.has(other) { date_of(other).month == date_of(day).month }
+  }
+
+  date = date_of(day)
+  Period {
+    from: day - date.day + 1,
+    to: day - date.day + time.days_in_month(date.year, date.month),
+  }
+}
 
 // Day 0 was a Thursday.
 pub fn weekday_of(day: Day) -> Weekday { Weekday.all[(day + 3).floor_mod(7)] }

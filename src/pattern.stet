@@ -1,6 +1,9 @@
 // The recurring days and fixed dates that calendars are built from.
 import time
-import ./day { Day, Weekday, date_of, easter_in, first_day, last_day, weekday_of }
+import ./day {
+  Day, Period, Weekday, all_time, date_of, easter_in, first_day, last_day, month_around, only,
+  weekday_of,
+}
 
 // A day of the year, such as December 25. February 29 is one, which most years don't have.
 pub data MonthDay { month: time.Month, day: time.Day }
@@ -29,12 +32,21 @@ pub fn Pattern.has(self, day: Day) -> Bool {
   }
 }
 
-// Returns a day up to which `has` is sure to give the answer that it gives for `day`.
-pub fn Pattern.steady_until(self, day: Day) -> Day {
+// Returns a period around the day in which `has` is sure to give the same answer.
+pub fn Pattern.steady_around(self, day: Day) -> Period {
+  claim result.has(day)
+  claim every other: Day {
+    if result.has(other) { @has(other) == @has(day) }
+  }
+
   match self {
-    :every_day => last_day
-    :span(from, to) => if day < from { from - 1 } else if day <= to { to } else { last_day }
-    :weekly(_) | :monthly(_, _) | :yearly(_, _) | :easter(_) => day
+    :every_day => all_time
+    :span(from, _) if day < from => Period { from: first_day, to: from - 1 }
+    :span(_, to) if day > to => Period { from: to + 1, to: last_day }
+    :span(from, to) => Period { from, to }
+    :yearly(from, to) if date_of(day).month != from.month and date_of(day).month != to.month =>
+      month_around(day)
+    :weekly(_) | :monthly(_, _) | :yearly(_, _) | :easter(_) => only(day)
   }
 }
 

@@ -1,7 +1,11 @@
 // A calendar as a lazy stream of days, and counting along it. No day is looked at until the next
-// one is asked for.
-import ./calendar { Calendar, includes }
-import ./day { Day, Length, date_of, first_day, last_day }
+// one is asked for, and a stretch of days that are all alike is looked at only once.
+import ./calendar { Calendar, Stretch, includes }
+import ./day { Day, Length, Period, date_of, first_day, last_day, only }
+
+// Finding a stretch costs more than testing a day, and most are short. So it's tried only this
+// often.
+const stretch_interval = 8
 
 pub type Direction = forward | backward
 
@@ -17,6 +21,11 @@ pub fn Walk.day_at(self, position: Position) -> Day? {
   claim (result is not none) == (first_day <= date_at(self, position) <= last_day)
 
   Day.of(if @direction is :forward { @origin + position } else { @origin - position })
+}
+
+// Returns the position just past a period that the walk has reached.
+fn Walk.leaves(self, period: Period) -> Position {
+  1 + if @direction is :forward { period.to - @origin } else { @origin - period.from }
 }
 
 pub spec fn date_at(walk: Walk, position: Int) -> Int {
@@ -40,14 +49,16 @@ pub spec fn tally(calendar: Calendar, walk: Walk, from: Int, to: Int) -> Int {
 // Why a stream has no next day.
 pub type Limit = horizon | end_of_time
 
-pub type Search = found(Position) | stopped(Limit)
+// The days from `at` on are all in the calendar, at least up to the one before `end`.
+pub type Search = found(at: Position, end: Position) | stopped(Limit)
 
 // Looks for the first of the calendar's days, at `from` or later, in at most `horizon` days.
 pub fn search(calendar: Calendar, walk: Walk, from: Position, horizon: Length) -> Search {
   claim terminates
   claim match result {
-    :found(at) => from <= at < from + horizon
-      and counts(calendar, walk, at)
+    :found(at, end) => from <= at < from + horizon
+      and at < end
+      and (every next in at..end { counts(calendar, walk, next) })
       and every skipped in from..at { not counts(calendar, walk, skipped) }
     :stopped(_) => every at in from..from + horizon { not counts(calendar, walk, at) }
   }
@@ -55,8 +66,15 @@ pub fn search(calendar: Calendar, walk: Walk, from: Position, horizon: Length) -
   var at = from
   while at < from + horizon {
     day = walk.day_at(at) else return :stopped(:end_of_time)
-    if calendar.has(day) { return :found(at) }
-    at += 1
+    stretch = if at % stretch_interval == 0 {
+      calendar.stretch_at(day)
+    } else {
+      Stretch { is_in: calendar.has(day), days: only(day) }
+    }
+
+    end = walk.leaves(stretch.days)
+    if stretch.is_in { return :found(at, end) }
+    at = end
   }
 
   :stopped(:horizon)
@@ -68,7 +86,9 @@ pub type Stream {
   pub readonly walk: Walk,
   pub readonly horizon: Length,
   pub readonly position: Position = 0,  // Everything before this has been produced or skipped.
+  found_until: Position = 0,            // The last search found all the days up to here.
 }
+  claim every at in @position..@found_until { counts(@calendar, @walk, at) }
 
 pub fn Stream.new(
   take calendar: Calendar,
@@ -83,13 +103,19 @@ pub type Next = day(Day) | stopped(Limit)
 
 // Produces the next day. A stream that has stopped stays where its last search began.
 pub fn Stream.next(edit self) -> Next {
-  match search(@calendar, @walk, @position, @horizon) {
-    :stopped(limit) => :stopped(limit)
-    :found(at) => {
-      @position = at + 1
-      :day(@walk.day_at(at) else panic("a day that was found exists"))
+  if @position >= @found_until {
+    match search(@calendar, @walk, @position, @horizon) {
+      :stopped(limit) => return :stopped(limit)
+      :found(at, end) => {
+        @position = at
+        @found_until = end
+      }
     }
   }
+
+  day = @walk.day_at(@position) else panic("a day that was found exists")
+  @position += 1
+  :day(day)
 }
 
 // Says why a search that began at the position `from` found nothing.

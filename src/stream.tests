@@ -13,3 +13,21 @@ test "an empty stream stops at the horizon, or at the start of time" {
   var behind = Stream(:empty, Walk { origin: first_day + 5, direction: :backward }, 0, 30)
   expect behind.next() == :stopped(:end_of_time)
 }
+
+// A whole stretch is passed at once, which mustn't change where a search stops, or why.
+test "a long closure is crossed just when the horizon reaches past it" {
+  (origin, direction, step) =
+    each((last_day - 9, Direction.forward, 1), (first_day + 9, :backward, -1))
+  closed = each(1..=10)
+  horizon = each(1..=12)
+  far = origin + step * (closed - 1)
+  closure = Calendar.pattern(:span(min(origin, far), max(origin, far)))
+  var days =
+    Stream(Calendar.pattern(:every_day).without(closure), Walk { origin, direction }, 0, horizon)
+  if horizon <= closed {
+    expect days.next() == :stopped(:horizon)
+  } else {
+    for at in closed..10 { expect days.next() == :day(origin + step * at) }
+    expect days.next() == :stopped(:end_of_time)
+  }
+}

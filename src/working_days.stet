@@ -56,9 +56,10 @@ pub fn WorkingDays.until(edit self, case: Case, due: Day) -> Int {
   while done < due {
     invariant count == tally(@book, case.court, case.listings, @today, done)
 
-    end = min(days_off.steady_until(done + 1), due)
+    stretch = days_off.stretch_at(done + 1)
+    end = min(stretch.days.to, due)
     proof steady_stretch(@book, case, days_off, @today, done, end)
-    if not days_off.has(done + 1) {
+    if not stretch.is_in {
       count += court.totals[end - @today] - court.totals[done - @today]
     }
 
