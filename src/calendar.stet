@@ -1,5 +1,6 @@
 // A calendar is an endless set of days. It's kept as a formula, and never as a list of dates.
 import ./day { Day, Period, all_time }
+import ./index { Index }
 import ./pattern { Pattern }
 
 pub type Calendar =
@@ -9,6 +10,7 @@ pub type Calendar =
   | except(Frozen<Calendar>, Frozen<Calendar>)
   | labeled(Text, Frozen<Calendar>)  // The label is the reason that's given for these days.
   | listed(Text)  // Each court lists its own days under this name. `fill` puts them in.
+  | indexed(Frozen<Index>)  // A long list of days, none of which depends on the court.
   | empty
 
 // What it means for a day to be in a calendar.
@@ -19,6 +21,7 @@ pub spec fn includes(calendar: Calendar, day: Day) -> Bool {
     :both(left, right) => includes(left, day) and includes(right, day)
     :except(kept, removed) => includes(kept, day) and not includes(removed, day)
     :labeled(_, inner) => includes(inner, day)
+    :indexed(index) => includes(index.written, day)
     :listed(_) | :empty => false
   }
 }
@@ -37,6 +40,7 @@ pub spec fn includes_in(calendar: Calendar, listed: Map<Text, Calendar>, day: Da
     :except(kept, removed) =>
       includes_in(kept, listed, day) and not includes_in(removed, listed, day)
     :labeled(_, inner) => includes_in(inner, listed, day)
+    :indexed(index) => includes(index.written, day)
     :listed(name) => is_listed(listed, name, day)
     :empty => false
   }
@@ -52,6 +56,7 @@ pub fn Calendar.has(self, day: Day) -> Bool {
     // Suspensions are removed last, so this order passes a long one without testing every closure.
     :except(kept, removed) => not removed.has(day) and kept.has(day)
     :labeled(_, inner) => inner.has(day)
+    :indexed(index) => index.has(day)
     :listed(_) | :empty => false
   }
 }
@@ -83,12 +88,13 @@ pub fn Calendar.stretch_at(self, day: Day) -> Stretch {
       kept.stretch_at(day).relying_on(first, when: true)
     }
     :labeled(_, inner) => inner.stretch_at(day)
+    :indexed(index) => index.stretch_at(day)
     :listed(_) | :empty => Stretch { is_in: false, days: all_time }
   }
 }
 
 // If the answer is `when`, it takes both parts, and so lasts only while the other's does too.
-fn Stretch.relying_on(self, other: Stretch, when: Bool) -> Stretch {
+pub fn Stretch.relying_on(self, other: Stretch, when: Bool) -> Stretch {
   if @is_in == when { Stretch { ..self, days: @days.overlap(other.days) } } else { self }
 }
 
@@ -137,6 +143,7 @@ pub spec fn parts_of(calendar: Calendar) -> [Calendar] {
     :either(left, right) | :both(left, right) | :except(left, right) =>
       parts_of(left) + parts_of(right)
     :labeled(_, inner) => parts_of(inner)
+    :indexed(index) => parts_of(index.written)
     :pattern(_) | :listed(_) | :empty => []
   }
 }
@@ -151,6 +158,7 @@ pub fn Calendar.has_part(self, test: fn(Calendar) -> Bool) -> Bool {
       left.has_part(test) or right.has_part(test)
     }
     :labeled(_, inner) => inner.has_part(test)
+    :indexed(index) => index.written.has_part(test)
     :pattern(_) | :listed(_) | :empty => false
   }
 }
@@ -167,6 +175,6 @@ pub fn Calendar.fill(self, listed: Map<Text, Calendar>) -> Calendar {
     :both(left, right) => left.fill(listed).within(right.fill(listed))
     :except(kept, removed) => kept.fill(listed).without(removed.fill(listed))
     :labeled(label, inner) => inner.fill(listed).with_label(label)
-    :pattern(_) | :empty => self
+    :pattern(_) | :indexed(_) | :empty => self
   }
 }

@@ -5,9 +5,10 @@
 //   atom     = "(" calendar ")" | pattern | NAME
 import scan { ParseError }
 import time
-import ./calendar { Calendar, intersection, union }
+import ./calendar { Calendar, intersection }
 import ./day { Weekday, first_day, last_day }
 import ./extent { extent_of }
+import ./index { indexed_union }
 import ./pattern { MonthDay, Ordinal, Pattern }
 import ./tokens { Tokens }
 import ./words { month_named, read_known }
@@ -82,9 +83,9 @@ fn read_formula(edit tokens: Tokens, known: Calendars) -> Term {
 
   parts = terms.map(term => term.days)
   days = match operator {
-    :either => union(parts)
+    :either => indexed_union(parts)
     :both => intersection(parts)
-    :except => parts[0].without(union(parts[1..]))
+    :except => parts[0].without(indexed_union(parts[1..]))
   }
 
   Term { days }

@@ -33,6 +33,7 @@ pub fn extent_of(calendar: Calendar) -> Extent {
 }
 
 fn measure(calendar: Calendar, depth: Int, edit extent: Extent) {
+  if calendar is :indexed(index) { return measure(index.written, depth, edit extent) }
   extent = Extent { parts: extent.parts + 1, depth: max(extent.depth, depth) }
   if extent.parts > max_parts or depth > max_nesting { return }
   match calendar {
@@ -41,6 +42,6 @@ fn measure(calendar: Calendar, depth: Int, edit extent: Extent) {
       measure(right, depth + 1, edit extent)
     }
     :labeled(_, inner) => measure(inner, depth + 1, edit extent)
-    :pattern(_) | :listed(_) | :empty => {}
+    :pattern(_) | :indexed(_) | :listed(_) | :empty => {}
   }
 }

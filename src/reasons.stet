@@ -35,6 +35,7 @@ spec fn puts_in(calendar: Calendar, day: Day, fact: Text) -> Bool {
     } else {
       puts_in(kept, day, fact)
     }
+    :indexed(index) => puts_in(index.written, day, fact)
     :listed(_) | :empty => false
   }
 }
@@ -51,6 +52,7 @@ pub spec fn keeps_out(calendar: Calendar, day: Day, fact: Text) -> Bool {
     :either(left, right) | :both(left, right) =>
       keeps_out(left, day, fact) or keeps_out(right, day, fact)
     :except(kept, removed) => keeps_out(kept, day, fact) or puts_in(removed, day, fact)
+    :indexed(index) => keeps_out(index.written, day, fact)
     :listed(_) | :empty => fact == nothing_listed
   }
 }
@@ -62,7 +64,7 @@ spec fn is_true_of(part: Calendar, day: Day, fact: Text) -> Bool {
       == if pattern.has(day) { pattern.describe() } else { "not {pattern.describe()}" }
     :labeled(label, inner) => fact == if includes(inner, day) { label } else { "not {label}" }
     :listed(_) | :empty => fact == nothing_listed
-    :either(_, _) | :both(_, _) | :except(_, _) => false
+    :either(_, _) | :both(_, _) | :except(_, _) | :indexed(_) => false
   }
 }
 
@@ -83,6 +85,7 @@ pub fn why_in(calendar: Calendar, day: Day) -> List<Reason> {
       some(periods) => [why_out(removed, day).flat_map(reason => reason) + periods]
     }
     :labeled(label, _) => [[label]]
+    :indexed(index) => why_in(index.written, day)
     :listed(_) | :empty => []
   }
 }
@@ -117,6 +120,7 @@ pub fn why_out(calendar: Calendar, day: Day) -> List<Reason> {
     // "Carnival" says more than "not business", so a label doesn't hide the exceptions under it.
     :labeled(_, inner) if inner.has_part(part => part is :except(_, _)) => why_out(inner, day)
     :labeled(label, _) => [["not {label}"]]
+    :indexed(index) => why_out(index.written, day)
     :listed(_) | :empty => [[nothing_listed]]
   }
 }
@@ -137,6 +141,7 @@ pub proof fn no_reason_is_false(calendar: Calendar, day: Day, fact: Text) {
       }
     }
     :labeled(_, inner) => if keeps_out(inner, day, fact) { no_reason_is_false(inner, day, fact) }
+    :indexed(index) => no_reason_is_false(index.written, day, fact)
     :pattern(_) | :listed(_) | :empty => {}
   }
 }

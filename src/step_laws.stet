@@ -297,7 +297,7 @@ spec fn only_excludes(calendar: Calendar, is_kept: Bool) -> Bool {
     :except(kept, removed) => only_excludes(kept, is_kept) and only_excludes(removed, not is_kept)
     :labeled(_, inner) => only_excludes(inner, is_kept)
     :listed(_) => not is_kept
-    :pattern(_) | :empty => true
+    :pattern(_) | :indexed(_) | :empty => true
   }
 }
 
