@@ -3,6 +3,7 @@ import ./calendar { Calendar, includes, is_listed, union }
 import ./calendar_syntax { Calendars }
 import ./chain { Chain }
 import ./day { Day }
+import ./index { indexed_union }
 import ./marks { Mark }
 import ./steps { Rule, Step }
 
@@ -143,6 +144,31 @@ pub fn Book.announce(edit self, named: [CourtId], listings: [Listing]) {
   }
 
   for court in named { @courts[court].listings.extend(listings) }
+}
+
+// Merges each court's listings into one for each court calendar. Every case gathers the listings
+// above it, and this keeps that quick however many announcements are on file.
+pub fn Book.merge_listings(edit self) {
+  claim @courts.size == old @courts.size
+  claim every id, was in old @courts {
+    @courts[id].name == was.name and @courts[id].parent == was.parent
+  }
+
+  claim every id in 0..@courts.size {
+    every name: Text, day: Day {
+      inherits(@courts, id, name, day) == inherits(old @courts, id, name, day)
+    }
+  }
+
+  for edit court in @courts { court.listings = merged(court.listings) }
+}
+
+fn merged(listings: [Listing]) -> List<Listing> {
+  claim every name: Text, day: Day { lists(result, name, day) == lists(listings, name, day) }
+
+  var parts = Parts()
+  gather(edit parts, listings)
+  parts.map((name, days) => Listing { name, days: indexed_union(days) })
 }
 
 pub fn Book.court_named(self, name: Str) -> CourtId? {

@@ -84,6 +84,7 @@ fn add_file(edit book: Book, file: cli.File) {
 fn load(files: Files) -> Book {
   var book = Book()
   for file in files { add_file(edit book, file) }
+  book.merge_listings()
   book
 }
 
@@ -158,6 +159,7 @@ fn run_moved(options: Moved, horizon: Length) {
     }
   }
 
+  after.merge_listings()
   finish(list_moved(before, after, horizon))
 }
 

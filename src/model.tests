@@ -13,6 +13,7 @@ import ./report { list_deadlines }
 fn read(edit book: Book, source: Str) {
   for line in source.lines() { Log.line("{line}") }
   read_file(edit book, source)
+  book.merge_listings()
 }
 
 fn book_of(firm: Firm) -> Book {

@@ -73,6 +73,22 @@ pub fn Dice.announcement(edit self, firm: Firm) -> Announcement {
   Announcement { courts, listings: @listings(@rng.between(1, 3)) }
 }
 
+// Enough fixed dates in one court calendar for the program to index them.
+fn Dice.history(edit self, firm: Firm) -> Announcement {
+  calendar = @pick(Listed.all)
+  var listings = List<Listing>()
+  for _ in 0..@rng.between(8, 14) {
+    day = @day() + @rng.below(40) - 20
+    listings.push(Listing {
+      calendar,
+      days: :period(day, day + @rng.below(2)),
+      label: @name("Order"),
+    })
+  }
+
+  Announcement { courts: [@pick(firm.courts.keys())], listings }
+}
+
 fn Dice.counted_days(edit self) -> Days {
   match @rng.below(4) {
     0 => :every_day
@@ -208,6 +224,7 @@ pub fn Dice.firm(edit self) -> Firm {
   for _ in 0..@rng.below(4) { firm.rules[@name("rule")] = @routine(firm, true) }
   for _ in 0..@rng.below(4) { firm.chains[@name("chain")] = @routine(firm, false) }
   for _ in 0..@rng.below(4) { firm.announcements.push(@announcement(firm)) }
+  if @one_in(3) { firm.announcements.push(@history(firm)) }
   for _ in 0..@rng.between(1, 3) {
     court = @pick(firm.courts.keys())
     listings = @listings(@rng.below(3))

@@ -5,7 +5,7 @@ import ./day { Day, Length, Period, date_of, first_day, last_day, only }
 
 // Finding a stretch costs more than testing a day, and most are short. So it's tried only this
 // often.
-const stretch_interval = 8
+const stretch_interval = 16
 
 pub type Direction = forward | backward
 
@@ -66,7 +66,7 @@ pub fn search(calendar: Calendar, walk: Walk, from: Position, horizon: Length) -
   var at = from
   while at < from + horizon {
     day = walk.day_at(at) else return :stopped(:end_of_time)
-    stretch = if at % stretch_interval == 0 {
+    stretch = if (at + 1) % stretch_interval == 0 {
       calendar.stretch_at(day)
     } else {
       Stretch { is_in: calendar.has(day), days: only(day) }

@@ -17,9 +17,9 @@ test "an empty stream stops at the horizon, or at the start of time" {
 // A whole stretch is passed at once, which mustn't change where a search stops, or why.
 test "a long closure is crossed just when the horizon reaches past it" {
   (origin, direction, step) =
-    each((last_day - 9, Direction.forward, 1), (first_day + 9, :backward, -1))
-  closed = each(1..=10)
-  horizon = each(1..=12)
+    each((last_day - 39, Direction.forward, 1), (first_day + 39, :backward, -1))
+  closed = each(1, 15, 16, 17, 39, 40)
+  horizon = each(1..=42)
   far = origin + step * (closed - 1)
   closure = Calendar.pattern(:span(min(origin, far), max(origin, far)))
   var days =
@@ -27,7 +27,7 @@ test "a long closure is crossed just when the horizon reaches past it" {
   if horizon <= closed {
     expect days.next() == :stopped(:horizon)
   } else {
-    for at in closed..10 { expect days.next() == :day(origin + step * at) }
+    for at in closed..40 { expect days.next() == :day(origin + step * at) }
     expect days.next() == :stopped(:end_of_time)
   }
 }

@@ -45,7 +45,7 @@ echo 'announce in santos { closed: 2027-03-04 }' > flood
 for calendar in suspended closed; do
   echo "announce in santos { $calendar: every day since 2027-03-04 }" > endless
   run_all suspensions judgments endless
-  expect_lines 60000 'ERROR: .*no suitable day within the horizon of 3660 days from 2027-03-04$'
+  expect_lines 60000 'ERROR: .*no suitable day within the horizon of 3,660 days from 2027-03-04$'
 done
 
 run_all suspensions stayed flood
@@ -71,7 +71,7 @@ plain='calendar open = business'
 { echo "$plain"; sed 's/^/except /' sundays; } > exceptions
 echo "$plain" > no_history
 
-"$PROGRAM" days base --calendar 'every day' --from 2027-01-01 -n 3000 | cut -d ' ' -f 1 > dates
+"$PROGRAM" days base --calendar 'every day' --from 2027-06-01 -n 3000 | cut -d ' ' -f 1 > dates
 while read -r body; do
   awk -v body="$body" '{ day[NR] = $1 } END {
     for (i = 0; i < 20000; i++) {
