@@ -88,7 +88,7 @@ fn Tree.stretch_at(self, day: Day) -> Stretch {
 
 data Bounded { days: Calendar, bounds: Period }
 
-// Each cut halves the time that its parts are spread over, so the tree is at most 23 deep.
+// Each cut halves the span of days that its parts are spread over, so the tree is at most 23 deep.
 fn tree_of(parts: [Bounded]) -> Tree {
   proved require every part in parts { is_within(part.days, part.bounds) }
   claim every day: Day {

@@ -264,3 +264,14 @@ test "whatever restart is accepted, no count behind its date starts before it" (
     expect starts.all(start => start >= restart)
   }
 }
+
+test "merging a court's listings changes no word of an explanation" (seed: u64) {
+  var dice = Dice(seed), unmerged = Book()
+  firm = dice.firm()
+  merged = book_of(firm)
+  read_file(edit unmerged, firm.source())
+  for case in firm.cases {
+    expect explain_case(merged, case.number, none, firm.horizon)
+      == explain_case(unmerged, case.number, none, firm.horizon)
+  }
+}

@@ -1,5 +1,5 @@
 // A calendar as a lazy stream of days, and counting along it. No day is looked at until the next
-// one is asked for, and a stretch of days that are all alike is looked at only once.
+// one is asked for, and a long stretch of days that are all alike is passed in one step.
 import ./calendar { Calendar, Stretch, includes }
 import ./day { Day, Length, Period, date_of, first_day, last_day, only }
 

@@ -105,3 +105,19 @@ awk 'BEGIN {
 }' > deep
 expect_equal "$("$PROGRAM" deadlines deep | tail -n 1)" 'deep  c      end       2027-03-03 Wed'
 expect_equal "$("$PROGRAM" explain deep | tail -n 1)" '  => 2027-03-03 Wed'
+
+# The same with a restart and a search that passes a whole stretch, and then with indexes in indexes.
+echo 'case "far" in c {
+  closed: 2027-03-03 to 2027-03-31  deadline end = r4999(2027-02-01)  restart end on 2027-03-01
+}' > far
+expect_equal "$("$PROGRAM" deadlines deep far | tail -n 1)" 'far   c      end       2027-04-01 Thu'
+awk 'BEGIN {
+  print "calendar list0 = 2027-04-01"
+  for (i = 1; i < 1240; i++) {
+    printf "calendar list%d = list%d since 2027-03-02 until 2027-04-01", i, i - 1
+    for (year = 2028; year < 2100; year += year - 2027) printf " or %d-01-01", year
+    print ""
+  }
+  print "announce in c { suspended: list1239 }"
+}' > lists
+expect_equal "$("$PROGRAM" deadlines deep far lists | tail -n 1)" 'far   c      end       2027-04-02 Fri'

@@ -26,8 +26,7 @@ run_all() {
 
 # Prints a line for each of the weeks that end on 2026-12-01, with the date in place of DAY.
 weekly() {
-  echo 'calendar unused = monday' > none
-  "$PROGRAM" days none --calendar 'tuesday until 2026-12-01' --from 1980-01-01 -n 9999 2> err |
+  "$PROGRAM" days base --calendar 'tuesday until 2026-12-01' --from 1980-01-01 -n 9999 2> err |
     tail -n "$1" | awk -v line="$2" '{ text = line; sub("DAY", $1, text); print text }'
 }
 
@@ -94,3 +93,18 @@ suspended: NOW to LATER  deadline a = 15 open days after NOW  deadline b = 15 op
 closed: every day since NOW  deadline a = 15 open days after NOW
 suspended: every day until LATER  deadline a = 15 open days before LATER
 END
+
+# Forty cases, each of which follows a chain of 256 long counts.
+awk 'BEGIN {
+  print "calendar weekend = saturday or sunday  calendar business = every day except closed"
+  print "court state { closed: weekend }  court city under state { closed: 2027-03-09 as \"Feast\" }"
+  print "chain c0(start) { deadline limitation = 1825 days after start }"
+  for (i = 0; i < 8; i++) print "chain c" i + 1 "(start) { follow c" i "(start) as a  follow c" i "(start) as b }"
+  print "case \"A\" in city { deadline fees = 3 business days after 2027-03-04 }"
+}' > chains
+"$PROGRAM" days base --calendar 'every day' --from 2027-01-04 -n 40 |
+  awk '{ print "case \"" NR "\" in city { follow c8(" $1 ") }" }' >> chains
+weekly 200 'announce in state { suspended: DAY }' >> chains
+timed agenda chains --today 2027-03-05
+expect_lines 1 '^A  *city  *fees  *2 working days  2027-03-10 Wed$'
+expect_lines 1 '^1 open: 0 overdue, 0 with no date.$'
