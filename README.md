@@ -232,7 +232,7 @@ Proved, for any case ([src/meaning.stet](src/meaning.stet) has the exact words):
 
 - Its court calendars have the days that are listed by the case, its court and the courts above it,
   and no others. An announcement adds its days to the courts that it names and those under them, and
-  to no others.
+  to no others. Merging a court's listings, and indexing them by date, changes none of its days.
 - Each date, in the case or inside a rule, is what its step says. A count uses that case's court
   calendars, and leaves out the suspended days unless it's `ignoring suspensions`.
 - A restarted step is done afresh from its latest restart, or from its own start if that's later. So
@@ -276,7 +276,8 @@ Only tested:
 - The limits on a definition's size, which keep a run within the stack.
 - Which days each pattern has, such as `last friday` or `easter` (tested in every year), and how a
   pattern is worded in a reason. The proofs take both as given.
-- That labels keep their wording on the way from a file to a count.
+- That labels keep their wording on the way from a file to a count, and that merging and indexing
+  keep each day's reasons, in their order.
 - That `moved` lists each deadline just once, how many days it says that one moved, and its totals.
 - Turning the agenda's deadlines into rows, the order of its ties, when it says OVERDUE or TODAY, and
   its totals. How a mark is worded in each command, and which line of `explain` has it. What
@@ -289,7 +290,8 @@ leads onward and keeps no count, has restarts.
 
 The tests compare `deadlines`, `agenda`, `explain` and `moved` with a plain model on thousands of
 random firms, which have nested courts, every kind of pattern and step, rules, chains, restarts, marks
-and `archived` lines. They also run the built program on 10,000 cases, or 20,000 for `agenda`, which
-takes about a second for each command.
+and `archived` lines. They also time `deadlines`, `agenda` and `moved` on 20,000 cases, with long or
+endless stays, counts of five years, and 2,000 closures on file. Each takes about a second. A count
+of business days still goes day by day, so 20,000 of those that each run for years take longer.
 
-[NOTES.md](NOTES.md) has the open questions and the smaller rules.
+[NOTES.md](NOTES.md) has the smaller rules.
