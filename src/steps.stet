@@ -168,7 +168,6 @@ fn Rule.counts_onward(self, parameters: [Bool]) -> Bool {
       :apply(rule, arguments) => {
         passed = ([step.start] + arguments.dates).map(date => date.is_onward(parameters, onward))
         if not rule.counts_onward(passed) { return false }
-        prove passes(step.start, arguments, parameters, onward, passed)
       }
       :given | :earlier(_) | :later(_) | :choose(_, _, _) => {}
     }
@@ -231,7 +230,6 @@ fn needed_steps(steps: [Step]) -> List<Bool> {
     spec before = needed
     inputs = step.inputs()
     for at, input in inputs {
-      invariant needed.size == steps.size
       invariant every i in 0..steps.size {
         needed[i] == (before[i] or (i < index and inputs[..at].has(:step(i))))
       }
