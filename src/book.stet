@@ -5,7 +5,8 @@ import ./chain { Chain }
 import ./day { Day }
 import ./index { indexed_union }
 import ./marks { Mark }
-import ./steps { Rule, Step }
+import ./rule { Rule }
+import ./steps { Step }
 
 // Every court has these two calendars, and staff can declare more.
 pub const closed = "closed"

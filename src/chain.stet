@@ -2,9 +2,8 @@
 // where they can be used and restarted like any others.
 import ./evaluate { Derivation }
 import ./meaning { Scope }
-import ./steps {
-  Amount, Arguments, Counting, DeclaredRestart, Operand, Operation, Parameter, Step, Wording,
-}
+import ./rule { Parameter }
+import ./steps { Amount, Arguments, Counting, DeclaredRestart, Operand, Operation, Step, Wording }
 
 pub data Chain { parameters: List<Parameter>, steps: List<Step> }
 

@@ -6,7 +6,8 @@ import ./day { Day, Length, last_day }
 import ./marks { Status, status_of }
 import ./meaning { Scope, as_outcomes, is_sound_inside, stays_right }
 import ./restart { Restart, restarts_after }
-import ./steps { Amount, Arguments, Counting, Operand, Rule, Step }
+import ./rule { Rule }
+import ./steps { Amount, Arguments, Counting, Operand, Step }
 import ./stream { Walk, describe_stop }
 
 // Why there's no date. `step` is the one that failed, which may be earlier in the chain.

@@ -9,7 +9,8 @@ import ./marks { Mark, Status }
 import ./reasons { show_reasons }
 import ./report { show_outcome }
 import ./restart { Restart }
-import ./steps { Parameter, ParameterKind, Step, Wording }
+import ./rule { Parameter, ParameterKind }
+import ./steps { Step, Wording }
 import ./stream { Position }
 
 // How much of a search that found nothing is shown. A week is enough to see what's in the way.

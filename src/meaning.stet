@@ -6,7 +6,8 @@ import ./count { is_ending }
 import ./day { Day, Length }
 import ./evaluate { Deadline, Derivation, Outcome, RuleUse, Setting, Working }
 import ./marks { Status, is_status }
-import ./steps { Amount, Arguments, Counting, Operand, Rule, Step }
+import ./rule { Rule }
+import ./steps { Amount, Arguments, Counting, Operand, Step }
 
 // All that a step can refer to, in a case or in one use of a rule or a chain.
 pub spec data Scope {
@@ -217,15 +218,6 @@ pub spec fn feeds_result(scope: Scope, steps: [Step], index: Int) -> Bool {
     and (index == steps.size - 1 or any later in index + 1..steps.size {
       scope.needs(steps[later], :step(index)) and feeds_result(scope, steps, later)
     })
-}
-
-// The rule was used rightly, and none of the arguments that are marked is before `day`.
-pub spec fn is_use_from(used: RuleUse, setting: Setting, marks: [Bool], day: Day) -> Bool {
-  is_sound_inside(:applied(used), setting)
-    and marks.size <= used.dates.size
-    and every i, is_marked in marks {
-      if is_marked { day <= used.dates[i] }
-    }
 }
 
 // The list has the name, the outcome and the status of each step that's a deadline, in order.

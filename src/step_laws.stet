@@ -4,10 +4,10 @@ import ./calendar { Calendar, includes_in, is_listed }
 import ./day { Day, Length }
 import ./evaluate { Derivation, RuleUse, Setting, Working }
 import ./marks { Mark, Status }
-import ./meaning { Scope, counts_from, feeds_result, is_sound_inside, is_use_from, scope_inside }
-import ./steps {
-  Operand, Rule, Step, has_onward_counts, has_onward_starts, marks_onward, only_first, passes,
-}
+import ./meaning { Scope, counts_from, feeds_result, is_sound_inside, scope_inside }
+import ./restartable { Onward }
+import ./rule { Rule }
+import ./steps { Operand, Step }
 
 // No date is ever derived from an error.
 pub proof fn error_spreads(scope: Scope, step: Step, derivation: Derivation, input: Operand) {
@@ -48,7 +48,7 @@ pub proof fn never_due_before_a_restart(scope: Scope, step: Step, derivation: De
     every restart in step.restarts { scope.day(restart.on) is some(day) and day <= due }
   }
 
-  rule_goes_onward(derivation.working, scope.setting)
+  rule_never_goes_back(derivation.working, scope.setting)
 }
 
 // A restart begins every count again: none that the date depends on starts before it.
@@ -67,7 +67,7 @@ pub proof fn restart_keeps_no_count(scope: Scope, step: Step, derivation: Deriva
       scope.day(restart.on) is some(day) and counts_from(derivation.working, scope.setting, day)
     } by {
       if scope.day(restart.on) is some(day) {
-        use_keeps_no_count(derivation.working, scope.setting, only_first, day)
+        use_keeps_no_count(derivation.working, scope.setting, used.rule.onward, day)
       }
     }
   }
@@ -136,10 +136,25 @@ pub proof fn archiving_leaves_nothing_open(
     or (status is :archived(day) and day <= archived)
 }
 
-// If this is the use of a rule that can be restarted, its date isn't before its first argument.
-spec fn ends_onward(working: Working) -> Bool {
+// None of the dates that are said to lead onward is before the restart.
+spec fn holds_in(onward: Onward, scope: Scope, restart: Day) -> Bool {
+  every date: Operand {
+    if onward.includes(date) and scope.day(date) is some(day) { restart <= day }
+  }
+}
+
+// The rule was used rightly, and `onward` is for that rule, and holds of the arguments.
+spec fn is_use_from(working: Working, setting: Setting, onward: Onward, restart: Day) -> Bool {
+  working is :applied(used)
+    and is_sound_inside(working, setting)
+    and onward.describes(used.rule.steps)
+    and holds_in(onward.above(0), scope_inside(used, setting), restart)
+}
+
+// If this is the use of a rule that leads onward, its date isn't before its first argument.
+spec fn never_goes_back(working: Working) -> Bool {
   :applied(used) = working else return true
-  if used.rule.goes_onward()
+  if used.rule.leads_onward()
       and used.dates.first() is some(start)
       and used.derivations.last() is some(some(last))
       and last.outcome is :date(day) {
@@ -149,86 +164,43 @@ spec fn ends_onward(working: Working) -> Bool {
   }
 }
 
-// None of the steps that are marked has a date before `start`.
-spec fn are_onward(scope: Scope, marks: [Bool], start: Day) -> Bool {
-  every i, is_marked in marks {
-    if is_marked and scope.day(:step(i)) is some(day) { start <= day }
-  }
-}
-
-proof fn steps_go_onward(
-  scope: Scope,
-  steps: [Step],
-  parameters: [Bool],
-  onward: [Bool],
-  first: Day,
-  count: Int,
-) {
-  require 0 <= count <= steps.size, scope.is_sound(steps), marks_onward(onward, steps, parameters)
-  require every i, is_marked in parameters {
-    if is_marked and scope.day(:parameter(i)) is some(day) { first <= day }
-  }
-
+// What holds of a rule's arguments holds of its steps, one after another.
+proof fn holds_of_steps(onward: Onward, scope: Scope, steps: [Step], restart: Day, count: Int) {
+  require 0 <= count <= steps.size, scope.is_sound(steps), onward.describes(steps)
+  require holds_in(onward.above(0), scope, restart)
   require every derived in scope.derivations {
-    if derived is some(it) { ends_onward(it.working) }
+    if derived is some(it) { never_goes_back(it.working) }
   }
 
   decreases count
-  claim are_onward(scope, onward[..count], first)
+  claim holds_in(onward.above(count), scope, restart)
 
-  if count > 0 {
-    steps_go_onward(scope, steps, parameters, onward, first, count - 1)
-  }
+  if count > 0 { holds_of_steps(onward, scope, steps, restart, count - 1) }
 }
 
-proof fn rule_goes_onward(working: Working, setting: Setting) {
-  require is_sound_inside(working, setting)
-  claim ends_onward(working)
+proof fn holds_in_use(working: Working, setting: Setting, onward: Onward, restart: Day) {
+  require is_use_from(working, setting, onward, restart)
+  claim working is :applied(used) and holds_in(onward, scope_inside(used, setting), restart)
 
-  if working is :applied(used) and used.dates.first() is some(first) {
+  if working is :applied(used) {
     prove every derived in used.derivations {
-      if derived is some(it) { ends_onward(it.working) }
+      if derived is some(it) { never_goes_back(it.working) }
     } by {
-      if derived is some(it) { rule_goes_onward(it.working, setting) }
+      if derived is some(it) { rule_never_goes_back(it.working, setting) }
     }
 
-    rule = used.rule.value
-    steps_go_onward(
-      scope_inside(used, setting),
-      rule.steps,
-      only_first,
-      rule.onward,
-      first,
-      rule.steps.size,
-    )
+    steps = used.rule.steps
+    holds_of_steps(onward, scope_inside(used, setting), steps, restart, steps.size)
   }
 }
 
-proof fn use_goes_onward(
-  used: RuleUse,
-  setting: Setting,
-  parameters: [Bool],
-  onward: [Bool],
-  day: Day,
-) {
-  require is_use_from(used, setting, parameters, day)
-  require marks_onward(onward, used.rule.steps, parameters)
-  claim are_onward(scope_inside(used, setting), onward, day)
+proof fn rule_never_goes_back(working: Working, setting: Setting) {
+  require is_sound_inside(working, setting)
+  claim never_goes_back(working)
 
-  prove every derived in used.derivations {
-    if derived is some(it) { ends_onward(it.working) }
-  } by {
-    if derived is some(it) { rule_goes_onward(it.working, setting) }
+  if working is :applied(used) and used.dates.first() is some(first) {
+    holds_in_use(working, setting, used.rule.onward, first)
   }
-
-  steps_go_onward(
-    scope_inside(used, setting),
-    used.rule.steps,
-    parameters,
-    onward,
-    day,
-    onward.size,
-  )
 }
 
 proof fn feeding_is_needed(scope: Scope, rule: Rule, index: Size) {
@@ -242,36 +214,30 @@ proof fn feeding_is_needed(scope: Scope, rule: Rule, index: Size) {
   }
 }
 
-proof fn use_keeps_no_count(working: Working, setting: Setting, parameters: [Bool], day: Day) {
-  require working is :applied(used)
-    and is_use_from(used, setting, parameters, day)
-    and has_onward_counts(used.rule.value, parameters)
-  claim counts_from(working, setting, day)
+proof fn use_keeps_no_count(working: Working, setting: Setting, onward: Onward, restart: Day) {
+  require is_use_from(working, setting, onward, restart)
+  require working is :applied(used) and onward.starts_every_count(used.rule.value)
+  claim counts_from(working, setting, restart)
 
   if working is :applied(used) {
     steps = used.rule.steps
-    inside = scope_inside(used, setting)
-    prove every onward: List<Bool> {
-      if has_onward_starts(used.rule.value, parameters, onward) {
-        counts_from(working, setting, day)
+    scope = scope_inside(used, setting)
+    holds_in_use(working, setting, onward, restart)
+    prove every i, derived in used.derivations {
+      if derived is some(it) and it.outcome is :date(_) and feeds_result(scope, steps, i) {
+        counts_from(it.working, setting, restart)
       }
     } by {
-      use_goes_onward(used, setting, parameters, onward, day)
-      prove every i, derived in used.derivations {
-        if derived is some(it) and it.outcome is :date(_) and feeds_result(inside, steps, i) {
-          counts_from(it.working, setting, day)
-        }
-      } by {
-        feeding_is_needed(inside, used.rule.value, i)
-        if derived is some(it) and steps[i].operation is :apply(rule, arguments) {
-          prove every passed: List<Bool> {
-            if passes(steps[i].start, arguments, parameters, onward, passed)
-                and has_onward_counts(rule.value, passed) {
-              counts_from(it.working, setting, day)
-            }
-          } by {
-            use_keeps_no_count(it.working, setting, passed, day)
+      feeding_is_needed(scope, used.rule.value, i)
+      if derived is some(it) and steps[i].operation is :apply(inner, arguments) {
+        prove every inside: Onward {
+          if onward.passes_to(inside, steps[i].start, arguments)
+              and inside.describes(inner.steps)
+              and inside.starts_every_count(inner.value) {
+            counts_from(it.working, setting, restart)
           }
+        } by {
+          use_keeps_no_count(it.working, setting, inside, restart)
         }
       }
     }

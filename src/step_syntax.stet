@@ -23,9 +23,10 @@ import ./chain { Chain, Placement }
 import ./day { Day }
 import ./extent { Extent }
 import ./marks { Mark, MarkKind }
+import ./restartable { Verdict, judge_restart }
+import ./rule { Parameter, Rule }
 import ./steps {
-  Amount, Arguments, Counting, DeclaredRestart, Operand, Operation, Parameter, Rule, Step, Wording,
-  depends_on,
+  Amount, Arguments, Counting, DeclaredRestart, Operand, Operation, Step, Wording, depends_on,
 }
 import ./stream { Direction }
 import ./tokens { Tokens }
@@ -149,8 +150,8 @@ fn Body.read_restart(edit self, edit tokens: Tokens) {
   start = tokens.position
   target = @read_operand(edit tokens)
   :step(index) = target else fail tokens.error_at(start, "expected the name of a step")
-  if not @steps[index].operation.can_restart() {
-    fail tokens.error_at(start, why_no_restart(@steps[index].operation))
+  if objection(judge_restart(@steps[index].operation)) is some(message) {
+    fail tokens.error_at(start, message)
   }
 
   tokens.need("on")
@@ -163,13 +164,12 @@ fn Body.read_restart(edit self, edit tokens: Tokens) {
   @steps[index].restarts.push(DeclaredRestart { on, reason })
 }
 
-fn why_no_restart(operation: Operation) -> Text {
-  :apply(rule, _) =
-    operation else return "only a forward count or the use of a rule can be restarted"
-  if rule.goes_onward() {
-    "a count in this rule can start before its first argument, so restart that count as a step of its own"
-  } else {
-    "this rule's date can come before its first argument, so restart its count as a step of its own"
+fn objection(verdict: Verdict?) -> Text? {
+  match verdict {
+    some(:allowed) => none
+    some(:date_may_go_back) => "this rule's date can come before its first argument, so restart its count as a step of its own"
+    some(:count_may_be_kept) => "a count in this rule can start before its first argument, so restart that count as a step of its own"
+    none => "only a forward count or the use of a rule can be restarted"
   }
 }
 
