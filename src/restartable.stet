@@ -2,7 +2,7 @@
 // lost: neither the step's date, nor any count behind it, may go on from before the restart.
 //
 // A date in a rule "leads onward" if it's sure not to come before the restart. That's judged from
-// the rule's text alone, and step_laws.stet proves that it's then true of every use of the rule.
+// the rule's text alone, and restart_laws.stet proves that it's then true of every use.
 import ./rule { Rule }
 import ./steps { Arguments, Operand, Operation, Step }
 
