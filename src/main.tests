@@ -1,55 +1,19 @@
 // These tests run the real main on a simulated machine.
 import server/scenarios { CommandResult, run_command, start_command, write_file }
-
-const firm = `
-  calendar weekend = saturday or sunday
-  calendar holidays = easter - 2 as "Good Friday" or april 21 as "Tiradentes"
-  calendar business = every day except closed
-  court state { closed: weekend or holidays }
-  `
-
-fn with_tool(scene: fn()) {
-  scenarios.run(
-    main,
-    autostart: false,
-    files: [("firm", firm), ("cases", cases), ("stayed", stayed_case)],
-    scene,
-  )
-}
-
-fn refused(message: Str) -> CommandResult {
-  CommandResult { exit_code: 2, stderr: "prazo: {message}\n" }
-}
-
-const cases = `
-  case "A-1" in state {
-    date notice = 2027-03-24
-    deadline answer = 3 business days after notice
-    deadline reply = 2 business days after answer
-  }
-  `
-
-const stayed_case = `
-  case "B-2" in state {
-    suspended: every day since 2027-03-26 as "Stayed"
-    deadline answer = 3 business days after 2027-03-24
-    deadline reply = 2 business days after answer
-    deadline fee = first business day after 2027-03-24
-  }
-  `
+import ./commands/sample { refused, with_tool }
 
 test "deadlines lists every case, and an error doesn't hide the other dates" with scenarios {
   with_tool(() => {
-    expect run_command("deadlines firm cases").exit_code == 0
-    expect run_command("deadlines firm stayed cases --horizon 90") == CommandResult {
+    expect run_command("deadlines firm running").exit_code == 0
+    expect run_command("deadlines firm stayed running --horizon 90") == CommandResult {
       exit_code: 1,
       stdout: """
         case  court  deadline  due
-        B-2   state  answer    ERROR: no suitable day within the horizon of 90 days from 2027-03-26
-        B-2   state  reply     ERROR: depends on answer: no suitable day within the horizon of 90 days from 2027-03-26
-        B-2   state  fee       2027-03-25 Thu
-        A-1   state  answer    2027-03-30 Tue
-        A-1   state  reply     2027-04-01 Thu
+        B-2   coast  answer    ERROR: no suitable day within the horizon of 90 days from 2027-03-26
+        B-2   coast  reply     ERROR: depends on answer: no suitable day within the horizon of 90 days from 2027-03-26
+        B-2   coast  fee       2027-03-25 Thu
+        A-1   coast  answer    2027-03-30 Tue
+        A-1   coast  reply     2027-04-01 Thu
 
         """,
       stderr: "prazo: 2 dates couldn't be derived\n",
@@ -59,10 +23,10 @@ test "deadlines lists every case, and an error doesn't hide the other dates" wit
 
 test "agenda looks a week ahead, and fails only for a listed row with no date" with scenarios {
   with_tool(() => {
-    expect run_command("agenda firm cases --today 2027-03-23") == CommandResult {
+    expect run_command("agenda firm running --today 2027-03-23") == CommandResult {
       stdout: """
         case  court  deadline  left            due
-        A-1   state  answer    4 working days  2027-03-30 Tue
+        A-1   coast  answer    4 working days  2027-03-30 Tue
 
         1 open: 0 overdue, 0 with no date.
 
@@ -70,19 +34,19 @@ test "agenda looks a week ahead, and fails only for a listed row with no date" w
     }
 
     nothing = CommandResult { stdout: "0 open: 0 overdue, 0 with no date.\n" }
-    expect run_command("agenda firm cases --today 2027-03-22") == nothing
-    write_file("city", `court city under state {}`)
-    expect run_command("agenda firm city stayed --today 2027-03-22 --court city") == nothing
-    stayed = run_command("agenda firm city stayed --today 2027-03-22 --court state")
+    expect run_command("agenda firm running --today 2027-03-22") == nothing
+    write_file("town", `court town under coast {}`)
+    expect run_command("agenda firm town stayed --today 2027-03-22 --court town") == nothing
+    stayed = run_command("agenda firm town stayed --today 2027-03-22 --court coast")
     expect stayed.exit_code == 1 and stayed.stderr == "prazo: 2 dates couldn't be derived\n"
   })
 }
 
 test "agenda refuses a missing date, a bad value or an unknown court" with scenarios {
   with_tool(() => {
-    expect run_command("agenda firm cases --today 2027-03-01 --days 3660").exit_code == 0
-    expect run_command("agenda firm cases --today 2027-03-01 --court city")
-      == refused("there's no court named `city`")
+    expect run_command("agenda firm running --today 2027-03-01 --days 3660").exit_code == 0
+    expect run_command("agenda firm running --today 2027-03-01 --court town")
+      == refused("there's no court named `town`")
     options = each(
       "",
       "--today 2027-02-29",
@@ -92,47 +56,47 @@ test "agenda refuses a missing date, a bad value or an unknown court" with scena
       "--today 2027-03-01 --days week",
       "--today 2027-03-01 --horizon 0",
     )
-    result = run_command("agenda firm cases {options}")
+    result = run_command("agenda firm running {options}")
     expect result.exit_code == 2 and result.stdout == ""
   })
 }
 
 test "explain shows every case, or one case, or one step and those that it needs" with scenarios {
   with_tool(() => {
-    all = run_command("explain firm cases stayed")
+    all = run_command("explain firm running stayed")
     expect all.exit_code == 1 and all.stderr == "prazo: 2 dates couldn't be derived\n"
-    one = run_command("explain firm cases stayed --case A-1")
-    expect one.exit_code == 0 and all.stdout.starts_with("{one.stdout}\nCase B-2 in state\n")
-    part = run_command("explain firm cases --case A-1 --step answer")
+    one = run_command("explain firm running stayed --case A-1")
+    expect one.exit_code == 0 and all.stdout.starts_with("{one.stdout}\nCase B-2 in coast\n")
+    part = run_command("explain firm running --case A-1 --step answer")
     expect part.exit_code == 0 and one.stdout.starts_with("{part.stdout}\ndeadline reply")
 
-    expect run_command("explain firm cases --case A-2") == refused("there's no case `A-2`")
-    expect run_command("explain firm cases --case A-1 --step appeal")
+    expect run_command("explain firm running --case A-2") == refused("there's no case `A-2`")
+    expect run_command("explain firm running --case A-1 --step appeal")
       == refused("that case has no date or deadline named `appeal`")
-    expect run_command("explain firm cases --step answer").exit_code == 2
+    expect run_command("explain firm running --step answer").exit_code == 2
   })
 }
 
 test "moved lists what an announcement changes" with scenarios {
   with_tool(() => {
     write_file("flood", `announce in state { closed: 2027-04-01 as "Flood" }`)
-    expect run_command("moved firm cases --new flood") == CommandResult {
+    expect run_command("moved firm running --new flood") == CommandResult {
       stdout: """
         case  court  deadline  change       was             now
-        A-1   state  reply     1 day later  2027-04-01 Thu  2027-04-02 Fri
+        A-1   coast  reply     1 day later  2027-04-01 Thu  2027-04-02 Fri
 
         1 of 2 deadlines moved.
 
         """,
     }
 
-    expect run_command("moved firm cases flood --new ./flood")
+    expect run_command("moved firm running flood --new ./flood")
       == refused("flood is the announcement, so name it only after --new")
-    expect run_command("moved firm cases --new stayed")
+    expect run_command("moved firm running --new stayed")
       == refused("stayed: an announcement can't add cases")
-    expect run_command("moved firm cases") == refused("--new is needed")
+    expect run_command("moved firm running") == refused("--new is needed")
     expect run_command("moved --new flood") == refused("name at least one file before --new")
-    expect run_command("moved firm cases --new gone") == refused("gone: no such file or folder")
+    expect run_command("moved firm running --new gone") == refused("gone: no such file or folder")
   })
 }
 
@@ -145,10 +109,10 @@ const two_announcements: List<(Text, Text)> = [
 test "moved lists what both of two announcements move" with scenarios {
   with_tool(() => {
     for (name, text) in two_announcements { write_file(name, text) }
-    expect run_command("moved firm cases fee --new flood --new strike") == CommandResult {
+    expect run_command("moved firm running fee --new flood --new strike") == CommandResult {
       stdout: """
         case  court  deadline  change       was             now
-        A-1   state  reply     1 day later  2027-04-01 Thu  2027-04-02 Fri
+        A-1   coast  reply     1 day later  2027-04-01 Thu  2027-04-02 Fri
         C-3   state  fee       1 day later  2027-06-01 Tue  2027-06-02 Wed
 
         2 of 3 deadlines moved.
@@ -161,7 +125,8 @@ test "moved lists what both of two announcements move" with scenarios {
 test "no file after --new is dropped or taken as old" with scenarios {
   with_tool(() => {
     for (name, text) in two_announcements { write_file(name, text) }
-    command = "moved firm cases fee {each("--new flood", "--new=flood")} {each("", "--horizon 9")}"
+    command =
+      "moved firm running fee {each("--new flood", "--new=flood")} {each("", "--horizon 9")}"
     expect run_command("{command} {each("--new strike", "--new=strike")}").stdout
       .ends_with("2 of 3 deadlines moved.\n")
     expect run_command("{command} {each("strike", "-- strike", "strike --new fee")}")
@@ -172,12 +137,12 @@ test "no file after --new is dropped or taken as old" with scenarios {
 test "no option is dropped for a later one" with scenarios {
   with_tool(() => {
     (command, option) = each(
-      ("deadlines firm cases", "--horizon 9"),
-      ("agenda firm cases", "--today 2027-03-30"),
-      ("agenda firm cases --today 2027-03-30", "--days 1"),
-      ("agenda firm cases --today 2027-03-30", "--court state"),
-      ("explain firm cases", "--case A-1"),
-      ("explain firm cases --case A-1", "--step reply"),
+      ("deadlines firm running", "--horizon 9"),
+      ("agenda firm running", "--today 2027-03-30"),
+      ("agenda firm running --today 2027-03-30", "--days 1"),
+      ("agenda firm running --today 2027-03-30", "--court state"),
+      ("explain firm running", "--case A-1"),
+      ("explain firm running --case A-1", "--step reply"),
       ("days firm --from 2027-01-01", "--calendar monday"),
       ("days firm --calendar monday", "--from 2027-01-01"),
       ("days firm --calendar monday --from 2027-01-01", "--court state"),
@@ -193,13 +158,14 @@ test "an announcement whose lines end with a lone CR isn't lost in its first com
     with scenarios {
   with_tool(() => {
     write_file("flood", "# From the gazette\rannounce in state \{ closed: 2027-04-01 }\r")
-    expect run_command("moved firm cases --new flood").stdout.ends_with("1 of 2 deadlines moved.\n")
+    expect run_command("moved firm running --new flood").stdout
+      .ends_with("1 of 2 deadlines moved.\n")
   })
 }
 
 test "explain fails for an error in any case, and not just in the last" with scenarios {
   with_tool(() => {
-    result = run_command("explain firm stayed cases")
+    result = run_command("explain firm stayed running")
     expect result.exit_code == 1 and result.stderr == "prazo: 2 dates couldn't be derived\n"
   })
 }
@@ -207,11 +173,11 @@ test "explain fails for an error in any case, and not just in the last" with sce
 test "explain and moved keep to the horizon" with scenarios {
   with_tool(() => {
     // Good Friday and the weekend are three days in a row.
-    expect run_command("explain firm cases --horizon 4").exit_code == 0
-    expect run_command("explain firm cases --horizon 3").exit_code == 1
+    expect run_command("explain firm running --horizon 4").exit_code == 0
+    expect run_command("explain firm running --horizon 3").exit_code == 1
     write_file("flood", `announce in state { closed: 2027-03-29 }`)
-    expect run_command("moved firm cases --new flood --horizon 5").exit_code == 0
-    lost = run_command("moved firm cases --new flood --horizon 4")
+    expect run_command("moved firm running --new flood --horizon 5").exit_code == 0
+    lost = run_command("moved firm running --new flood --horizon 4")
     expect lost.exit_code == 1 and lost.stdout.count("LOST ITS DATE") == 2
   })
 }
@@ -286,19 +252,19 @@ test "days lists the start of an endless calendar" with scenarios {
 
 test "days needs a court for a calendar that depends on one" with scenarios {
   with_tool(() => {
-    expect run_command("days firm --calendar business --court state --from 2027-03-25 -n 2")
+    expect run_command("days firm --calendar business --court coast --from 2027-03-25 -n 2")
       == CommandResult { stdout: "2027-03-25 Thu\n2027-03-29 Mon\n" }
     expect run_command("days firm --calendar business --from 2027-03-25")
       == refused("that calendar depends on the court, so name one with --court")
-    expect run_command("days firm --calendar business --court city --from 2027-03-25")
-      == refused("there's no court named `city`")
+    expect run_command("days firm --calendar business --court town --from 2027-03-25")
+      == refused("there's no court named `town`")
   })
 }
 
 test "days uses the court's own days and those of the court above it" with scenarios {
   with_tool(() => {
-    write_file("city", `court city under state { closed: march 29 }`)
-    expect run_command("days firm city --calendar business --court city --from 2027-03-26 -n 1")
+    write_file("town", `court town under coast { closed: march 29 }`)
+    expect run_command("days firm town --calendar business --court town --from 2027-03-26 -n 1")
       == CommandResult { stdout: "2027-03-30 Tue\n" }
   })
 }
@@ -337,26 +303,6 @@ test "a reader that goes away ends the tool with 141" with scenarios {
   })
 }
 
-const base = `
-  calendar weekend = saturday or sunday
-  calendar business = every day except closed
-  court state { closed: weekend }
-  court city under state { closed: 2027-03-09 as "Feast" }
-  court far { closed: weekend }
-  chain judgment(notice) {
-    deadline clarification = 2 business days after notice
-    deadline appeal = 5 business days after notice
-  }
-  `
-
-// Runs a command on the files `base` and `cases`, with `flood` to hand.
-fn run_on(command: Str, options: Str, source: Str) -> CommandResult {
-  write_file("base", base)
-  write_file("cases", source)
-  write_file("flood", `announce in state { closed: 2027-03-04 as "Flood" }`)
-  run_command("{command} base cases {options}")
-}
-
 test "agenda counts each case's own working days" with scenarios {
   source = `
     case "Z" in city {
@@ -374,7 +320,8 @@ test "agenda counts each case's own working days" with scenarios {
     }
     `
   with_tool(() => {
-    expect run_on("agenda", "--today 2027-03-05", source) == CommandResult {
+    write_file("cases", source)
+    expect run_command("agenda firm cases --today 2027-03-05") == CommandResult {
       stdout: """
         case  court  deadline  left            due
         B     state  old       OVERDUE         2025-11-28 Fri
@@ -415,7 +362,8 @@ test "agenda leaves out what was met or waived by today" with scenarios {
     }
     `
   with_tool(() => {
-    expect run_on("agenda", "--today 2027-03-10 --days 10", source) == CommandResult {
+    write_file("cases", source)
+    expect run_command("agenda firm cases --today 2027-03-10 --days 10") == CommandResult {
       stdout: """
         case  court  deadline       left            due
         B     city   clarification  OVERDUE         2027-03-03 Wed
@@ -458,7 +406,8 @@ test "deadlines shows what each deadline's marks come to" with scenarios {
     }
     `
   with_tool(() => {
-    expect run_on("deadlines", "", source) == CommandResult {
+    write_file("cases", source)
+    expect run_command("deadlines firm cases") == CommandResult {
       stdout: """
         case  court  deadline       due
         A     state  clarification  2027-03-03 Wed, met LATE 2027-03-04
@@ -485,7 +434,8 @@ test "agenda keeps to a court and the horizon" with scenarios {
     }
     `
   with_tool(() => {
-    expect run_on("agenda", "--today 2027-03-03 --days 0 --court state --horizon 30", source)
+    write_file("cases", source)
+    expect run_command("agenda firm cases --today 2027-03-03 --days 0 --court state --horizon 30")
       == CommandResult {
         exit_code: 1,
         stdout: """
@@ -513,7 +463,9 @@ test "moved shows marks beside the new dates" with scenarios {
     }
     `
   with_tool(() => {
-    expect run_on("moved", "--new flood", source) == CommandResult {
+    write_file("cases", source)
+    write_file("flood", `announce in state { closed: 2027-03-04 as "Flood" }`)
+    expect run_command("moved firm cases --new flood") == CommandResult {
       stdout: """
         case  court  deadline   change         was             now
         A     state  appeal     1 day later    2027-03-08 Mon  2027-03-09 Tue, met 2027-03-09
@@ -535,7 +487,8 @@ test "explain shows a mark after a rule's result" with scenarios {
     }
     `
   with_tool(() => {
-    expect run_on("explain", "", source) == CommandResult {
+    write_file("cases", source)
+    expect run_command("explain firm cases") == CommandResult {
       stdout: """
         Case A in city
 
@@ -564,7 +517,8 @@ test "a step can be named met or waived" with scenarios {
     }
     `
   with_tool(() => {
-    expect run_on("agenda", "--today 2027-03-05", source)
+    write_file("cases", source)
+    expect run_command("agenda firm cases --today 2027-03-05")
       == CommandResult { stdout: "0 open: 0 overdue, 0 with no date.\n" }
   })
 }
@@ -577,7 +531,8 @@ test "a mark on a plain date is refused" with scenarios {
     }
     `
   with_tool(() => {
-    expect run_on("agenda", "--today 2027-03-05", source)
+    write_file("cases", source)
+    expect run_command("agenda firm cases --today 2027-03-05")
       == refused("cases:3:7: `hearing` is a date, and only a deadline can be marked")
   })
 }
@@ -595,7 +550,8 @@ test "a void mark stays void when a closure moves the start up to the restart" w
     `
   flood = each("", `announce in state { closed: 2027-03-02 to 2027-03-03 as "Flood" }`)
   with_tool(() => {
-    expect run_on("agenda", "--today 2027-03-08", "{source}{flood}") == CommandResult {
+    write_file("cases", "{source}{flood}")
+    expect run_command("agenda firm cases --today 2027-03-08") == CommandResult {
       stdout: """
         case  court  deadline  left            due
         A     state  appeal    3 working days  2027-03-11 Thu, reopened
@@ -624,7 +580,8 @@ test "agenda leaves out what was archived by today" with scenarios {
     }
     `
   with_tool(() => {
-    expect run_on("agenda", "--today 2027-03-05", source) == CommandResult {
+    write_file("cases", source)
+    expect run_command("agenda firm cases --today 2027-03-05") == CommandResult {
       stdout: """
         case  court  deadline       left            due
         B     state  clarification  OVERDUE         2027-03-03 Wed
@@ -662,7 +619,8 @@ test "deadlines shows the earliest archiving below each deadline, unless it's ma
     }
     `
   with_tool(() => {
-    expect run_on("deadlines", "", source) == CommandResult {
+    write_file("cases", source)
+    expect run_command("deadlines firm cases") == CommandResult {
       stdout: """
         case  court  deadline       due
         A     state  clarification  2027-03-03 Wed, waived 2027-03-20
@@ -686,7 +644,9 @@ test "moved still lists an archived deadline" with scenarios {
     }
     `
   with_tool(() => {
-    expect run_on("moved", "--new flood", source) == CommandResult {
+    write_file("cases", source)
+    write_file("flood", `announce in state { closed: 2027-03-04 as "Flood" }`)
+    expect run_command("moved firm cases --new flood") == CommandResult {
       stdout: """
         case  court  deadline  change       was             now
         A     state  appeal    1 day later  2027-03-08 Mon  2027-03-09 Tue, archived 2027-03-02
@@ -707,7 +667,8 @@ test "explain shows a deadline as archived, but not a plain date" with scenarios
     }
     `
   with_tool(() => {
-    expect run_on("explain", "", source) == CommandResult {
+    write_file("cases", source)
+    expect run_command("explain firm cases") == CommandResult {
       stdout: """
         Case A in city
 
@@ -739,7 +700,8 @@ test "a step can be named archived" with scenarios {
     }
     `
   with_tool(() => {
-    expect run_on("deadlines", "", source) == CommandResult {
+    write_file("cases", source)
+    expect run_command("deadlines firm cases") == CommandResult {
       stdout: """
         case  court  deadline  due
         A     state  fees      2027-03-03 Wed, archived 2027-03-02
@@ -758,7 +720,8 @@ test "a chain can't be archived" with scenarios {
     }
     `
   with_tool(() => {
-    expect run_on("deadlines", "", source) == refused("cases:3:3: only a case can be archived")
+    write_file("cases", source)
+    expect run_command("deadlines firm cases") == refused("cases:3:3: only a case can be archived")
   })
 }
 
@@ -770,7 +733,8 @@ test "an archiving's date has to be written out" with scenarios {
     }
     `
   with_tool(() => {
-    expect run_on("deadlines", "", source)
+    write_file("cases", source)
+    expect run_command("deadlines firm cases")
       == refused("cases:3:15: expected a date, written as YYYY-MM-DD, but found `appeal`")
   })
 }
@@ -786,7 +750,8 @@ test "a misworded closure is refused, so that it can't close too few days" with 
   source = `case "A" in state { deadline witnesses = 5 business days before 2027-03-10 }`
   with_tool(() => {
     write_file("news", "announce in state \{\n  closed: {days}\n}\n")
-    expect run_on("moved", "--new news", source) == refused("news:2:22: {complaint}")
+    write_file("cases", source)
+    expect run_command("moved firm cases --new news") == refused("news:2:22: {complaint}")
   })
 }
 
@@ -795,10 +760,11 @@ test "labeled holidays can't be joined by `and`" with scenarios {
     case "A" in state {
       deadline witnesses = 5 business days before 2027-03-10
     }
-    calendar holidays = april 21 as "Tiradentes" and may 1 as "Labor Day"
+    calendar national = april 21 as "Tiradentes" and may 1 as "Labor Day"
     `
   with_tool(() => {
-    expect run_on("deadlines", "", source) == refused(
+    write_file("cases", source)
+    expect run_command("deadlines firm cases") == refused(
       "cases:4:46: `and` keeps only the days that are in both, so to list days of the year, use `or`"
     )
   })
@@ -819,7 +785,8 @@ test "a restart is refused if a count in its rule wouldn't begin again" with sce
     }
     `
   with_tool(() => {
-    expect run_on("deadlines", "", "{answer_rule}\n{source}") == refused(
+    write_file("cases", "{answer_rule}\n{source}")
+    expect run_command("deadlines firm cases") == refused(
       "cases:7:11: a count in this rule can start before its first argument, so restart that count as a step of its own"
     )
   })
@@ -845,7 +812,8 @@ test "files that are close to the refused ones still give their dates" with scen
     }
     `
   with_tool(() => {
-    expect run_on("deadlines", "", "{answer_rule}\n{source}") == CommandResult {
+    write_file("cases", "{answer_rule}\n{source}")
+    expect run_command("deadlines firm cases") == CommandResult {
       stdout: """
         case  court  deadline  due
         A     state  a         2027-03-23 Tue
@@ -866,7 +834,8 @@ test "a court that sits only on some days says so of the others" with scenarios 
     case "B" in island { deadline a = 1 business day after 2027-03-01 }
     `
   with_tool(() => {
-    expect run_on("explain", "", source) == CommandResult {
+    write_file("cases", source)
+    expect run_command("explain firm cases") == CommandResult {
       stdout: """
         Case A in circuit
 
@@ -901,7 +870,8 @@ test "an early restart that reopens a deadline isn't said to have no effect" wit
     }
     `
   with_tool(() => {
-    expect run_on("explain", "", source) == CommandResult {
+    write_file("cases", source)
+    expect run_command("explain firm cases") == CommandResult {
       stdout: """
         Case A in state
 
