@@ -38,3 +38,28 @@ test "days stops with an error at the horizon" with scenarios {
       }
   })
 }
+
+test "days includes what's announced in the court above" with scenarios {
+  feasts = `
+    announce in state { closed: easter - 2 or easter + 60 or last friday since 2027-04-01 }
+    `
+  with_tool(() => {
+    write_file("feasts", feasts)
+    options = "--calendar 'closed except weekend' --court city --from 2027-03-01 -n 5"
+    expect run_command("days firm feasts {options}") == CommandResult {
+      stdout: "2027-03-09 Tue\n2027-03-26 Fri\n2027-04-30 Fri\n2027-05-27 Thu\n2027-05-28 Fri\n",
+    }
+  })
+}
+
+test "days finds a day at the very edge of the horizon, and not one past it" with scenarios {
+  dates = "2027-03-05 or 2027-04-04 or 2027-05-05"
+  with_tool(() => {
+    expect run_command("days firm --calendar '{dates}' --from 2027-03-01 --horizon 30")
+      == CommandResult {
+        exit_code: 1,
+        stdout: "2027-03-05 Fri\n2027-04-04 Sun\n",
+        stderr: "prazo: no suitable day within the horizon of 30 days from 2027-04-05\n",
+      }
+  })
+}

@@ -131,3 +131,58 @@ test "a step can be named archived" with scenarios {
     }
   })
 }
+
+test "deadlines derives each kind of step around a suspension" with scenarios {
+  source = `
+    case "A" in city {
+      suspended: 2027-03-03 to 2027-03-04
+      deadline paused = 3 days after 2027-03-01
+      deadline running = 3 days after 2027-03-01 ignoring suspensions
+      deadline sooner = earlier of paused and running
+      deadline rolled = first business day on or before paused
+      deadline chosen = if running is in business then rolled else paused
+    }
+    `
+  with_tool(() => {
+    write_file("cases", source)
+    expect run_command("deadlines firm cases") == CommandResult {
+      stdout: """
+        case  court  deadline  due
+        A     city   paused    2027-03-06 Sat
+        A     city   running   2027-03-04 Thu
+        A     city   sooner    2027-03-04 Thu
+        A     city   rolled    2027-03-05 Fri
+        A     city   chosen    2027-03-05 Fri
+
+        """,
+    }
+  })
+}
+
+test "a rule that counts from its second argument can be restarted inside another" with scenarios {
+  source = `
+    rule from_second(x, y) { date due = 3 business days after y }
+    rule answer(served, other) {
+      date begins = later of served and other
+      date counted = from_second(other, begins)
+      date due = later of served and counted
+    }
+    case "A" in state {
+      deadline a = answer(2027-03-01, 2027-03-02)
+      archived on 2027-03-05
+      restart a on 2027-03-15
+      deadline b = answer(2027-03-01, 2027-03-02)
+    }
+    `
+  with_tool(() => {
+    write_file("cases", source)
+    expect run_command("deadlines firm cases") == CommandResult {
+      stdout: """
+        case  court  deadline  due
+        A     state  a         2027-03-18 Thu, reopened
+        A     state  b         2027-03-05 Fri
+
+        """,
+    }
+  })
+}

@@ -149,3 +149,83 @@ test "an early restart that reopens a deadline isn't said to have no effect" wit
     }
   })
 }
+
+test "explain shows a step's restarts in order, and the later step that one needs" with scenarios {
+  source = `
+    case "A" in city {
+      suspended: 2027-03-03 as "Talks"
+      follow judgment(2027-03-01)
+      date ruling = 2027-03-04
+      restart clarification on 2027-03-10
+      restart clarification on ruling as "Motion"
+    }
+    `
+  with_tool(() => {
+    write_file("cases", source)
+    expect run_command("explain firm cases --case A --step clarification") == CommandResult {
+      stdout: """
+        Case A in city
+
+        deadline clarification = 2 business days after 2027-03-01
+          2027-03-01 Mon  start, not counted
+          2027-03-02 Tue  day 1 of 2
+          2027-03-03 Wed  paused: Talks
+          2027-03-04 Thu  RESTART: Motion (the count above is dropped)
+          2027-03-04 Thu  start, not counted
+          2027-03-05 Fri  day 1 of 2
+          2027-03-06 Sat  skipped: weekend
+          2027-03-07 Sun  skipped: weekend
+          2027-03-08 Mon  day 2 of 2
+          2027-03-10 Wed  RESTART (the count above had already run out)
+          2027-03-10 Wed  start, not counted
+          2027-03-11 Thu  day 1 of 2
+          2027-03-12 Fri  day 2 of 2
+          => 2027-03-12 Fri
+
+        date ruling = 2027-03-04
+          => 2027-03-04 Thu
+
+        """,
+    }
+  })
+}
+
+test "explain gives the top court's reasons first, however many closures are on file"
+    with scenarios {
+  closures = `
+    announce in city { closed: 2027-03-03 as "Strike" }
+    announce in state { closed: 2027-03-03 as "Power cut" }
+    announce in state { closed: 2026-09-15 }
+    announce in state { closed: 2026-02-15 }
+    announce in state { closed: 2026-07-15 }
+    announce in state { closed: 2026-04-15 }
+    announce in state { closed: 2026-11-15 }
+    announce in state { closed: 2026-01-15 }
+    announce in state { closed: 2026-06-15 }
+    announce in state { closed: 2026-10-15 }
+    announce in state { closed: 2027-03-02 to 2027-03-03 as "Flood" }
+    `
+  source = `
+    case "A" in city {
+      closed: 2027-03-03 as "File missing"
+      deadline a = 1 business day after 2027-03-01
+    }
+    `
+  with_tool(() => {
+    write_file("closures", closures)
+    write_file("cases", source)
+    expect run_command("explain firm closures cases") == CommandResult {
+      stdout: """
+        Case A in city
+
+        deadline a = 1 business day after 2027-03-01
+          2027-03-01 Mon  start, not counted
+          2027-03-02 Tue  skipped: Flood
+          2027-03-03 Wed  skipped: Power cut; Flood; Strike; File missing
+          2027-03-04 Thu  day 1 of 1
+          => 2027-03-04 Thu
+
+        """,
+    }
+  })
+}

@@ -115,3 +115,33 @@ test "moved still lists an archived deadline" with scenarios {
     }
   })
 }
+
+test "moved lists dates that are lost, gained and put off, in different courts" with scenarios {
+  source = `
+    case "A" in city { follow judgment(2027-03-01) }
+    case "B" in far {
+      follow judgment(2027-03-01)
+      deadline review = first (monday and closed) day after 2027-03-01
+    }
+    `
+  flood = `announce in far { closed: 2027-03-08 }`
+  stay = `announce in state { suspended: every day since 2027-03-05 }`
+  with_tool(() => {
+    write_file("cases", source)
+    write_file("flood", flood)
+    write_file("stay", stay)
+    expect run_command("moved firm cases --new flood --new stay --horizon 30") == CommandResult {
+      exit_code: 1,
+      stdout: """
+        case  court  deadline  change         was             now
+        A     city   appeal    LOST ITS DATE  2027-03-08 Mon  ERROR: no suitable day within the horizon of 30 days from 2027-03-05
+        B     far    appeal    1 day later    2027-03-08 Mon  2027-03-09 Tue
+        B     far    review    gained a date  no date         2027-03-08 Mon
+
+        3 of 5 deadlines moved.
+
+        """,
+      stderr: "prazo: 1 date couldn't be derived\n",
+    }
+  })
+}

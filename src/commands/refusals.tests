@@ -143,3 +143,18 @@ test "files that are close to the refused ones still give their dates" with scen
     }
   })
 }
+
+test "a restart on a date that depends on it is refused" with scenarios {
+  source = `
+    case "A" in state {
+      follow judgment(2027-03-01)
+      deadline reply = 2 business days after appeal
+      restart appeal on reply
+    }
+    `
+  with_tool(() => {
+    write_file("cases", source)
+    expect run_command("deadlines firm cases")
+      == refused("cases:4:11: a step can't be restarted on a date that depends on it")
+  })
+}
