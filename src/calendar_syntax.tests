@@ -1,5 +1,5 @@
 import ./day { date_of }
-import ./helpers { on }
+import ./helpers { book_with, on }
 
 // Returns the calendar's days in March 2027, which begins on a Monday, or else the complaint.
 fn in_march(source: Str) -> Text {
@@ -52,4 +52,94 @@ test "a mistake is refused, with its place" {
   expect in_march("(monday") == "8: expected `)`, but found the end"
   expect in_march("last week") == "6: expected a day of the week, but found `week`"
   expect in_march("(".repeat(5000)) == "1001: parentheses are nested too deeply"
+}
+
+// Each place where a calendar can be written.
+const places: List<(Text, Text)> = [
+  ("calendar c = ", ""),
+  ("calendar c = july except (", ")"),
+  ("court c \{ closed: ", " }"),
+  ("announce in state \{ short_hours: ", " }"),
+  (`case "B" in state { suspended: `, " }"),
+  ("rule r(x) \{ date y = first (", ") day after x }"),
+  ("chain c(x) \{ date y = if x is in ", " then x else x }"),
+]
+
+// Items, each with its kind if two of that kind are a list to a reader.
+const items: List<(Text, Text?)> = [
+  ("2027-03-04", "fixed dates"),
+  ("2027-03-01 to 2027-03-10", "fixed dates"),
+  ("monday", "weekdays"),
+  ("friday", "weekdays"),
+  ("march", "days of the year"),
+  ("april 21", "days of the year"),
+  ("december 20 to march 6", "days of the year"),
+  ("easter", "Easter days"),
+  ("easter - 2", "Easter days"),
+  ("every day", none),
+  ("first monday", none),
+  ("named", none),
+  ("(monday or friday)", none),
+  ("(friday and march)", none),
+  ("(2027-03-04 except friday)", none),
+  ("(every day and 2027-03-04)", none),
+]
+
+// Returns the complaint about a calendar that's written in one of the places, and the text that it
+// points to.
+fn complaint_in(place: (Text, Text), calendar: Str) -> Text {
+  source = "court calendar short_hours  calendar named = monday  {place.0}{calendar}{place.1}"
+  _ = book_with(source, "") catch e {
+    return "{source[e.column - 1..].trim_suffix(place.1)}: {e.message}"
+  }
+
+  "accepted"
+}
+
+fn expect_and(place: (Text, Text), before: Str, after: Str, shared: Text?) {
+  expect complaint_in(place, "{before} and {after}")
+    == if shared is some(kind) {
+      "and {after}: `and` keeps only the days that are in both, so to list {kind}, use `or`"
+    } else {
+      "accepted"
+    }
+}
+
+test "`and` is refused just when it joins two items of one kind, wherever it's written" {
+  place = each(places)
+  for (left, left_kind) in items {
+    for (right, right_kind) in items {
+      expect_and(place, left, right, if left_kind == right_kind { left_kind } else { none })
+    }
+  }
+}
+
+test "nothing that's written around two items of one kind hides them" {
+  (item, kind) = each(items)
+  dressed = [
+    "{item} since 2027-01-01",
+    "{item} since 2027-01-01 until 2028-01-01 as \"x\"",
+    "{item} as \"x\"",
+    "({item})",
+    "({item} as \"x\") until 2028-01-01",
+  ]
+  for left in dressed {
+    for right in dressed {
+      expect_and(places[0], left, right, kind)
+      expect_and(places[0], "{left} and named", right, kind)
+    }
+  }
+}
+
+test "`until` is refused just when it comes straight after a single date" {
+  place = each(places)
+  for (item, _) in items + [("2027-03-04 to 2027-03-04", none)] {
+    expect complaint_in(place, "{item} since 2027-03-01 until 2027-03-05") == "accepted"
+    expect complaint_in(place, "{item} until 2027-03-05")
+      == if item == "2027-03-04" {
+        "until 2027-03-05: `until` doesn't make a range of dates, so use `to`"
+      } else {
+        "accepted"
+      }
+  }
 }
