@@ -1,5 +1,4 @@
-import ./book_syntax { read_file }
-import ./helpers { book_with, on }
+import ./helpers { amended, book_with, on }
 
 // Returns the agenda's rows without their case, court or padding, and then its totals.
 fn agenda(case_body: Str, today: Str, days: DaysAhead = 7) -> List<Text> {
@@ -78,8 +77,8 @@ test "the window can reach either end of time" {
 }
 
 test "one case's days off don't reach another in its court" {
-  var book = book_with("", "suspended: 2027-03-02 to 2027-03-03  deadline a = 2027-03-05")
-  read_file(edit book, `
+  first = book_with("", "suspended: 2027-03-02 to 2027-03-03  deadline a = 2027-03-05")
+  book = amended(first, `
     case "B" in state { deadline a = 2027-03-05 }
     case "C" in state { closed: every day since 2027-03-05  deadline a = 2027-03-08 }
     `)

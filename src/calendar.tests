@@ -1,6 +1,4 @@
-import ./helpers { on }
-
-fn between(from: Str, to: Str) -> Calendar { :pattern(:span(on(from), on(to))) }
+import ./helpers { between, on }
 
 test "calendars combine as sets do" {
   fridays = Calendar.pattern(:weekly(:friday))

@@ -1,8 +1,6 @@
 import ./calendar { union }
 import ./day { last_day }
-import ./helpers { on }
-
-fn between(from: Str, to: Str) -> Calendar { :pattern(:span(on(from), on(to))) }
+import ./helpers { between, on }
 
 fn days_except(closures: [Calendar]) -> Calendar {
   weekend = union([:pattern(:weekly(:saturday)), :pattern(:weekly(:sunday))])

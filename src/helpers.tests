@@ -1,6 +1,7 @@
 import time
 import ./book { Book }
 import ./book_syntax { read_file }
+import ./calendar { Calendar }
 import ./day { Day, date_of }
 import ./evaluate { deadlines_of }
 
@@ -9,6 +10,8 @@ pub fn on(text: Str) -> Day {
   date = time.Date.parse(text) else panic("a test's date is valid")
   date.day_number()
 }
+
+pub fn between(from: Str, to: Str) -> Calendar { :pattern(:span(on(from), on(to))) }
 
 // March 2027 begins on a Monday, and Good Friday is the 26th.
 const firm = `
@@ -27,6 +30,13 @@ pub fn book_with(definitions: Str, case_body: Str) -> Book {
   read_file(edit book, definitions)
   read_file(edit book, "case \"A\" in state \{ {case_body} }")
   book
+}
+
+// Returns the book as it would be after one more file, such as an announcement.
+pub fn amended(book: Book, source: Str) -> Book {
+  var after = copy book
+  read_file(edit after, source)
+  after
 }
 
 // Returns the reason that `book_with` refuses these.

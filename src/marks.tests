@@ -92,24 +92,6 @@ test "a later restart reopens an archived deadline, but not those derived from i
     == "2027-03-08 Mon, reopened"
 }
 
-test "archived can still name anything" {
-  definitions = `
-    court calendar archived
-    court archived { archived: monday }
-    rule archived(archived) { date due = first archived on or after archived }
-    chain archived(from) { deadline archived = archived(from) }
-    `
-  body = `
-    archived: friday
-    follow archived(2027-03-01) as archived
-    restart archived.archived on 2027-03-02
-    deadline archived = archived.archived
-    `
-  expect shown(body, definitions) == "2027-03-05 Fri"
-  expect shown("{body} archived on 2027-03-02  archived: thursday", definitions)
-    == "2027-03-04 Thu, archived 2027-03-02"
-}
-
 test "a mistake in an archiving is refused" {
   not_a_date = each("appeal", "march", "5")
   expect refusal("", "{appeal} archived on {not_a_date}")
@@ -127,17 +109,22 @@ test "a deadline with no date ignores its marks" {
     == "ERROR: no suitable day within the horizon of 30 days from 2027-03-04"
 }
 
-test "met and waived can still name anything" {
-  word = each("met", "waived")
-  definitions = `
-    court calendar WORD
-    court WORD { WORD: monday }
-    rule WORD(WORD) { date due = first WORD day after WORD }
-    chain WORD(from) { deadline WORD = WORD(from) }
-    `.replace("WORD", word)
-  body = "WORD: friday  follow WORD(2027-03-01) as WORD  deadline WORD = WORD.WORD"
-  expect shown(body.replace("WORD", word), definitions) == "2027-03-05 Fri"
-  expect shown("{body} WORD WORD on 2027-03-02  WORD: thursday".replace("WORD", word), definitions)
+test "a mark's word can still name anything" {
+  (word, mark) = each(("met", "met met"), ("waived", "waived waived"), ("archived", "archived"))
+  definitions = """
+    court calendar {word}
+    court {word} \{ {word}: monday }
+    rule {word}({word}) \{ date due = first {word} {each("on or after", "day after")} {word} }
+    chain {word}(from) \{ deadline {word} = {word}(from) }
+    """
+  body = """
+    {word}: friday
+    follow {word}(2027-03-01) as {word}
+    {each("", "restart {word}.{word} on 2027-03-02")}
+    deadline {word} = {word}.{word}
+    """
+  expect shown(body, definitions) == "2027-03-05 Fri"
+  expect shown("{body} {mark} on 2027-03-02  {word}: thursday", definitions)
     == "2027-03-04 Thu, {word} 2027-03-02"
 }
 

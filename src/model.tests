@@ -2,24 +2,38 @@
 import ./agenda { Query, list_agenda }
 import ./book { Book }
 import ./book_syntax { read_file }
-import ./explain { explain_case }
-import ./firm { Firm, date }
+import ./explain { Explanation, explain_case }
+import ./firm { Announcement, Firm, date }
+import ./helpers { amended }
 import ./moved { list_moved }
 import ./plain { Docket, Row, agenda_of, all_due, docket_of, sheet_of, time_left }
 import ./random_firm { Dice }
 import ./report { list_deadlines }
 
 // What's logged is shown if the test fails.
-fn read(edit book: Book, source: Str) {
+fn logged(source: Str) -> Text {
   for line in source.lines() { Log.line("{line}") }
-  read_file(edit book, source)
-  book.merge_listings()
+  source
 }
 
 fn book_of(firm: Firm) -> Book {
   var book = Book()
-  read(edit book, firm.source())
+  read_file(edit book, logged(firm.source()))
+  book.merge_listings()
   book
+}
+
+// Returns the firm's book before an announcement, and after it.
+fn books_around(firm: Firm, news: Announcement) -> (Book, Book) {
+  before = book_of(firm)
+  var after = amended(before, logged(news.source()))
+  after.merge_listings()
+  (before, after)
+}
+
+// Returns the part of an explanation that's about each step, in order.
+fn sections_of(explanation: Explanation) -> List<Text> {
+  explanation.text.split_text("\n\n").list()[1..].map(section => "{section.trim_end()}")
 }
 
 fn shown(day: Int?) -> Text {
@@ -98,13 +112,13 @@ test "the day-by-day count agrees with the model" (seed: u64) {
   book = book_of(firm)
   for case in firm.cases {
     explanation = explain_case(book, case.number, none, firm.horizon)
-    sections = explanation.text.split_text("\n\n").list()
+    sections = sections_of(explanation)
     docket = docket_of(firm, case)
     sheet = sheet_of(firm, case.body)
-    expect sections.size == sheet.lines.size + 1
+    expect sections.size == sheet.lines.size
     expect explanation.errors == sheet.lines.count((name, _) => docket.answer(sheet, name) is none)
     for index, name in sheet.lines.keys() {
-      section = sections[index + 1].trim_end()
+      section = sections[index]
       answer = docket.answer(sheet, name)
       expect section.lines().last()?.cut(':').0
         == "  => {shown(answer?.day)}{docket.note(sheet, name)}"
@@ -121,11 +135,11 @@ test "an early restart is said to void marks just when it does in the model" (se
   firm = dice.firm()
   book = book_of(firm)
   for case in firm.cases {
-    sections = explain_case(book, case.number, none, firm.horizon).text.split_text("\n\n").list()
+    sections = sections_of(explain_case(book, case.number, none, firm.horizon))
     docket = docket_of(firm, case)
     sheet = sheet_of(firm, case.body)
     for index, name in sheet.lines.keys() {
-      section = sections[index + 1]
+      section = sections[index]
       if section.contains("\n  => ERROR: depends on") { continue }
       lines =
         section.lines().filter(line => line.contains("RESTART") and not line.contains("above"))
@@ -147,9 +161,9 @@ test "a formula is shown with the names of just the steps that it reads" (seed: 
   firm = dice.firm()
   book = book_of(firm)
   for case in firm.cases {
-    sections = explain_case(book, case.number, none, firm.horizon).text.split_text("\n\n").list()
+    sections = sections_of(explain_case(book, case.number, none, firm.horizon))
     for index, line in sheet_of(firm, case.body).lines.values() {
-      formula = sections[index + 1].lines()[0].cut('=').1 else panic("a step has a formula")
+      formula = sections[index].lines()[0].cut('=').1 else panic("a step has a formula")
       shown_names = formula.split_in(ascii_set(" (),")).filter(is_name)
       expect shown_names
         == line.operands().filter_map(it => if it is :named(name) { name } else { none })
@@ -168,9 +182,7 @@ test "the moved deadlines are just those that differ in the model" (seed: u64) {
   var dice = Dice(seed)
   firm = dice.firm()
   news = dice.announcement(firm)
-  before = book_of(firm)
-  var after = copy before
-  read(edit after, news.source())
+  (before, after) = books_around(firm, news)
 
   due = all_due(Firm { ..firm, announcements: firm.announcements + [news] })
   var moves = List<Text>(), lost = 0, undated = 0
@@ -216,16 +228,14 @@ test "a restart is refused just when it might make a circle, or its rule might l
 }
 
 // Returns the rows of `deadlines` and then of `moved`.
-fn dates_and_moves(firm: Firm, news: Str) -> List<Text> {
-  before = book_of(firm)
-  var after = copy before
-  read(edit after, news)
+fn dates_and_moves(firm: Firm, news: Announcement) -> List<Text> {
+  (before, after) = books_around(firm, news)
   rows_of(list_deadlines(before, firm.horizon).text + list_moved(before, after, firm.horizon).text)
 }
 
 test "archiving changes no date, no other case, and nothing that's moved" (seed: u64) {
   var dice = Dice(seed), firm = dice.firm()
-  news = dice.announcement(firm).source()
+  news = dice.announcement(firm)
   was = dates_and_moves(firm, news)
   firm.cases[0].body.push(:archive(dice.agenda(firm).0))
   now = dates_and_moves(firm, news)

@@ -1,5 +1,4 @@
-import ./book_syntax { read_file }
-import ./helpers { book_with }
+import ./helpers { amended, book_with }
 
 const steps = `
   deadline done = 2 business days after 2027-03-01
@@ -8,11 +7,9 @@ const steps = `
   deadline witnesses = 4 business days before 2027-03-10
   `
 
-fn moved_by(listing: Str, definitions: Str = "") -> Report {
-  before = book_with(definitions, steps)
-  var after = copy before
-  read_file(edit after, "announce in state \{ {listing} }")
-  list_moved(before, after, 30)
+fn moved_by(listing: Str, case_body: Str = steps, definitions: Str = "") -> Report {
+  before = book_with(definitions, case_body)
+  list_moved(before, amended(before, "announce in state \{ {listing} }"), 30)
 }
 
 test "a closure moves the counts that cross it and those that follow from them" {
@@ -42,10 +39,8 @@ test "a deadline that loses its date is listed, as an error" {
 }
 
 test "a closure can give a date to a count of closed days" {
-  before = book_with("", "deadline a = first (monday and closed) after 2027-03-01")
-  var after = copy before
-  read_file(edit after, "announce in state \{ closed: 2027-03-15 }")
-  expect list_moved(before, after, 30) == Report {
+  count = "deadline a = first (monday and closed) after 2027-03-01"
+  expect moved_by("closed: 2027-03-15", count) == Report {
     text: """
       case  court  deadline  change         was      now
       A     state  a         gained a date  no date  2027-03-15 Mon
@@ -57,33 +52,25 @@ test "a closure can give a date to a count of closed days" {
 }
 
 test "a closure shortens a count of closed days, and that's flagged" {
-  before = book_with("", "deadline a = 2 closed days after 2027-03-01")
-  var after = copy before
-  read_file(edit after, "announce in state \{ closed: 2027-03-03 }")
-  expect list_moved(before, after, 30).text
+  expect moved_by("closed: 2027-03-03", "deadline a = 2 closed days after 2027-03-01").text
     .contains("1 day EARLIER  2027-03-07 Sun  2027-03-06 Sat")
 }
 
 test "a deadline that never had a date is mentioned, but hasn't moved" {
   stay = `announce in state { suspended: every day since 2027-03-11 }`
-  expect moved_by("suspended: 2027-03-10", stay) == Report {
+  expect moved_by("suspended: 2027-03-10", definitions: stay) == Report {
     text: "0 of 4 deadlines moved.\n1 had no date before, and still can't be derived.\n",
   }
 }
 
 test "marks are shown as they stand now, and don't decide what has moved" {
-  before = book_with(
-    "",
-    steps + `
-      met done on 2027-03-03
-      met answer on 2027-03-09
-      waived reply on 2027-03-01
-      met witnesses on 2027-03-04
-      `,
-  )
-  var after = copy before
-  read_file(edit after, "announce in state \{ closed: 2027-03-05 }")
-  expect list_moved(before, after, 30) == Report {
+  marks = `
+    met done on 2027-03-03
+    met answer on 2027-03-09
+    waived reply on 2027-03-01
+    met witnesses on 2027-03-04
+    `
+  expect moved_by("closed: 2027-03-05", steps + marks) == Report {
     text: """
       case  court  deadline   change         was             now
       A     state  answer     1 day later    2027-03-08 Mon  2027-03-09 Tue, met 2027-03-09

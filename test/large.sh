@@ -6,22 +6,30 @@ expect_equal() {
   [ "$1" = "$2" ] || { echo "expected '$2', but got '$1'"; exit 1; }
 }
 
-# 10,000 cases in 100 courts, each of which has 200 past closures on file.
+# Prints a state with the listings that are given, and 100 courts under it, each of which has 200
+# past closures on file.
+courts() {
+  echo "court state { $1 }"
+  awk 'BEGIN {
+    for (court = 0; court < 100; court++) {
+      print "court c" court " under state {"
+      for (i = 0; i < 200; i++) printf "  closed: %d-%02d-%02d\n", 2007 + i / 10, 1 + i % 10, 1 + court % 28
+      print "}"
+    }
+  }'
+}
+
+# 10,000 cases in those courts.
+courts 'closed: saturday or sunday or easter - 2  suspended: december 20 to january 20' > firm
 awk 'BEGIN {
   print "calendar business = every day except closed"
-  print "court state { closed: saturday or sunday or easter - 2 suspended: december 20 to january 20 }"
   print "chain appeal(available) {"
   print "  date notice = first business day after available"
   print "  deadline filed = 15 business days after notice"
   print "  deadline reply = 15 business days after filed"
   print "}"
-  for (court = 0; court < 100; court++) {
-    print "court c" court " under state {"
-    for (i = 0; i < 200; i++) printf "  closed: %d-%02d-%02d\n", 2007 + i / 10, 1 + i % 10, 1 + court % 28
-    print "}"
-  }
   for (i = 0; i < 10000; i++) print "case \"" i "\" in c" i % 100 " { follow appeal(2027-03-01) }"
-}' > firm
+}' >> firm
 echo 'announce in c7 { closed: 2027-03-30 }' > flood
 
 "$PROGRAM" deadlines firm > out
@@ -44,19 +52,14 @@ expect_equal "$(grep -c 'skipped: Easter - 2$' out)" 10000
 
 # 20,000 cases in the longest window. Each is stayed for one of four weeks, and has a deadline ten
 # years off, one that was missed or met, and one that has no date.
+courts 'closed: saturday or sunday' > docket
 awk 'BEGIN {
-  print "court state { closed: saturday or sunday }"
-  for (court = 0; court < 100; court++) {
-    print "court c" court " under state {"
-    for (i = 0; i < 200; i++) printf "  closed: %d-%02d-%02d\n", 2007 + i / 10, 1 + i % 10, 1 + court % 28
-    print "}"
-  }
   for (i = 0; i < 20000; i++) {
     printf "case \"%d\" in c%d { suspended: 2030-05-%02d to 2030-05-%02d\n", i, i % 100, 1 + i % 4 * 7, 7 + i % 4 * 7
     print "  deadline far = 2037-02-16  deadline past = 2027-02-01  deadline lost = 1 day after 9999-12-31"
     print (i % 2 ? "  met past on 2027-02-01 }" : "}")
   }
-}' > docket
+}' >> docket
 code=0
 "$PROGRAM" agenda docket --today 2027-03-01 --days 3660 > out 2> err || code=$?
 expect_equal "$code $(tail -n 1 out)" '1 50,000 open: 10,000 overdue, 20,000 with no date.'
