@@ -4,7 +4,7 @@ import ./calendar_syntax { Calendars }
 import ./chain { Chain }
 import ./day { Day }
 import ./index { indexed_union }
-import ./marks { Mark }
+import ./marks { Mark, Marks }
 import ./rule { Rule }
 import ./steps { Step }
 
@@ -20,35 +20,31 @@ pub type CourtId = index of Book.courts
 // A court also has all the listings of its parent, which was defined before it.
 pub data Court { name: Text, parent: CourtId?, listings: List<Listing> }
 
-// An `archived` line. It's kept once, and not on each of the deadlines that it covers.
-pub data Archiving { day: Day, steps_above: Size }
-
 // A case's listings, such as a stay, apply to it alone.
-pub data Case {
-  court: CourtId,
-  listings: List<Listing>,
-  steps: List<Step>,
-  archivings: List<Archiving>,
+pub data Case { court: CourtId, listings: List<Listing>, steps: List<Step>, marks: Marks }
+
+// The mark was written with that step's name.
+pub spec fn Case.names(self, index: Size, mark: Mark) -> Bool {
+  index < @steps.size and @marks.by_step.get(index) is some(named) and named.has(mark)
 }
 
 // The step is a deadline, and there's an `archived` line with that date below it.
 pub spec fn Case.archives(self, index: Size, day: Day) -> Bool {
   @steps.get(index) is some(step)
     and step.is_deadline
-    and any line in @archivings { line.day == day and line.steps_above > index }
+    and any line in @marks.archivings { line.day == day and line.steps_above > index }
 }
 
 // A step has its own marks, one for each `archived` line that covers it, and no others.
 pub spec fn Case.all_marks(self, index: Size) -> [Mark] {
   claim every mark: Mark {
     result.has(mark)
-      == ((@steps.get(index) is some(step) and step.marks.has(mark))
-        or (mark.kind is :archived and @archives(index, mark.day)))
+      == (@names(index, mark) or (mark.kind is :archived and @archives(index, mark.day)))
   }
 
   step = @steps.get(index) else return []
-  step.marks
-    + @archivings
+  (@marks.by_step.get(index) else [])
+    + @marks.archivings
       .filter(line => step.is_deadline and line.steps_above > index)
       .map(line => Mark { kind: :archived, day: line.day })
 }
@@ -58,8 +54,8 @@ pub fn Case.marks_of(self, index: Size) -> List<Mark> {
   claim result == @all_marks(index)
 
   step = @steps[index]
-  below = @archivings.filter(line => step.is_deadline and index < line.steps_above)
-  step.marks + below.map(line => Mark { kind: :archived, day: line.day })
+  below = @marks.archivings.filter(line => step.is_deadline and index < line.steps_above)
+  (@marks.by_step.get(index) else []) + below.map(line => Mark { kind: :archived, day: line.day })
 }
 
 pub type Book {

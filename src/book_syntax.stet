@@ -9,10 +9,12 @@
 //   "case" TEXT "in" NAME "{" {step | mark | listing} "}"
 //
 //   listing = NAME ":" calendar
-import ./book { Archiving, Book, Case, Court, CourtId, Listing }
+import ./book { Book, Case, Court, CourtId, Listing }
 import ./calendar { Calendar }
 import ./calendar_syntax { read_calendar }
-import ./step_syntax { Body, next_mark, read_chain, read_mark_day, read_rule }
+import ./mark_syntax { next_mark, read_mark }
+import ./marks { Marks }
+import ./step_syntax { Body, read_chain, read_rule }
 import ./tokens { Tokens }
 import ./words { read_known, read_new_name }
 
@@ -92,13 +94,10 @@ fn define_case(edit tokens: Tokens, edit book: Book) {
   tokens.need("in")
   court = read_court(edit tokens, book)
   tokens.need("\{")
-  var body = Body(), listings = List<Listing>(), archivings = List<Archiving>()
+  var body = Body(), listings = List<Listing>(), marks = Marks {}
   while not tokens.eat("}") {
-    if next_mark(tokens) is some(:archived) {
-      tokens.advance()
-      archivings.push(Archiving { day: read_mark_day(edit tokens), steps_above: body.steps.size })
-    } else if next_mark(tokens) is some(kind) {
-      body.read_mark(edit tokens, kind)
+    if next_mark(tokens) is some(kind) {
+      read_mark(edit tokens, kind, body, edit marks)
     } else if book.court_calendars.has(tokens.peek().text) {
       listings.push(read_listing(edit tokens, book))
     } else {
@@ -106,7 +105,7 @@ fn define_case(edit tokens: Tokens, edit book: Book) {
     }
   }
 
-  book.cases[number] = Case { court, listings, steps: body.steps, archivings }
+  book.cases[number] = Case { court, listings, steps: body.steps, marks }
 }
 
 fn read_court(edit tokens: Tokens, book: Book) -> CourtId {

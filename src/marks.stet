@@ -6,6 +6,15 @@ pub data Mark { kind: MarkKind, day: Day }
 
 pub fn Mark.is_voided_by(self, restart: Day) -> Bool { @day < restart }
 
+// An `archived` line. It's kept once, and not on each of the deadlines that it covers.
+pub data Archiving { day: Day, steps_above: Size }
+
+// All of a case's marks. No date is derived from them, so they're kept apart from its steps.
+pub data Marks {
+  by_step: Map<Size, List<Mark>> = Map(),  // Those that name a deadline, by its place in the case.
+  archivings: List<Archiving> = [],
+}
+
 pub type Status =
   | unmarked
   | met(Day)

@@ -1,4 +1,4 @@
-import ./helpers { book_with, refusal }
+import ./helpers { book_with }
 import ./report { list_deadlines }
 
 // It's due on Monday, March 8, or after a restart on the 10th, on Wednesday the 17th.
@@ -92,16 +92,6 @@ test "a later restart reopens an archived deadline, but not those derived from i
     == "2027-03-08 Mon, reopened"
 }
 
-test "a mistake in an archiving is refused" {
-  not_a_date = each("appeal", "march", "5")
-  expect refusal("", "{appeal} archived on {not_a_date}")
-    == "expected a date, written as YYYY-MM-DD, but found `{not_a_date}`"
-  expect refusal("", "{appeal} archived appeal on 2027-03-02")
-    == "expected `on`, but found `appeal`"
-  expect refusal("{each("chain", "rule")} c(x) \{ date y = x  archived on 2027-03-02 }", "")
-    == "only a case can be archived"
-}
-
 test "a deadline with no date ignores its marks" {
   stayed = "suspended: every day since 2027-03-04  {appeal} restart appeal on 2027-03-03"
   mark = each("met appeal", "archived")
@@ -126,20 +116,4 @@ test "a mark's word can still name anything" {
   expect shown(body, definitions) == "2027-03-05 Fri"
   expect shown("{body} {mark} on 2027-03-02  {word}: thursday", definitions)
     == "2027-03-04 Thu, {word} 2027-03-02"
-}
-
-test "a mistake in a mark is refused" {
-  mark = "{each("met", "waived")} appeal on"
-  expect refusal("", "{mark} 2027-03-02  {appeal}")
-    == "`appeal` isn't a deadline that was defined before here"
-  expect refusal("", "date appeal = 2027-03-01  {mark} 2027-03-02")
-    == "`appeal` is a date, and only a deadline can be marked"
-  expect refusal("", "{appeal} {mark} appeal")
-    == "expected a date, written as YYYY-MM-DD, but found `appeal`"
-  expect refusal("", "{appeal} met appeal 2027-03-02") == "expected `on`, but found `2027-03-02`"
-  expect refusal("", "{appeal} met 2027-03-08 on 2027-03-02")
-    == "expected a deadline, but found `2027-03-08`"
-  expect refusal("chain c(x) \{ {appeal} {mark} 2027-03-02 }", "") == "only a case can have a mark"
-  expect refusal("rule r(x) \{ date appeal = x  {mark} 2027-03-02 }", "")
-    == "only a case can have a mark"
 }

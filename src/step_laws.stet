@@ -1,10 +1,10 @@
 // What can never happen to a step that's right, as meaning.stet defines that. Nothing here runs.
 // The laws of restarts are in restart_laws.stet.
-import ./book { Archiving, Book, Case, suspended }
+import ./book { Book, Case, suspended }
 import ./calendar { Calendar, includes_in, is_listed }
 import ./day { Day, Length }
 import ./evaluate { Derivation }
-import ./marks { Mark, Status }
+import ./marks { Mark, MarkKind, Marks, Status }
 import ./meaning { Scope }
 import ./steps { Operand, Step }
 
@@ -14,26 +14,16 @@ pub proof fn error_spreads(scope: Scope, step: Step, derivation: Derivation, inp
   claim if scope.day(input) is none { derivation.outcome is :error(_) }
 }
 
-// Whatever marks a step has, the same date is right for it.
+// However a case is marked or archived, its dates are derived from the same steps and the same
+// days. A step can't read a mark, since it has none.
 pub proof fn marks_change_no_date(
-  scope: Scope,
-  step: Step,
-  derivation: Derivation,
-  marks: List<Mark>,
-) {
-  claim scope.is_right(Step { ..step, marks }, derivation) == scope.is_right(step, derivation)
-}
-
-// However a case is archived, its dates are derived from the same steps and the same days.
-pub proof fn archiving_changes_no_date(
   scope: Scope,
   book: Book,
   case: Case,
   horizon: Length,
-  archivings: List<Archiving>,
+  marks: Marks,
 ) {
-  claim scope.is_for(book, Case { ..case, archivings }, horizon)
-    == scope.is_for(book, case, horizon)
+  claim scope.is_for(book, Case { ..case, marks }, horizon) == scope.is_for(book, case, horizon)
 }
 
 // A deadline is closed only if it has a date, and by a mark of its own or an `archived` line below
@@ -51,7 +41,7 @@ pub proof fn never_closed_before_a_restart(
     closed <= today
       and scope.day(:step(index)) is not none
       and (case.archives(index, closed)
-        or any mark in case.steps[index].marks { mark.day == closed })
+        or any kind: MarkKind { case.names(index, Mark { kind, day: closed }) })
       and every restart in case.steps[index].restarts {
         scope.day(restart.on) is some(day) and day <= closed
       }

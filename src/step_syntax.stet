@@ -3,8 +3,6 @@
 //   step    = ("date" | "deadline") NAME "=" formula
 //           | "restart" NAME "on" operand ["as" TEXT]
 //           | "follow" NAME arguments ["as" NAME]
-//   mark    = ("met" | "waived") NAME "on" DATE
-//           | "archived" "on" DATE
 //   formula = operand
 //           | NAME arguments
 //           | ("earlier" | "later") "of" operand "and" operand
@@ -20,9 +18,8 @@ import ./book { Book }
 import ./calendar { Calendar }
 import ./calendar_syntax { read_calendar, read_simple_calendar }
 import ./chain { Chain, Placement }
-import ./day { Day }
 import ./extent { Extent }
-import ./marks { Mark, MarkKind }
+import ./mark_syntax { next_mark }
 import ./restartable { Verdict, judge_restart }
 import ./rule { Parameter, Rule }
 import ./steps {
@@ -173,33 +170,7 @@ fn objection(verdict: Verdict?) -> Text? {
   }
 }
 
-// The words for marks aren't reserved, so before a colon, each is the name of a court calendar.
-pub fn next_mark(tokens: Tokens) -> MarkKind? {
-  kind = try MarkKind.from_name(tokens.peek().text)
-  if tokens.is_followed_by(":") { none } else { kind }
-}
-
-pub fn Body.read_mark(edit self, edit tokens: Tokens, kind: MarkKind) {
-  tokens.need(kind.name)
-  start = tokens.position
-  index = read_known(edit tokens, "a deadline", name => @step_named(name))
-  if not @steps[index].is_deadline {
-    fail tokens.error_at(
-      start,
-      "`{@steps[index].name}` is a date, and only a deadline can be marked",
-    )
-  }
-
-  @steps[index].marks.push(Mark { kind, day: read_mark_day(edit tokens) })
-}
-
-pub fn read_mark_day(edit tokens: Tokens) -> Day {
-  tokens.need("on")
-  if tokens.peek().kind is not :date(_) { fail tokens.expected("a date, written as YYYY-MM-DD") }
-  tokens.date()
-}
-
-fn Body.step_named(self, name: Str) -> Size? {
+pub fn Body.step_named(self, name: Str) -> Size? {
   if @dates.get(name) is some(:step(index)) { index } else { none }
 }
 

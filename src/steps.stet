@@ -2,7 +2,6 @@
 // deadline has a name, and can be shown.
 import ./calendar { Calendar }
 import ./day { Day, Length }
-import ./marks { Mark }
 import ./restartable { judge_restart }
 import ./rule { Rule }
 import ./stream { Direction }
@@ -42,7 +41,6 @@ pub data Step {
   start: Operand,
   operation: Operation,
   restarts: List<DeclaredRestart> = [],
-  marks: List<Mark> = [],  // Those that name it. Only a case's deadlines have these.
 } where restarts.is_empty() or operation.can_restart()
 
 // The step is done again, with this date as its start. That may be the date of a later step.
