@@ -190,7 +190,7 @@ fn Evaluation.work_out(self, step: Step) -> Derivation {
   }
 
   prove @scope().starts_on(step, start)  // The restarts were sorted, so the last is the latest.
-  early_restarts = declared.filter(restart => not restart.takes_effect(first_start))
+  early_restarts = declared.filter(restart => not restart.moves_start(first_start))
   Derivation { ..@attempt(step, start), abandoned, early_restarts }
 }
 

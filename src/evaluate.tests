@@ -94,7 +94,7 @@ test "a suspension keeps the days already counted, and a restart drops them" {
   expect due("{appeal} restart appeal on 2027-03-04") == "2027-03-11, 2027-03-12"
 }
 
-test "the latest restart stands, even after the count ran out, and an early one does nothing" {
+test "the latest restart stands, even after the count ran out, and an early one moves no date" {
   (a, b) =
     each(("2027-03-04", "2027-04-05"), ("2027-04-05", "2027-03-04"), ("2027-04-05", "2027-04-05"))
   expect due("{appeal} restart appeal on {a}  restart appeal on {b}") == "2027-04-12, 2027-04-13"

@@ -1,5 +1,5 @@
 // Writes out how each of a case's dates was derived, day by day.
-import ./book { Book }
+import ./book { Book, Case }
 import ./calendar { Calendar }
 import ./count { Count, Ending }
 import ./day { Day, Length, date_of, show_day }
@@ -28,11 +28,10 @@ pub fn explain_case(book: Book, number: Str, only: Text?, horizon: Length) -> Ex
 
   var page = Page { horizon }, errors = 0
   page.line("Case {number} in {book.courts[case.court].name}")
-  for index, step in case.steps {
+  for index in 0..case.steps.size {
     derivation = evaluation.derivations[index] else continue
     page.line("")
-    names = Names { steps: case.steps, parameters: [] }
-    page.write_step(step, derivation, names, case.marks_of(index), evaluation.status(case, index))
+    page.write_case_step(case, index, derivation, evaluation.status(case, index))
     if derivation.outcome is :error(_) { errors += 1 }
   }
 
@@ -86,34 +85,52 @@ fn Page.shows_in(self, count: Count, day: Day) -> Bool {
 
 fn Page.line(edit self, text: Str) { @text.add("{"  ".repeat(@depth)}{text}\n") }
 
-fn Page.write_step(
-  edit self,
-  step: Step,
-  derivation: Derivation,
-  names: Names,
-  marks: [Mark],
-  status: Status,
-) {
+fn Page.write_formula(edit self, step: Step, names: Names) {
   formula = step.source.map(wording => names.show(wording)).join("")
   @line("{if step.is_deadline { "deadline" } else { "date" }} {step.name} = {formula}")
+}
+
+// Only a case's own steps have restarts and marks.
+fn Page.write_case_step(
+  edit self,
+  case: Case,
+  index: Size,
+  derivation: Derivation,
+  status: Status,
+) {
+  step = case.steps[index]
+  @write_formula(step, Names { steps: case.steps, parameters: [] })
   @depth += 1
-  for restart in derivation.early_restarts {
-    note = if derivation.outcome is :date(_) and marks.any(mark => mark.is_voided_by(restart.day)) {
-      "moves no date, but voids earlier marks"
-    } else {
-      "no effect, since the count hadn't begun"
-    }
 
-    @line("{show_restart(restart)} ({note})")
-  }
-
+  // A step with no date ignores its marks, so a restart has none to void.
+  marks: List<Mark> = if derivation.outcome is :date(_) { case.marks_of(index) } else { [] }
+  for restart in derivation.early_restarts { @write_early_restart(restart, marks) }
   for abandoned in derivation.abandoned { @write_abandoned(abandoned) }
   @write_working(derivation.working)
+  @line("=> {show_outcome(step.name, derivation.outcome, status)}")
+  @depth -= 1
+}
+
+// Only a rule's steps can be cut short, by a restart of the step that uses the rule.
+fn Page.write_rule_step(edit self, step: Step, derivation: Derivation, names: Names) {
+  @write_formula(step, names)
+  @depth += 1
+  @write_working(derivation.working)
   if not @is_interrupted(derivation.outcome) {
-    @line("=> {show_outcome(step.name, derivation.outcome, status)}")
+    @line("=> {show_outcome(step.name, derivation.outcome)}")
   }
 
   @depth -= 1
+}
+
+fn Page.write_early_restart(edit self, restart: Restart, marks: [Mark]) {
+  note = if marks.any(mark => mark.is_voided_by(restart.day)) {
+    "moves no date, but voids earlier marks"
+  } else {
+    "no effect, since the count hadn't begun"
+  }
+
+  @line("{show_restart(restart)} ({note})")
 }
 
 fn Page.write_abandoned(edit self, abandoned: Abandoned) {
@@ -154,7 +171,7 @@ fn Page.write_rule(edit self, used: RuleUse) {
   @line("where {values.join(", ")}")
   for index, step in used.rule.steps {
     derivation = used.derivations[index] else continue
-    if @has_begun(derivation) { @write_step(step, derivation, names, [], :unmarked) }
+    if @has_begun(derivation) { @write_rule_step(step, derivation, names) }
   }
 }
 

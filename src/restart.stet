@@ -3,10 +3,11 @@ import ./day { Day }
 
 pub data Restart { day: Day, reason: Text? }
 
-// A count that hasn't begun can't begin again, and an early restart mustn't bring it forward.
-pub fn Restart.takes_effect(self, start: Day) -> Bool { @day > start }
+// A count that hasn't begun can't begin again, and an early restart mustn't bring it forward. Such
+// a restart still voids the marks before it.
+pub fn Restart.moves_start(self, start: Day) -> Bool { @day > start }
 
-// Returns the restarts that take effect, in the order that they happen.
+// Returns the restarts that move the start, in the order that they happen.
 pub fn restarts_after(start: Day, declared: [Restart]) -> List<Restart> {
   claim every restart in result { declared.has(restart) and restart.day > start }
 
@@ -15,5 +16,5 @@ pub fn restarts_after(start: Day, declared: [Restart]) -> List<Restart> {
     restart.day <= if result.last() is some(latest) { latest.day } else { start }
   }
 
-  declared.filter(restart => restart.takes_effect(start)).sorted_by(restart => restart.day)
+  declared.filter(restart => restart.moves_start(start)).sorted_by(restart => restart.day)
 }
