@@ -18,8 +18,24 @@ import ./step_syntax { Body, read_chain, read_rule }
 import ./tokens { Tokens }
 import ./words { read_known, read_new_name }
 
-// Adds a file's definitions to the book.
-pub fn read_file(edit book: Book, source: Str) {
+// A book whose files are still being read. It's the only way to read one, so no book is ever used
+// before its listings are merged. Merging after each file would be slow with thousands of them.
+pub type Draft { book: Book }
+
+// Starts from an empty book, or from one that more files will add to.
+pub fn Draft.new(take book: Book = Book()) -> Draft { Draft { book } }
+
+// Adds a file's definitions.
+pub fn Draft.read(edit self, source: Str) { read_file(edit @book, source) }
+
+pub fn Draft.case_count(self) -> Size { @book.cases.size }
+
+pub fn Draft.finish(take self) -> Book {
+  @book.merge_listings()
+  take @book
+}
+
+fn read_file(edit book: Book, source: Str) {
   var tokens = Tokens(source)
   while tokens.peek().kind is not :end {
     if tokens.eat("calendar") {

@@ -1,4 +1,6 @@
-import ./helpers { on }
+import ./explain { explain_case }
+import ./helpers { on, read_book }
+import ./random_firm { Dice }
 
 const courts = `
   court calendar short_hours
@@ -9,17 +11,13 @@ const courts = `
   `
 
 fn is_listed(more: Str, court: Str, calendar: Str, date: Str) -> Bool {
-  var book = Book()
-  read_file(edit book, courts)
-  read_file(edit book, more)
+  book = read_book([courts, more])
   listed = book.listed_in(book.court_named(court) else panic("the test defines this court"))
   read_lone_calendar(book, calendar).fill(listed).has(on(date))
 }
 
 fn complaint(source: Str) -> Text {
-  var book = Book()
-  read_file(edit book, courts)
-  read_file(edit book, source) catch e { return "{e.column}: {e.message}" }
+  _ = read_book([courts, source]) catch e { return "{e.column}: {e.message}" }
   "accepted"
 }
 
@@ -136,4 +134,17 @@ test "no kind of definition can be nested without end" {
   )
   expect complaint(tower(template, 4990)) == "accepted"
   expect complaint(tower(template, 5000)).ends_with("is nested more than 5,000 deep")
+}
+
+test "merging a court's listings changes no word of an explanation" (seed: u64) {
+  var dice = Dice(seed), draft = Draft()
+  firm = dice.firm()
+  for line in firm.source().lines() { Log.line("{line}") }  // This is shown if the test fails.
+  draft.read(firm.source())
+  unmerged = draft.book
+  merged = draft.finish()
+  for case in firm.cases {
+    expect explain_case(merged, case.number, none, firm.horizon)
+      == explain_case(unmerged, case.number, none, firm.horizon)
+  }
 }

@@ -1,6 +1,6 @@
 import time
 import ./book { Book }
-import ./book_syntax { read_file }
+import ./book_syntax { Draft }
 import ./calendar { Calendar }
 import ./day { Day, date_of }
 import ./evaluate { deadlines_of }
@@ -23,21 +23,21 @@ const firm = `
   }
   `
 
+// Reads files as the program does, into an empty book or a copy of another.
+pub fn read_book(sources: [Str], before: Book = Book()) -> Book {
+  var draft = Draft(before)
+  for source in sources { draft.read(source) }
+  draft.finish()
+}
+
 // Returns a book with one case, which is named "A".
 pub fn book_with(definitions: Str, case_body: Str) -> Book {
-  var book = Book()
-  read_file(edit book, firm)
-  read_file(edit book, definitions)
-  read_file(edit book, "case \"A\" in state \{ {case_body} }")
-  book
+  case = "case \"A\" in state \{ {case_body} }"
+  read_book([firm, definitions, case])
 }
 
 // Returns the book as it would be after one more file, such as an announcement.
-pub fn amended(book: Book, source: Str) -> Book {
-  var after = copy book
-  read_file(edit after, source)
-  after
-}
+pub fn amended(book: Book, source: Str) -> Book { read_book([source], book) }
 
 // Returns the reason that `book_with` refuses these.
 pub fn refusal(definitions: Str, case_body: Str) -> Text {

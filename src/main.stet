@@ -5,7 +5,7 @@ import system
 import time
 import ./agenda { DaysAhead, Query, list_agenda }
 import ./book { Book, CourtId }
-import ./book_syntax { read_file, read_lone_calendar }
+import ./book_syntax { Draft, read_lone_calendar }
 import ./day { Length }
 import ./explain { explain_case }
 import ./moved { list_moved }
@@ -74,18 +74,17 @@ data Failure { trouble: Trouble, message: Text }
 
 fn bad_input(message: Str) -> Failure { Failure { trouble: :bad_input, message } }
 
-fn add_file(edit book: Book, file: cli.File) {
+fn add_file(edit draft: Draft, file: cli.File) {
   source = io.read_text(file.path()) catch e { fail bad_input(e.unquoted()) }
-  read_file(edit book, source) catch e {
+  draft.read(source) catch e {
     fail bad_input("{file.text()}:{e.line}:{e.column}: {e.message}")
   }
 }
 
 fn load(files: Files) -> Book {
-  var book = Book()
-  for file in files { add_file(edit book, file) }
-  book.merge_listings()
-  book
+  var draft = Draft()
+  for file in files { add_file(edit draft, file) }
+  draft.finish()
 }
 
 fn print(text: Str) {
@@ -150,17 +149,16 @@ fn split_files(options: Moved) -> (Files, Files) {
 fn run_moved(options: Moved, horizon: Length) {
   (files, announcements) = split_files(options)
   before = load(files)
-  var after = copy before
+  var after = Draft(before)
   for announcement in announcements {
     check_is_new(announcement, files)
     add_file(edit after, announcement)
-    if after.cases.size > before.cases.size {
+    if after.case_count() > before.cases.size {
       fail bad_input("{announcement.text()}: an announcement can't add cases")
     }
   }
 
-  after.merge_listings()
-  finish(list_moved(before, after, horizon))
+  finish(list_moved(before, after.finish(), horizon))
 }
 
 // A wildcard can easily name an announcement twice, and then it would seem to move nothing.

@@ -1,10 +1,9 @@
 // Writes random firms out as source text, and compares what the commands print with a plain model.
 import ./agenda { Query, list_agenda }
 import ./book { Book }
-import ./book_syntax { read_file }
 import ./explain { Explanation, explain_case }
 import ./firm { Announcement, Firm, date }
-import ./helpers { amended }
+import ./helpers { amended, read_book }
 import ./moved { list_moved }
 import ./plain { Docket, Row, agenda_of, all_due, docket_of, sheet_of, time_left }
 import ./random_firm { Dice }
@@ -16,19 +15,12 @@ fn logged(source: Str) -> Text {
   source
 }
 
-fn book_of(firm: Firm) -> Book {
-  var book = Book()
-  read_file(edit book, logged(firm.source()))
-  book.merge_listings()
-  book
-}
+fn book_of(firm: Firm) -> Book { read_book([logged(firm.source())]) }
 
 // Returns the firm's book before an announcement, and after it.
 fn books_around(firm: Firm, news: Announcement) -> (Book, Book) {
   before = book_of(firm)
-  var after = amended(before, logged(news.source()))
-  after.merge_listings()
-  (before, after)
+  (before, amended(before, logged(news.source())))
 }
 
 // Returns the part of an explanation that's about each step, in order.
@@ -272,16 +264,5 @@ test "whatever restart is accepted, no count behind its date starts before it" (
     text = explain_case(book, firm.cases[0].number, step, firm.horizon).text
     (restart, starts) = starts_after_restart(text)
     expect starts.all(start => start >= restart)
-  }
-}
-
-test "merging a court's listings changes no word of an explanation" (seed: u64) {
-  var dice = Dice(seed), unmerged = Book()
-  firm = dice.firm()
-  merged = book_of(firm)
-  read_file(edit unmerged, firm.source())
-  for case in firm.cases {
-    expect explain_case(merged, case.number, none, firm.horizon)
-      == explain_case(unmerged, case.number, none, firm.horizon)
   }
 }
