@@ -165,7 +165,7 @@ fn merged(listings: [Listing]) -> List<Listing> {
 
   var parts = Parts()
   gather(edit parts, listings)
-  parts.map((name, days) => Listing { name, days: indexed_union(days) })
+  unite(parts, indexed_union).map((name, days) => Listing { name, days })
 }
 
 pub fn Book.court_named(self, name: Str) -> CourtId? {
@@ -204,7 +204,7 @@ pub fn Book.listed_in(self, court: CourtId, added: [Listing] = []) -> Map<Text, 
   }
 
   gather(edit parts, added)
-  unite(parts)
+  unite(parts, union)  // This is done for each case, so an index would cost more than it saved.
 }
 
 // Returns a court, then its parent, and so on to the top.
@@ -241,8 +241,10 @@ fn gather(edit parts: Parts, listings: [Listing]) {
   }
 }
 
-fn unite(parts: Parts) -> Map<Text, Calendar> {
+// Makes one calendar of each name's pieces. `join` has to give the days that are in any of them,
+// and the claim is proved for each one that's passed.
+fn unite(parts: Parts, join: fn([Calendar]) -> Calendar) -> Map<Text, Calendar> {
   claim every name: Text, day: Day { is_listed(result, name, day) == has_day(parts, name, day) }
 
-  Map.of_pairs(parts.map((name, days) => (name, union(days))))
+  Map.of_pairs(parts.map((name, days) => (name, join(days))))
 }

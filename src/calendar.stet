@@ -64,8 +64,13 @@ pub fn Calendar.has(self, day: Day) -> Bool {
 // Days in a row that are all in a calendar, or all outside it.
 pub data Stretch { is_in: Bool, days: Period }
 
+pub fn Stretch.limited_to(self, period: Period) -> Stretch {
+  Stretch { ..self, days: @days.overlap(period) }
+}
+
 // Returns a stretch that has the day. A part that settles the answer sets the length by itself, so
-// a long suspension is one stretch, whatever else is going on.
+// a long suspension is one stretch, whatever else is going on. An answer that takes both parts
+// lasts only as long as both of theirs do.
 pub fn Calendar.stretch_at(self, day: Day) -> Stretch {
   claim result.days.has(day)
   claim every other: Day {
@@ -76,26 +81,26 @@ pub fn Calendar.stretch_at(self, day: Day) -> Stretch {
     :pattern(pattern) => Stretch { is_in: pattern.has(day), days: pattern.steady_around(day) }
     :either(left, right) => {
       first = left.stretch_at(day)
-      if first.is_in { first } else { right.stretch_at(day).relying_on(first, when: false) }
+      if first.is_in { return first }
+      second = right.stretch_at(day)
+      if second.is_in { second } else { second.limited_to(first.days) }
     }
     :both(left, right) => {
       first = left.stretch_at(day)
-      if first.is_in { right.stretch_at(day).relying_on(first, when: true) } else { first }
+      if not first.is_in { return first }
+      second = right.stretch_at(day)
+      if second.is_in { second.limited_to(first.days) } else { second }
     }
     :except(kept, removed) => {
       first = removed.stretch_at(day)
       if first.is_in { return Stretch { ..first, is_in: false } }
-      kept.stretch_at(day).relying_on(first, when: true)
+      second = kept.stretch_at(day)
+      if second.is_in { second.limited_to(first.days) } else { second }
     }
     :labeled(_, inner) => inner.stretch_at(day)
     :indexed(index) => index.stretch_at(day)
     :listed(_) | :empty => Stretch { is_in: false, days: all_time }
   }
-}
-
-// If the answer is `when`, it takes both parts, and so lasts only while the other's does too.
-pub fn Stretch.relying_on(self, other: Stretch, when: Bool) -> Stretch {
-  if @is_in == when { Stretch { ..self, days: @days.overlap(other.days) } } else { self }
 }
 
 pub fn Calendar.without(take self, take removed: Calendar) -> Calendar {

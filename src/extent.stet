@@ -33,15 +33,21 @@ pub fn extent_of(calendar: Calendar) -> Extent {
 }
 
 fn measure(calendar: Calendar, depth: Int, edit extent: Extent) {
-  if calendar is :indexed(index) { return measure(index.written, depth, edit extent) }
   extent = Extent { parts: extent.parts + 1, depth: max(extent.depth, depth) }
-  if extent.parts > max_parts or depth > max_nesting { return }
+  if extent.parts <= max_parts and depth <= max_nesting {
+    measure_inside(calendar, depth, edit extent)
+  }
+}
+
+fn measure_inside(calendar: Calendar, depth: Int, edit extent: Extent) {
   match calendar {
     :either(left, right) | :both(left, right) | :except(left, right) => {
       measure(left, depth + 1, edit extent)
       measure(right, depth + 1, edit extent)
     }
     :labeled(_, inner) => measure(inner, depth + 1, edit extent)
-    :pattern(_) | :indexed(_) | :listed(_) | :empty => {}
+    // Nobody wrote the index, so it counts as just the list that it stands for.
+    :indexed(index) => measure_inside(index.written, depth, edit extent)
+    :pattern(_) | :listed(_) | :empty => {}
   }
 }

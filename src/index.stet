@@ -29,6 +29,9 @@ pub fn indexed_union(parts: [Calendar]) -> Calendar {
 
   written = union(parts)
   if parts.size < fewest_indexed { return written }
+
+  // `fill` doesn't look inside an index, so a court calendar has to stay out of one. Halving the
+  // list lets the rest be indexed. It's cut where `union` cuts it, to keep the same extent.
   if written.depends_on_court() {
     middle = parts.size / 2
     return union([indexed_union(parts[..middle]), indexed_union(parts[middle..])])
@@ -75,13 +78,13 @@ fn Tree.stretch_at(self, day: Day) -> Stretch {
     :fork(across, cut, before, after) => {
       first = across.stretch_at(day)
       if first.is_in { return first }
-      (stretch, side) = if day < cut {
-        (before.stretch_at(day), Period { from: first_day, to: cut - 1 })
+      second = if day < cut {
+        before.stretch_at(day).limited_to(Period { from: first_day, to: cut - 1 })
       } else {
-        (after.stretch_at(day), Period { from: cut, to: last_day })
+        after.stretch_at(day).limited_to(Period { from: cut, to: last_day })
       }
 
-      Stretch { ..stretch, days: stretch.days.overlap(side) }.relying_on(first, when: false)
+      if second.is_in { second } else { second.limited_to(first.days) }
     }
   }
 }

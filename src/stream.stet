@@ -66,6 +66,9 @@ pub fn search(calendar: Calendar, walk: Walk, from: Position, horizon: Length) -
   var at = from
   while at < from + horizon {
     day = walk.day_at(at) else return :stopped(:end_of_time)
+
+    // The `+ 1` keeps position 0 from trying a stretch. Every `on or after` count starts there, and
+    // most are over in a day or two.
     stretch = if (at + 1) % stretch_interval == 0 {
       calendar.stretch_at(day)
     } else {
