@@ -4,7 +4,7 @@ import ./calendar { Calendar, includes_in }
 import ./count { Count, Ending }
 import ./day { Day, Length, last_day }
 import ./marks { Status, status_of }
-import ./meaning { Scope, as_outcomes, is_sound_inside, stays_right }
+import ./meaning { Scope, is_sound_inside, scope_of }
 import ./restart { Restart, restarts_after }
 import ./rule { Rule }
 import ./steps { Amount, Arguments, Counting, Operand, Step }
@@ -55,21 +55,9 @@ pub type Evaluation {
   numbers: List<Length> = [],
   pub readonly derivations: List<Derivation?>,
 }
-  claim Scope {
-    setting: @setting.value,
-    dates: as_outcomes(@dates),
-    numbers: @numbers,
-    derivations: @derivations,
-  }.is_sound(@steps)
+  claim @scope().is_sound(@steps)
 
-spec fn Evaluation.scope(self) -> Scope {
-  Scope {
-    setting: @setting.value,
-    dates: as_outcomes(@dates),
-    numbers: @numbers,
-    derivations: @derivations,
-  }
-}
+spec fn Evaluation.scope(self) -> Scope { scope_of(@setting.value, @dates, @numbers, @derivations) }
 
 pub fn Evaluation.new(book: Book, case: Case, horizon: Length) -> Evaluation {
   claim result.scope().is_for(book, case, horizon) and result.steps == case.steps
@@ -81,7 +69,7 @@ pub fn Evaluation.new(book: Book, case: Case, horizon: Length) -> Evaluation {
 // Derives a step, and those that it needs. They wait in a list, so a long chain needs no stack.
 pub fn Evaluation.derive(edit self, target: Size) -> Outcome {
   claim @scope().outcome(:step(target)) == result
-  claim (old self).scope().grows_into(@scope()) and @steps == old @steps
+  claim grows_into((old self).scope(), @scope()) and @steps == old @steps
 
   var waiting: List<Size> = [target]
   while waiting.last() is some(index) {
@@ -100,7 +88,7 @@ pub fn Evaluation.derive(edit self, target: Size) -> Outcome {
 fn Evaluation.settle(edit self, index: Size) {
   require @derivations[index] is none
   claim @derivations[index] is not none
-  claim (old self).scope().grows_into(@scope()) and @steps == old @steps
+  claim grows_into((old self).scope(), @scope()) and @steps == old @steps
 
   derivation = @work_out(@steps[index]) catch problem { Derivation { outcome: :error(problem) } }
   spec before = @scope()
@@ -115,6 +103,22 @@ fn Evaluation.settle(edit self, index: Size) {
   }
 
   @derivations[index] = derivation
+}
+
+// More steps have been derived, and nothing else has changed.
+spec fn grows_into(scope: Scope, later: Scope) -> Bool {
+  identical(later.setting, scope.setting)
+    and later.dates == scope.dates
+    and later.numbers == scope.numbers
+    and later.derivations.size == scope.derivations.size
+    and every i, derived in scope.derivations {
+      if derived is not none { later.derivations[i] == derived }
+    }
+}
+
+proof fn stays_right(scope: Scope, later: Scope, step: Step, derivation: Derivation) {
+  require grows_into(scope, later), scope.is_right(step, derivation)
+  claim later.is_right(step, derivation)
 }
 
 fn Evaluation.first_missing_input(self, step: Step) -> Size? {

@@ -17,7 +17,19 @@ pub spec data Scope {
   derivations: [Derivation?],
 }
 
-pub spec fn as_outcomes(days: [Day]) -> [Outcome?] { days.map(day => some(Outcome.date(day))) }
+// In a case or a rule, no parameter is ever an error. Only a chain's can be.
+pub spec fn scope_of(
+  setting: Setting,
+  days: [Day],
+  numbers: [Length],
+  derivations: [Derivation?],
+) -> Scope {
+  Scope { setting, dates: days.map(day => some(Outcome.date(day))), numbers, derivations }
+}
+
+pub spec fn scope_inside(used: RuleUse, setting: Setting) -> Scope {
+  scope_of(setting, used.dates, used.numbers, used.derivations)
+}
 
 // The court calendars have the days of the case, its court and the courts above it, and no others.
 pub spec fn Scope.is_for(self, book: Book, case: Case, horizon: Length) -> Bool {
@@ -157,30 +169,21 @@ pub spec fn Scope.has_status(self, case: Case, index: Int, today: Day, status: S
 }
 
 // Each step that has been derived is right, and so is each step of the rules that it uses.
-pub spec fn Scope.is_sound(self, steps: [Step]) -> Bool {
-  @derivations.size == steps.size and every i, derived in @derivations {
+pub spec fn Scope.is_sound(self, steps: [Step]) -> Bool { @are_sound(steps, @derivations) }
+
+pub spec fn is_sound_inside(working: Working, setting: Setting) -> Bool {
+  :applied(used) = working else return true
+  scope_inside(used, setting).are_sound(used.rule.steps, used.derivations)
+}
+
+// `derivations` repeats the scope's own, since the prover has to see an argument get smaller to
+// know that the recursion ends.
+spec fn Scope.are_sound(self, steps: [Step], derivations: [Derivation?]) -> Bool {
+  derivations.size == steps.size and every i, derived in derivations {
     if derived is some(it) {
       @is_right(steps[i], it)
         and @knows_restart(steps[i], it)
         and is_sound_inside(it.working, @setting)
-    }
-  }
-}
-
-pub spec fn is_sound_inside(working: Working, setting: Setting) -> Bool {
-  :applied(used) = working else return true
-  inner = Scope {
-    setting,
-    dates: as_outcomes(used.dates),
-    numbers: used.numbers,
-    derivations: used.derivations,
-  }
-
-  used.derivations.size == used.rule.steps.size and every i, derived in used.derivations {
-    if derived is some(it) {
-      inner.is_right(used.rule.steps[i], it)
-        and inner.knows_restart(used.rule.steps[i], it)
-        and is_sound_inside(it.working, setting)
     }
   }
 }
@@ -198,15 +201,6 @@ pub spec fn counts_from(working: Working, setting: Setting, day: Day) -> Bool {
         counts_from(it.working, setting, day)
       }
     }
-  }
-}
-
-pub spec fn scope_inside(used: RuleUse, setting: Setting) -> Scope {
-  Scope {
-    setting,
-    dates: as_outcomes(used.dates),
-    numbers: used.numbers,
-    derivations: used.derivations,
   }
 }
 
@@ -236,20 +230,4 @@ pub spec fn Scope.reports(
         and @has_status(case, i, today, deadline.status)
     }
   }
-}
-
-// More steps have been derived, and nothing else has changed.
-pub spec fn Scope.grows_into(self, later: Scope) -> Bool {
-  identical(later.setting, @setting)
-    and later.dates == @dates
-    and later.numbers == @numbers
-    and later.derivations.size == @derivations.size
-    and every i, derived in @derivations {
-      if derived is not none { later.derivations[i] == derived }
-    }
-}
-
-pub proof fn stays_right(scope: Scope, later: Scope, step: Step, derivation: Derivation) {
-  require scope.grows_into(later), scope.is_right(step, derivation)
-  claim later.is_right(step, derivation)
 }
