@@ -40,21 +40,27 @@ fn kind_of(pattern: Pattern) -> Kind? {
 }
 
 pub fn read_calendar(edit tokens: Tokens, known: Calendars) -> Calendar {
-  start = tokens.position
-  calendar = read_formula(edit tokens, known).days catch TooDeep(_) { fail too_deep(tokens) }
-  extent_of(calendar).check(tokens, start)
-  calendar
+  read_within_limits(edit tokens, known, read_formula)
 }
 
 // Reads a calendar that's a single pattern or name, or is in parentheses.
 pub fn read_simple_calendar(edit tokens: Tokens, known: Calendars) -> Calendar {
-  start = tokens.position
-  calendar = read_atom(edit tokens, known).days catch TooDeep(_) { fail too_deep(tokens) }
-  extent_of(calendar).check(tokens, start)
-  calendar
+  read_within_limits(edit tokens, known, read_atom)
 }
 
-fn too_deep(tokens: Tokens) -> ParseError { tokens.error("parentheses are nested too deeply") }
+fn read_within_limits(
+  edit tokens: Tokens,
+  known: Calendars,
+  read: fn(edit Tokens, Calendars) -> Term fails ParseError | TooDeep,
+) -> Calendar {
+  start = tokens.position
+  term = read(edit tokens, known) catch TooDeep(_) {
+    fail tokens.error("parentheses are nested too deeply")
+  }
+
+  extent_of(term.days).check(tokens, start)
+  term.days
+}
 
 // Operators have no precedence, since a reader could take `a except b or c` either way.
 fn read_formula(edit tokens: Tokens, known: Calendars) -> Term {

@@ -99,6 +99,7 @@ fn Days.source(self) -> Text {
     :period(from, to) if from == to => "{date(from)}"
     :period(from, to) => "{date(from)} to {date(to)}"
     :since(days, from) => "({days.source()} since {date(from)})"
+    // `until` is refused straight after a single date, so even one day is written as a range.
     :until(:period(from, last), to) => "({date(from)} to {date(last)} until {date(to)})"
     :until(days, to) => "({days.source()} until {date(to)})"
     :listed(calendar) => calendar.name
@@ -109,13 +110,15 @@ fn Days.source(self) -> Text {
   }
 }
 
-// Items that `and` can't join have the same number. The others have none.
-fn Days.kind(self) -> Int? {
+// `and` can't join two items of one kind.
+type Kind = fixed | weekly | yearly | easter
+
+fn Days.kind(self) -> Kind? {
   match self {
-    :period(_, _) => 0
-    :weekly(_) => 1
-    :season(_, _) => 2
-    :easter(_) => 3
+    :period(_, _) => :fixed
+    :weekly(_) => :weekly
+    :season(_, _) => :yearly
+    :easter(_) => :easter
     :since(days, _) | :until(days, _) => days.kind()
     else => none
   }

@@ -93,7 +93,7 @@ data Bounded { days: Calendar, bounds: Period }
 
 // Each cut halves the span of days that its parts are spread over, so the tree is at most 23 deep.
 fn tree_of(parts: [Bounded]) -> Tree {
-  proved require every part in parts { is_within(part.days, part.bounds) }
+  proved require every part in parts { is_bounded_by(part.days, part.bounds) }
   claim every day: Day {
     tree_includes(result, day) == any part in parts { includes(part.days, day) }
   }
@@ -111,7 +111,7 @@ fn tree_of(parts: [Bounded]) -> Tree {
   )
 }
 
-spec fn is_within(calendar: Calendar, period: Period) -> Bool {
+spec fn is_bounded_by(calendar: Calendar, period: Period) -> Bool {
   every day: Day {
     if includes(calendar, day) { period.has(day) }
   }
@@ -120,7 +120,7 @@ spec fn is_within(calendar: Calendar, period: Period) -> Bool {
 // Returns a period that has all of the calendar's days. It's never empty, even if they are, or
 // `tree_of` would put the part on both sides of every cut.
 fn bounds_of(calendar: Calendar) -> Period {
-  claim is_within(calendar, result) and result.from <= result.to
+  claim is_bounded_by(calendar, result) and result.from <= result.to
 
   match calendar {
     :pattern(:span(from, to)) if from <= to => Period { from, to }
