@@ -20,8 +20,8 @@ pub fn read_mark(edit tokens: Tokens, kind: MarkKind, above: Body, edit marks: M
   match kind {
     :met | :waived => {
       index = read_deadline(edit tokens, above)
-      mark = Mark { kind, day: read_day(edit tokens) }
-      marks.by_step.get_or_insert(index, []).push(mark)
+      marks.by_step.grow_to(index + 1, [])
+      marks.by_step[index].push(Mark { kind, day: read_day(edit tokens) })
     }
     :archived => {
       marks.archivings.push(Archiving { day: read_day(edit tokens), steps_above: above.steps.size })

@@ -11,7 +11,7 @@ pub data Archiving { day: Day, steps_above: Size }
 
 // All of a case's marks. No date is derived from them, so they're kept apart from its steps.
 pub data Marks {
-  by_step: Map<Size, List<Mark>> = Map(),  // Those that name a deadline, by its place in the case.
+  by_step: List<List<Mark>> = [],  // Those that name each step, as far as the last that has any.
   archivings: List<Archiving> = [],
 }
 
