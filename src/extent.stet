@@ -33,21 +33,21 @@ pub fn extent_of(calendar: Calendar) -> Extent {
 }
 
 fn measure(calendar: Calendar, depth: Int, edit extent: Extent) {
-  extent = Extent { parts: extent.parts + 1, depth: max(extent.depth, depth) }
-  if extent.parts <= max_parts and depth <= max_nesting {
-    measure_inside(calendar, depth, edit extent)
-  }
-}
-
-fn measure_inside(calendar: Calendar, depth: Int, edit extent: Extent) {
   match calendar {
-    :either(left, right) | :both(left, right) | :except(left, right) => {
+    :either(left, right) | :both(left, right) | :except(left, right) => if extent.add_part(depth) {
       measure(left, depth + 1, edit extent)
       measure(right, depth + 1, edit extent)
     }
-    :labeled(_, inner) => measure(inner, depth + 1, edit extent)
+    :labeled(_, inner) => if extent.add_part(depth) { measure(inner, depth + 1, edit extent) }
+    :pattern(_) | :listed(_) | :empty => { _ = extent.add_part(depth) }
     // Nobody wrote the index, so it counts as just the list that it stands for.
-    :indexed(index) => measure_inside(index.written, depth, edit extent)
-    :pattern(_) | :listed(_) | :empty => {}
+    :indexed(index) => measure(index.written, depth, edit extent)
   }
+}
+
+// Returns false if that part is one too many, or too deep.
+fn Extent.add_part(edit self, depth: Int) -> Bool {
+  @parts += 1
+  @depth = max(@depth, depth)
+  @parts <= max_parts and depth <= max_nesting
 }
