@@ -28,20 +28,16 @@ Restarts and marks:
   doesn't depend on may start anywhere.
 - A mark is judged against every restart of its deadline, as that's now dated, whether it's written
   above the mark or below it. So a restart that's still to come already voids a mark in `agenda`, and
-  a void mark stands again if an announcement brings a derived restart back to the mark's day or before.
+  a void mark stands again if an announcement brings a derived restart back to the mark's day, or
+  before it.
 - `met`, `waived` and `archived` can be names. In a case, each begins a mark, unless a colon follows
   it, when it lists the days of the court calendar that has that name.
 
 Calendars and counts:
-- `days` and `if X is in` look at just the calendar that's named. Unlike a count, they don't leave
-  out suspended days, unless it says `except suspended`.
 - In `A and B and C`, any two of one kind are refused, even if they aren't neighbors. A lone item in
   parentheses is still that item. An `and` inside parentheses is checked like any other.
-- Listings only add days. To reopen a day, use `except` where it was closed.
 - An announcement applies to every case in its courts, whether the case is written before or after it.
 - A step that fails is an error even under `earlier of`, or as an argument that its rule doesn't use.
-- Dates run from 0000-01-01 to 9999-12-31 in the Gregorian calendar, with no time of day.
-- Counts are in days. There are no terms in months or years.
 
 What `explain` shows:
 - It shows a chain's steps with the case's names, and with arguments in place of parameters.
@@ -59,6 +55,3 @@ Files and the command line:
 - No option but `--new` can be given twice.
 - An accented letter in a name has to be one character. A separate combining accent is refused.
 - A comment ends at any kind of line break, but the line number in a message counts only LF and CR LF.
-- Parentheses can be nested about 1,000 deep. With its names written out in full, a calendar or a
-  rule can have 100,000 parts, nested 5,000 deep. `follow` can't take a case or a chain past 100,000
-  steps.

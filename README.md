@@ -1,70 +1,158 @@
 # prazo
 
-A small language for court deadlines. You combine endless calendars, write your own rules for notice
-and counting, and list your cases. `prazo` derives each case's chain of deadlines, explains every
-skipped day, says which deadlines a new closure moves, and prints a daily agenda of those still open.
+`prazo` works out court deadlines for a law firm whose cases are in courts with different holidays
+and closures. Staff write their calendars, their rules for counting and their cases in text files.
+The program reads those files and gives each deadline's date. It can also explain every day that it
+skipped, list the deadlines that are still open, and say which ones a new closure moves.
 
-Build it with `stet release -o out/prazo`. Each command reads its files in the order given.
+## A first file
 
+This is the whole of [examples/first.prazo](examples/first.prazo):
+
+```prazo
+# A calendar is a set of days. `closed` means the days on which a case's court is closed.
+calendar weekend = saturday or sunday
+calendar business = every day except closed
+
+court santos {
+  closed: weekend or march 9 as "Town holiday"
+}
+
+# A chain lists the deadlines that follow from one date.
+chain judgment(published) {
+  deadline appeal = 5 business days after published
+  deadline reply = 3 business days after appeal
+}
+
+case "1001-27" in santos {
+  follow judgment(2027-03-03)
+}
 ```
-$ FILES="examples/calendars.prazo examples/rules.prazo examples/cases.prazo"
 
-$ out/prazo deadlines $FILES | head -n 4
-case     court      deadline       due
-1001-27  sao_paulo  clarification  2027-01-22 Fri, waived 2027-01-21
-1001-27  sao_paulo  appeal         2027-02-11 Thu, met 2027-02-10
-1001-27  sao_paulo  reply          2027-03-05 Fri
+From this folder, build the program with `stet release -o out/prazo`. Then ask for the deadlines:
 
-$ out/prazo agenda $FILES --today 2027-03-05 --days 21
-case     court      deadline   left             due
-1004-27  santos     witnesses  OVERDUE          2027-03-03 Wed
-1001-27  sao_paulo  reply      TODAY            2027-03-05 Fri
-1003-27  tjrj       answer     4 working days   2027-03-11 Thu
-1002-27  santos     appeal     12 working days  2027-03-23 Tue, reopened
+```console
+$ out/prazo deadlines examples/first.prazo
+case     court   deadline  due
+1001-27  santos  appeal    2027-03-11 Thu
+1001-27  santos  reply     2027-03-16 Tue
+```
 
-4 open: 1 overdue, 0 with no date.
+## The other commands
 
-$ out/prazo explain $FILES --case 1004-27 --step fees
-Case 1004-27 in santos
+`explain` shows a count day by day. Without `--case` and `--step`, it shows every count in the files.
 
-deadline fees = 3 business days after 2027-02-04
-  2027-02-04 Thu  start, not counted
-  2027-02-05 Fri  day 1 of 3
-  2027-02-06 Sat  skipped: weekend
-  2027-02-07 Sun  skipped: weekend
-  2027-02-08 Mon  skipped: Carnaval
-  2027-02-09 Tue  skipped: Carnaval
-  2027-02-10 Wed  day 2 of 3
-  2027-02-11 Thu  day 3 of 3
-  => 2027-02-11 Thu, met LATE 2027-02-12
+```console
+$ out/prazo explain examples/first.prazo --case 1001-27 --step appeal
+Case 1001-27 in santos
 
-$ out/prazo moved $FILES --new examples/flood.prazo
-case     court   deadline   change          was             now
-1002-27  santos  appeal     6 days later    2027-03-23 Tue  2027-03-29 Mon, reopened
-1002-27  santos  reply      4 days later    2027-04-16 Fri  2027-04-20 Tue
-1004-27  santos  witnesses  2 days EARLIER  2027-03-03 Wed  2027-03-01 Mon
-
-3 of 12 deadlines moved.
-
-$ out/prazo days $FILES --calendar 'closed except weekend' --court santos --from 2027-01-07 -n 3
-2027-01-26 Tue
-2027-02-08 Mon
-2027-02-09 Tue
+deadline appeal = 5 business days after 2027-03-03
+  2027-03-03 Wed  start, not counted
+  2027-03-04 Thu  day 1 of 5
+  2027-03-05 Fri  day 2 of 5
+  2027-03-06 Sat  skipped: weekend
+  2027-03-07 Sun  skipped: weekend
+  2027-03-08 Mon  day 3 of 5
+  2027-03-09 Tue  skipped: Town holiday
+  2027-03-10 Wed  day 4 of 5
+  2027-03-11 Thu  day 5 of 5
+  => 2027-03-11 Thu
 ```
 
 `agenda` lists each open deadline that has no date, is overdue, or falls due within `--days` calendar
-days of `--today` (0 to 3660, by default 7). A deadline is open unless it has a date and a
-[mark](#marks) that isn't void, such as an [`archived` line](#archiving-a-case). Marks dated after
-today are ignored. `--court` keeps to one court and those under it. The working days left are those
-after today, up to and including the due date, that are neither closed nor suspended for that case.
+days of `--today`. That can be from 0 to 3660 days, and is 7 if you leave it out.
+
+```console
+$ out/prazo agenda examples/first.prazo --today 2027-03-08 --days 14
+case     court   deadline  left            due
+1001-27  santos  appeal    2 working days  2027-03-11 Thu
+1001-27  santos  reply     5 working days  2027-03-16 Tue
+
+2 open: 0 overdue, 0 with no date.
+```
+
+A deadline is open unless it has a date and a [mark](#marks) that isn't void, such as a filing or an
+[`archived` line](#archiving-a-case). Marks dated after today are ignored. `--court` keeps to one
+court and those under it. The working days left are those after today, up to and including the due
+date, that are neither closed nor suspended for that case.
+
+`moved` says what an announcement changes. Suppose that the court announces this, which is in
+[examples/flood.prazo](examples/flood.prazo):
+
+```prazo
+announce in santos {
+  closed: 2027-03-04 to 2027-03-05 as "Flood"
+}
+```
+
+```console
+$ out/prazo moved examples/first.prazo --new examples/flood.prazo
+case     court   deadline  change        was             now
+1001-27  santos  appeal    4 days later  2027-03-11 Thu  2027-03-15 Mon
+1001-27  santos  reply     2 days later  2027-03-16 Tue  2027-03-18 Thu
+
+2 of 2 deadlines moved.
+```
 
 Announcements are named last, each after a `--new` of its own. Once you've seen what one moves, add
-its file to the others. A search for the next suitable day looks at 3,660 days, or as many as
-`--horizon` says, and then gives an error. The exit code is 1 if a date couldn't be derived (the
-others are still printed), 2 for a mistake in the input, and 3 if the output couldn't be written.
+its file to the others.
 
-No holidays or legal rules are built in. Those in [examples/](examples) are samples, to be checked
-against each court's own calendar.
+`days` lists the next days of a calendar, which is a good way to check one.
+
+```console
+$ out/prazo days examples/first.prazo --calendar business --court santos --from 2027-03-05 -n 3
+2027-03-05 Fri
+2027-03-08 Mon
+2027-03-10 Wed
+```
+
+Every command takes several files, and reads them in the order given. For a fuller sample, with
+Brazilian holidays and rules, read examples/calendars.prazo, examples/rules.prazo and
+examples/cases.prazo, and name those three in place of examples/first.prazo.
+
+A search for the next suitable day looks at 3,660 days, or as many as `--horizon` says, and then
+gives an error. This horizon bounds each search, and not the length of a whole count. The exit code
+is 1 if a date couldn't be derived (the others are still printed), 2 for a mistake in the input, and
+3 if the output couldn't be written.
+
+## Limits to watch for
+
+These can hide a deadline, or give it a date that you didn't mean:
+
+- **No holidays or legal rules are built in.** Those in [examples/](examples) are samples, so check
+  them against each court's own calendar.
+- **`moved` doesn't list a deadline that opens or closes without its date moving.** That happens when
+  a closure moves the date of a restart across a mark. Run `agenda` again after an announcement.
+- **A restart doesn't reopen the deadlines that are derived from its step.** Their dates may move, but
+  their marks still stand, so check them yourself. A reply that was waived or archived stays off the
+  agenda when the appeal before it restarts, and so does `deadline appeal = ends` when `ends` does.
+- **A mistyped year in a mark or a restart gets no warning.** A filing that's dated a year early still
+  closes its deadline, and a restart that's dated a year late puts it off for a year.
+- **An announcement can't call off a holiday, and one that tries is accepted.** It can only add days,
+  so `closed: holidays except 2027-04-21` reopens nothing. Write the `except` where the day was
+  closed.
+- **A suspension with no end can make a backward count overdue at once,** unless the count is
+  `ignoring suspensions`. It passes back over the whole suspension, and ends before that began. A
+  forward count that meets the same suspension gets no date.
+- **`and` isn't checked between names or combinations in parentheses.** So `carnaval and semana_santa`
+  is accepted, and has no days. To list days, write `or`.
+- **`days` and `if X is in` don't leave out suspended days,** as a count does. They look at just the
+  calendar that's named, so add `except suspended` if you mean that.
+
+These are less serious:
+
+- A deadline with no date stays on the agenda as NO DATE, whatever its marks. That includes one in an
+  archived case that's stayed with no end.
+- A count through a court's listed dates, such as its sessions, names them all on each day that
+  `explain` skips. With hundreds of dates, those lines are very long.
+- Counts are in days, so there are no terms in months or years. Dates run from 0000-01-01 to
+  9999-12-31 in the Gregorian calendar, with no time of day.
+- A count of business days goes day by day. A firm of 20,000 cases usually takes about a second, but
+  takes longer if each of them has such a count that runs for years.
+- Parentheses can be nested about 1,000 deep. With its names written out in full, a calendar or a
+  rule can have 100,000 parts, nested 5,000 deep. `follow` can't take a case or a chain past 100,000
+  steps.
+- `--help` exits with 101, and not 3, if it can't be written.
 
 ## The language
 
@@ -98,8 +186,7 @@ Two slips would close fewer days than were meant, so they're refused:
 
 - An `and` that joins two items of one kind: fixed dates, plain weekdays, yearly days or months, or
   Easter days. Ranges count, even if they overlap, as do items with `since`, `until` or `as`. Write
-  `or`. **Names and parenthesized combinations aren't looked into,** so `carnaval and semana_santa`
-  is accepted, and has no days.
+  `or`. Names and parenthesized combinations aren't looked into.
 - `until` straight after a single fixed date. Write `2027-03-04 to 2027-03-05`.
 
 ### Courts
@@ -189,10 +276,6 @@ ignores its marks. The due date is followed by the first of these that applies:
 | `, archived DATE` | the earliest `archived` line below the deadline that isn't void |
 | `, reopened` | a deadline whose marks are all void |
 
-**After a restart, check the deadlines that are derived from that step.** Their dates may move, but
-they aren't reopened. A reply that was waived or archived stays off the agenda when the appeal before
-it restarts, and so does `deadline appeal = ends` when `ends` does.
-
 ### Archiving a case
 
 ```
@@ -209,89 +292,98 @@ open if it's written below the line, if it restarts after that date, or if it ha
 
 ## What's proved and what's tested
 
-The proofs begin after the files are read, and end before anything is printed. They're about runs
-that finish. They don't show that a run always does, how long it takes, or that it never runs out of
-stack.
+Stet's compiler proves the statements below for every possible input, where a test tries only some.
+The proofs cover the middle of the job. They begin once the files have been read, and end before
+anything is printed. They're about runs that finish, so they don't show that a run always does, how
+long it takes, or that it never runs out of stack.
 
-Proved, for any one count through any calendar:
+### What's proved
+
+**Counting days**
 
 - A count of N days ends on exactly the Nth day that its calendar has.
-- It gives an error if, and only if, it meets a whole horizon with no suitable day before it's done.
-  (There are no suitable days outside the years 0000 to 9999.)
-- Excluding a day that was already excluded, or one after the count's end, changes nothing.
-  Excluding more days never makes it end in fewer days.
-- A suspension pauses it, and loses none of the days already counted.
+- A count gives an error if it meets a whole horizon with no suitable day before it's done, and at no
+  other time. No day outside the years 0000 to 9999 is suitable.
+- Leaving out a day that was already left out moves nothing, and nor does leaving out one after the
+  count's end. Leaving out more days never makes a count shorter.
+- A suspension pauses a count, which loses none of the days that it had already counted.
+
+**Explaining a count**
+
 - The day-by-day count has each day once and in order, and numbers the counted days correctly. That
   it stops on the right day is only tested.
-- Each skipped day has a reason, and each reason is true of that day. The reasons name the parts of
-  the calendar that keep the day out, or their labels, and no other parts. A day that's closed by
-  `every day except B`, with or without `since` or `until`, gets the reasons that it isn't in B,
-  unless a label or a name stands for it. For any other A, `A except B` is put down to A alone.
+- Each skipped day has a reason, and each reason is true of that day.
+- The reasons are the parts of the calendar that keep the day out, or their labels, and nothing else.
+  A day that's closed by `A except B` is put down to A. But if A is just `every day`, with or without
+  `since` or `until`, the reasons say why the day isn't in B, unless a label or a name stands for it.
 
-Proved, for any case ([src/meaning.stet](src/meaning.stet) has the exact words):
+**A case's dates**
 
-- Its court calendars have the days that are listed by the case, its court and the courts above it,
-  and no others. An announcement adds its days to the courts that it names and those under them, and
-  to no others. Merging a court's listings, and indexing them by date, changes none of its days.
-- Each date, in the case or inside a rule, is what its step says. A count uses that case's court
+- A case is closed or suspended on just the days that are listed by the case, its court and the
+  courts above it. The same goes for any court calendar that you declare.
+- An announcement adds its days to the courts that it names and those under them, and to no others.
+- The program rearranges a court's lists of days to search them faster. That adds and loses no day.
+- Each date, in a case or inside a rule, is what its step says. A count uses that case's court
   calendars, and leaves out the suspended days unless it's `ignoring suspensions`.
+- A step means the same in a case that follows a chain as it does in the chain, with each parameter
+  standing for its argument.
+- Each of a case's deadlines gets a date or an error, in the order that they're written.
+- A date that depends on an error is an error. The only other cause of one is a search that finds
+  nothing.
 - A restarted step is done afresh from its latest restart, or from its own start if that's later. So
   a restarted count has its whole length still to run, and nothing falls due before its restart.
   Every count that a restarted rule's date depends on starts on or after the restart.
-- A date that depends on an error is an error. The only other cause of one is a search that finds
-  nothing.
-- A step that's copied from a chain means what it does in the chain, with each parameter standing
-  for its argument.
-- Each of the case's deadlines gets a date or an error, in the order that they're written.
+
+**What an announcement moves**
+
 - `moved` finds every deadline whose date changed, was lost or was gained, and no other, with its
   old and new dates. It calls a move EARLIER just when it is.
 - When a court lists more days, a count from the same start never gets shorter, provided that it
   uses court calendars only to leave days out, as `business` does. A deadline can still come
-  earlier: by a backward count, a count of closed days, or an `if` that goes the other way.
+  earlier, by a backward count, a count of closed days, or an `if` that goes the other way.
 
-Proved, for marks and the agenda:
+**Marks and the agenda**
 
 - A deadline is met, met late, waived, archived or reopened just as [Marks](#marks) says. The agenda
   ignores marks that are dated after today.
-- A mark never closes a deadline that restarts after it. But if the restart is on a derived date, a
-  closure can move it across the mark, and so close or reopen the deadline. `moved` won't list that
-  unless the due date changes too.
+- A mark never closes a deadline that restarts after it.
 - An `archived` line marks the deadlines above it in its own case, and no other step. Once its day
   has come, it leaves none of them open, except one that has no date or restarts after that day.
 - Marks and `archived` lines play no part in deriving a date, or in which deadlines `moved` finds.
 - The agenda finds each open deadline that's overdue, due within the window or without a date, in the
   court that's asked for and those under it. It finds each once, and nothing else. Sorting loses
   none, and puts those with no date first and the rest by date.
-- The count of working days left is the number of days after today, through the due date, that are
+- The number of working days left is the number of days after today, through the due date, that are
   neither closed nor suspended for the case.
 
-Only tested:
+A programmer can find the exact words for a case's dates in [src/meaning.stet](src/meaning.stet), and
+list every claim with `stet prove --list-claims`.
 
-- Refusing a misworded `and` or `until`.
-- Reading the language, including which courts, steps and arguments its names stand for, and where a
-  chain's steps are put. That includes which deadline a mark is put on, and which steps are above an
-  `archived` line.
-- That a step can't be restarted on a date that depends on it, and that no good restart is refused.
-  The search for such a circle is proved to miss none, but its use is only tested.
-- The limits on a definition's size, which keep a run within the stack.
-- Which days each pattern has, such as `last friday` or `easter` (tested in every year), and how a
-  pattern is worded in a reason. The proofs take both as given.
-- That labels keep their wording on the way from a file to a count, and that merging and indexing
-  keep each day's reasons, in their order.
-- That `moved` lists each deadline just once, how many days it says that one moved, and its totals.
-- Turning the agenda's deadlines into rows, the order of its ties, when it says OVERDUE or TODAY, and
-  its totals. How a mark is worded in each command, and which line of `explain` has it. What
-  `explain` says of a restart that moves no date.
-- The command line, exit codes, the `days` command, the wording of errors, and laying out the tables
-  and the day-by-day count, including the names in a formula and a count that a restart dropped.
+### What's only tested
 
-Checked at run time: a court's parent exists before it, and only a forward count, or a rule that
-leads onward and keeps no count, has restarts.
+- **Reading the files is only tested.** That includes what each name stands for, where a chain's steps
+  go in a case, which deadline a mark is put on, and which steps are above an `archived` line.
+- **So is refusing a file,** for a misworded `and` or `until`, a definition that's too large, or a
+  restart on a date that depends on the restarted step. The search for such a circle is proved to miss
+  none, but its use is only tested. So is the rule that no good restart is refused.
+- **The days of each pattern are only tested,** such as those of `last friday` or `easter`, which is
+  tried in every year. So is a pattern's wording in a reason. The proofs take both as given.
+- **Printing is only tested.** That covers the layout of the tables and the day-by-day count, the
+  names in a formula, a count that a restart dropped, what's said of a restart that moves no date, the
+  wording and place of a mark, and the wording of errors. It also covers that labels keep their
+  wording, and that rearranging a court's lists keeps each day's reasons, in their order.
+- **The last steps of `moved` and `agenda` are only tested.** For `moved`, those are listing each
+  deadline just once, the number of days that it moved, and the totals. For `agenda`, they're making
+  the rows, the order of ties, saying OVERDUE or TODAY, and the totals.
+- **The command line, the exit codes and the `days` command are only tested.**
 
-The tests compare `deadlines`, `agenda`, `explain` and `moved` with a plain model on thousands of
-random firms, which have nested courts, every kind of pattern and step, rules, chains, restarts, marks
-and `archived` lines. They also time `deadlines`, `agenda` and `moved` on 20,000 cases, with long or
-endless stays, counts of five years, and 2,000 closures on file. Each takes about a second. A count
-of business days still goes day by day, so 20,000 of those that each run for years take longer.
+Two rules are checked on every run: that a court's parent is defined before it, and that a step has
+restarts only if [it can be restarted](#rules-chains-and-cases).
 
-[NOTES.md](NOTES.md) has the smaller rules.
+The tests compare `deadlines`, `agenda`, `explain` and `moved` with a second, much simpler program on
+thousands of random firms. Those have nested courts, every kind of pattern and step, rules, chains,
+restarts, marks and `archived` lines. They also time `deadlines`, `agenda` and `moved` on 20,000
+cases, with long or endless stays, counts of five years, and 2,000 closures on file. To run the proofs
+and the tests, use `stet prove` and `stet test --scripts`.
+
+[NOTES.md](NOTES.md) has the rules that must always hold, and the smaller ones that aren't given here.
